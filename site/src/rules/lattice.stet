@@ -1,0 +1,61 @@
+// The rows, columns and squares of a bridge.
+
+pub const max_side = 8
+pub const line_count = 2 * max_side
+
+pub type Index = Int where 0 <= it < max_side
+pub type Side = Int where 1 <= it <= max_side
+
+// A line is a row or a column. The rules treat the two alike, so they share one numbering, in which
+// the rows come first.
+pub type Line = Int where 0 <= it < line_count
+
+pub data Square { row: Index, column: Index }
+pub data Lattice { rows: Side, columns: Side }
+
+pub fn is_row(line: Line) -> Bool { line < max_side }
+
+pub fn Square.row_line(self) -> Line { @row }
+pub fn Square.column_line(self) -> Line { max_side + @column }
+
+pub fn Square.is_in(self, line: Line) -> Bool { @row_line() == line or @column_line() == line }
+
+// The line that crosses the given one at this square.
+pub fn Square.across(self, line: Line) -> Line {
+  if is_row(line) { @column_line() } else { @row_line() }
+}
+
+pub fn Lattice.has(self, square: Square) -> Bool { square.row < @rows and square.column < @columns }
+
+// Every square, in reading order.
+pub fn Lattice.squares(self) -> List<Square> {
+  claim every square: Square { result.has(square) == @has(square) }
+
+  var squares = List<Square>()
+  for row in 0..@rows {
+    for column in 0..@columns { squares.push(Square { row, column }) }
+  }
+
+  squares
+}
+
+pub fn Lattice.lines(self) -> List<Line> {
+  var lines = List<Line>()
+  for row in 0..@rows { lines.push(row) }
+  for column in 0..@columns { lines.push(max_side + column) }
+  lines
+}
+
+// Rows have numbers and columns have letters, as on a map.
+pub fn label(line: Line) -> Text {
+  if is_row(line) { "{line + 1}" } else { "{Char(u8('A' + line - max_side))}" }
+}
+
+pub fn line_name(line: Line) -> Text {
+  if is_row(line) { "row {label(line)}" } else { "column {label(line)}" }
+}
+
+pub fn Square.name(self) -> Text { label(@column_line()) + label(@row_line()) }
+
+expect Square { row: 2, column: 1 }.name() == "B3"
+expect Lattice { rows: 2, columns: 1 }.lines().map(line_name) == ["row 1", "row 2", "column A"]

@@ -1,0 +1,103 @@
+// What it means for a square to be stiff. A brace locks its row to its column, and a square is
+// stiff exactly when a chain of braces connects its row and its column.
+//
+// Nothing here runs. The claims of the other files are written in these terms.
+import ./lattice { Line, Square, line_count }
+
+// A chain is a walk from one line to another, which turns into the crossing line at each brace.
+pub spec fn is_chain(braces: [Square], chain: [Square], from: Line, to: Line) -> Bool {
+  last = chain.last() else return from == to
+  braces.has(last)
+    and last.is_in(to)
+    and is_chain(braces, chain[..chain.size - 1], from, last.across(to))
+}
+
+// A list in a `spec data` may be of any length, so any two walks can be joined.
+pub spec data Walk { chain: [Square] }
+
+pub spec fn is_linked(braces: [Square], from: Line, to: Line) -> Bool {
+  any walk: Walk { is_chain(braces, walk.chain, from, to) }
+}
+
+pub proof fn chain_links(braces: [Square], chain: [Square], from: Line, to: Line) {
+  claim if is_chain(braces, chain, from, to) { is_linked(braces, from, to) }
+
+  prove Walk { chain }.chain == chain
+}
+
+pub spec fn is_stiff(braces: [Square], square: Square) -> Bool {
+  is_linked(braces, square.row_line(), square.column_line())
+}
+
+// Each line has a label, and no brace has one label for its row and another for its column.
+pub spec fn keeps_together(labels: [Int], braces: [Square]) -> Bool {
+  labels.size == line_count
+    and every brace in braces { labels[brace.row_line()] == labels[brace.column_line()] }
+}
+
+proof fn chain_stays_in_group(
+  labels: [Int],
+  braces: [Square],
+  chain: [Square],
+  from: Line,
+  to: Line,
+) {
+  require keeps_together(labels, braces) and is_chain(braces, chain, from, to)
+  claim labels[from] == labels[to]
+
+  if chain.last() is some(last) {
+    chain_stays_in_group(labels, braces, chain[..chain.size - 1], from, last.across(to))
+  }
+}
+
+pub proof fn links_stay_in_group(labels: [Int], braces: [Square], from: Line, to: Line) {
+  require keeps_together(labels, braces)
+  claim if is_linked(braces, from, to) { labels[from] == labels[to] }
+
+  prove every walk: Walk {
+    if is_chain(braces, walk.chain, from, to) { labels[from] == labels[to] }
+  } by {
+    chain_stays_in_group(labels, braces, walk.chain, from, to)
+  }
+}
+
+proof fn chains_join(
+  braces: [Square],
+  first: [Square],
+  second: [Square],
+  a: Line,
+  b: Line,
+  c: Line,
+) {
+  require is_chain(braces, first, a, b) and is_chain(braces, second, b, c)
+  claim is_chain(braces, first + second, a, c)
+
+  if second.last() is some(last) {
+    chains_join(braces, first, second[..second.size - 1], a, b, last.across(c))
+  }
+}
+
+pub proof fn links_join(braces: [Square], a: Line, b: Line, c: Line) {
+  require is_linked(braces, a, b) and is_linked(braces, b, c)
+  claim is_linked(braces, a, c)
+
+  prove every first: Walk {
+    every second: Walk {
+      if is_chain(braces, first.chain, a, b) and is_chain(braces, second.chain, b, c) {
+        is_linked(braces, a, c)
+      }
+    }
+  } by {
+    chains_join(braces, first.chain, second.chain, a, b, c)
+    chain_links(braces, first.chain + second.chain, a, c)
+  }
+}
+
+pub proof fn brace_links(braces: [Square], brace: Square) {
+  require braces.has(brace)
+  claim is_linked(braces, brace.row_line(), brace.column_line())
+  claim is_linked(braces, brace.column_line(), brace.row_line())
+
+  chain_links(braces, [brace], brace.row_line(), brace.column_line())
+  chain_links(braces, [brace], brace.column_line(), brace.row_line())
+}
