@@ -25,6 +25,25 @@ pub fn Square.across(self, line: Line) -> Line {
   if is_row(line) { @column_line() } else { @row_line() }
 }
 
+// The squares along a line, as far as the largest bridge goes.
+pub fn squares_in(line: Line) -> List<Square> {
+  claim every square: Square { result.has(square) == square.is_in(line) }
+
+  if is_row(line) {
+    List.filled_by(max_side, column => Square { row: line, column })
+  } else {
+    List.filled_by(max_side, row => Square { row, column: line - max_side })
+  }
+}
+
+pub fn count_in(squares: [Square], line: Line) -> Int {
+  squares_in(line).count(square => squares.has(square))
+}
+
+pub fn all_but(squares: [Square], left_out: Square) -> List<Square> {
+  squares.filter(square => square != left_out)
+}
+
 pub fn Lattice.has(self, square: Square) -> Bool { square.row < @rows and square.column < @columns }
 
 // Every square, in reading order.

@@ -1,0 +1,92 @@
+// What the player is told, and what it takes to solve it.
+import ./groups { Groups }
+import ./lattice { Lattice, Line, Square, all_but, count_in, is_row, max_side }
+import ./links { is_stiff }
+
+pub data Count { key line: Line, braces: Int }
+
+// A line may have no count. A mark fills its square, so a marked square never has a brace.
+pub data Clues { lattice: Lattice, counts: List<Count>, stiff: List<Square>, floppy: List<Square> }
+
+pub fn Clues.has_room_at(self, square: Square) -> Bool {
+  @lattice.has(square) and not @stiff.has(square) and not @floppy.has(square)
+}
+
+pub fn Clues.count_for(self, line: Line) -> Int? {
+  @counts.first_where(count => count.line == line)?.braces
+}
+
+// A brace is redundant if its square would be stiff without it.
+pub spec fn is_redundant(braces: [Square], brace: Square) -> Bool {
+  is_stiff(braces.filter(other => other != brace), brace)
+}
+
+// The rules of the puzzle.
+pub spec fn solves(braces: [Square], clues: Clues) -> Bool {
+  (every brace in braces { clues.has_room_at(brace) and not is_redundant(braces, brace) })
+    and (every count in clues.counts { count_in(braces, count.line) == count.braces })
+    and (every square in clues.stiff { is_stiff(braces, square) })
+    and (every square in clues.floppy { not is_stiff(braces, square) })
+}
+
+// All the ways in which some braces fall short of the rules.
+pub data Faults {
+  misplaced: List<Square>,
+  redundant: List<Square>,
+  missed_counts: List<Count>,
+  // Squares that are marked stiff, but fold.
+  folding: List<Square>,
+  // Squares that are marked floppy, but are held.
+  seized: List<Square>,
+}
+
+pub fn Faults.is_empty(self) -> Bool {
+  @misplaced.is_empty()
+    and @redundant.is_empty()
+    and @missed_counts.is_empty()
+    and @folding.is_empty()
+    and @seized.is_empty()
+}
+
+pub fn Clues.faults(self, braces: [Square]) -> Faults {
+  claim result.is_empty() == solves(braces, self)
+  claim every square: Square {
+    result.redundant.has(square) == (braces.has(square) and is_redundant(braces, square))
+  }
+
+  claim every square: Square {
+    result.folding.has(square) == (@stiff.has(square) and not is_stiff(braces, square))
+  }
+
+  claim every square: Square {
+    result.seized.has(square) == (@floppy.has(square) and is_stiff(braces, square))
+  }
+
+  groups = Groups(braces)
+  Faults {
+    misplaced: braces.filter(brace => not @has_room_at(brace)),
+    redundant: braces.filter(brace => Groups(all_but(braces, brace)).holds(brace)),
+    missed_counts: @counts.filter(count => count_in(braces, count.line) != count.braces),
+    folding: @stiff.filter(square => not groups.holds(square)),
+    seized: @floppy.filter(square => groups.holds(square)),
+  }
+}
+
+// Reads clues from a picture. Its first line has the columns' counts, and each later line has a
+// row's count and then its squares. `#` is a stiff mark, `~` is a floppy one, and `.` is no clue.
+pub fn Clues.from_picture(picture: Str) -> Clues {
+  lines = picture.lines().map(line => line.words().list())
+  lattice = Lattice { rows: lines.size - 1, columns: lines[0].size }
+  var counts = List<Count>()
+  for line in lattice.lines() {
+    word = if is_row(line) { lines[line + 1][0] } else { lines[0][line - max_side] }
+    if word.to_int() is some(braces) { counts.push(Count { line, braces }) }
+  }
+
+  Clues {
+    lattice,
+    counts,
+    stiff: lattice.squares().filter(square => lines[square.row + 1][square.column + 1] == "#"),
+    floppy: lattice.squares().filter(square => lines[square.row + 1][square.column + 1] == "~"),
+  }
+}
