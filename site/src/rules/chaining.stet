@@ -1,0 +1,64 @@
+// The steps that follow from chains of braces.
+import ./clues { Clues, is_redundant }
+import ./groups { Groups, links_carry_over }
+import ./knowledge { Knowledge, Step, is_forced, is_possible }
+import ./lattice { Square, all_but }
+import ./links { is_stiff }
+
+// A square that's stiff already can't have a brace.
+pub fn find_redundant(clues: Clues, known: Knowledge) -> Step? {
+  claim if result is some(step) { is_forced(step, clues, known) }
+
+  groups = Groups(known.braces)
+  square = try known.open.first_where(square => groups.holds(square))
+  prove every answer: List<Square> {
+    if is_possible(answer, clues, known) { is_redundant(answer, square) }
+  } by {
+    links_carry_over(known.braces, answer.filter(other => other != square), square)
+  }
+
+  Step { reason: :redundant, squares: [square] }
+}
+
+// A square can't have a brace that would hold a floppy mark. The `links` are squares that have to
+// end up stiff, and so lock their rows to their columns just as braces do.
+pub fn find_seizure(clues: Clues, known: Knowledge, links: [Square]) -> Step? {
+  proved require every link in links { known.braces.has(link) or clues.stiff.has(link) }
+  claim if result is some(step) { is_forced(step, clues, known) }
+
+  for square in known.open {
+    supposed = links + [square]
+    groups = Groups(supposed)
+    mark = clues.floppy.first_where(mark => groups.holds(mark)) else continue
+    prove every answer: List<Square> {
+      if is_possible(answer, clues, known) and answer.has(square) { is_stiff(answer, mark) }
+    } by {
+      links_carry_over(supposed, answer, mark)
+    }
+
+    return Step { reason: :would_seize(mark), squares: [square] }
+  }
+
+  none
+}
+
+// A square has to have a brace if a stiff mark couldn't be held without it.
+pub fn find_only_way(clues: Clues, known: Knowledge) -> Step? {
+  claim if result is some(step) { is_forced(step, clues, known) }
+
+  candidates = known.braces + known.open
+  for square in known.open {
+    others = all_but(candidates, square)
+    groups = Groups(others)
+    mark = clues.stiff.first_where(mark => not groups.holds(mark)) else continue
+    prove every answer: List<Square> {
+      if is_possible(answer, clues, known) and not answer.has(square) { not is_stiff(answer, mark) }
+    } by {
+      links_carry_over(answer, others, mark)
+    }
+
+    return Step { reason: :only_way(mark), squares: [square] }
+  }
+
+  none
+}

@@ -1,0 +1,71 @@
+// The steps that follow from one line's count.
+import ./clues { Clues, Count }
+import ./knowledge { Knowledge, Step, is_forced, is_possible }
+import ./lattice { Line, Square, count_in, squares_in }
+
+pub fn find_full_line(clues: Clues, known: Knowledge) -> Step? {
+  claim if result is some(step) { is_forced(step, clues, known) }
+
+  for count in clues.counts {
+    squares = known.open.filter(square => square.is_in(count.line))
+    if not squares.is_empty() and count_in(known.braces, count.line) == count.braces {
+      prove every answer: List<Square> {
+        if is_possible(answer, clues, known) {
+          every square in squares { not answer.has(square) }
+        }
+      } by {
+        same_count_same_squares(known.braces, answer, count.line)
+      }
+
+      return Step { reason: :line_full(count.line), squares }
+    }
+  }
+
+  none
+}
+
+pub fn find_short_line(clues: Clues, known: Knowledge) -> Step? {
+  claim if result is some(step) { is_forced(step, clues, known) }
+
+  candidates = known.braces + known.open
+  for count in clues.counts {
+    squares = known.open.filter(square => square.is_in(count.line))
+    if not squares.is_empty() and count_in(candidates, count.line) == count.braces {
+      prove every answer: List<Square> {
+        if is_possible(answer, clues, known) {
+          every square in squares { answer.has(square) }
+        }
+      } by {
+        same_count_same_squares(answer, candidates, count.line)
+      }
+
+      return Step { reason: :line_short(count.line), squares }
+    }
+  }
+
+  none
+}
+
+// If a part has as many squares in a line as the whole does, then they're the same squares.
+pub proof fn same_count_same_squares(part: [Square], whole: [Square], line: Line) {
+  require every square in part { whole.has(square) }
+  require count_in(part, line) == count_in(whole, line)
+  claim every square in whole {
+    if square.is_in(line) { part.has(square) }
+  }
+
+  part_counts_less(part, whole, squares_in(line))
+}
+
+proof fn part_counts_less(part: [Square], whole: [Square], along: [Square]) {
+  require every square in part { whole.has(square) }
+
+  spec in_part = along.count(square => part.has(square))
+  spec in_whole = along.count(square => whole.has(square))
+  claim in_part <= in_whole
+  claim if in_part == in_whole {
+    every square in along { whole.has(square) == part.has(square) }
+  }
+
+  if along.size > 0 { part_counts_less(part, whole, along[1..]) }
+}

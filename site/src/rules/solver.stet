@@ -1,0 +1,65 @@
+// Solves a puzzle as a person would, by one forced step after another and without guessing.
+import ./chaining { find_only_way, find_redundant, find_seizure }
+import ./clues { Clues, solves }
+import ./counting { find_full_line, find_short_line }
+import ./knowledge { Knowledge, Step, is_forced, is_possible }
+import ./lattice { Square }
+
+// The kinds of reasoning, from the easiest to see to the hardest.
+pub type Tactic = full_line | short_line | redundant | seizure | only_way | seizure_by_marks
+
+pub fn Tactic.find(self, clues: Clues, known: Knowledge) -> Step? {
+  claim if result is some(step) { is_forced(step, clues, known) }
+
+  match self {
+    :full_line => find_full_line(clues, known)
+    :short_line => find_short_line(clues, known)
+    :redundant => find_redundant(clues, known)
+    :seizure => find_seizure(clues, known, known.braces)
+    :only_way => find_only_way(clues, known)
+    :seizure_by_marks => find_seizure(clues, known, known.braces + clues.stiff)
+  }
+}
+
+// Returns a step by the first of the tactics that finds one.
+pub fn next_step(clues: Clues, known: Knowledge, tactics: [Tactic]) -> Step? {
+  claim if result is some(step) { is_forced(step, clues, known) }
+
+  for tactic in tactics {
+    if tactic.find(clues, known) is some(step) { return step }
+  }
+
+  none
+}
+
+// A puzzle's clues have exactly one answer.
+pub type Puzzle {
+  pub readonly clues: Clues,
+  pub readonly answer: List<Square>,
+  pub readonly steps: List<Step>,
+}
+  claim solves(@answer, @clues)
+  claim every other: List<Square> {
+    if solves(other, @clues) {
+      every square: Square { other.has(square) == @answer.has(square) }
+    }
+  }
+
+// This is the only way to make a Puzzle. It's none unless these tactics decide every square.
+pub fn Puzzle.solve(clues: Clues, tactics: [Tactic]) -> Puzzle? {
+  claim if result is some(puzzle) { puzzle.clues == clues }
+
+  var known = Knowledge(clues), steps = List<Step>()
+  while not known.open.is_empty() {
+    invariant every answer: List<Square> {
+      if solves(answer, clues) { is_possible(answer, clues, known) }
+    }
+
+    step = try next_step(clues, known, tactics)
+    known.learn(step)
+    steps.push(step)
+  }
+
+  if not clues.faults(known.braces).is_empty() { return none }
+  Puzzle { clues, answer: known.braces, steps }
+}
