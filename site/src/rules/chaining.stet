@@ -1,5 +1,6 @@
 // The steps that follow from chains of braces.
 import ./clues { Clues, is_redundant }
+import ./counting { room_after }
 import ./groups { Groups, links_carry_over }
 import ./knowledge { Knowledge, Step, is_forced, is_possible }
 import ./lattice { Square, all_but }
@@ -58,6 +59,26 @@ pub fn find_only_way(clues: Clues, known: Knowledge) -> Step? {
     }
 
     return Step { reason: :only_way(mark), squares: [square] }
+  }
+
+  none
+}
+
+// A square can't have a brace that would leave a stiff mark with no room for its chain.
+pub fn find_dead_end(clues: Clues, known: Knowledge) -> Step? {
+  claim if result is some(step) { is_forced(step, clues, known) }
+
+  for square in known.open {
+    room = room_after(clues, known, square)
+    groups = Groups(room)
+    mark = clues.stiff.first_where(mark => not groups.holds(mark)) else continue
+    prove every answer: List<Square> {
+      if is_possible(answer, clues, known) and answer.has(square) { not is_stiff(answer, mark) }
+    } by {
+      links_carry_over(answer, room, mark)
+    }
+
+    return Step { reason: :dead_end(mark), squares: [square] }
   }
 
   none

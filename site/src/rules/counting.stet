@@ -1,5 +1,5 @@
 // The steps that follow from one line's count.
-import ./clues { Clues, Count }
+import ./clues { Clues, solves }
 import ./knowledge { Knowledge, Step, is_forced, is_possible }
 import ./lattice { Line, Square, count_in, squares_in }
 
@@ -46,8 +46,39 @@ pub fn find_short_line(clues: Clues, known: Knowledge) -> Step? {
   none
 }
 
+// The squares that could still end up with braces if this one had one. That leaves out the rest of
+// its row and its column, if it would fill them.
+pub fn room_after(clues: Clues, known: Knowledge, square: Square) -> List<Square> {
+  claim every answer: List<Square> {
+    if is_possible(answer, clues, known) and answer.has(square) {
+      every brace in answer { result.has(brace) }
+    }
+  }
+
+  braces = known.braces + [square]
+  (row, column) = (square.row_line(), square.column_line())
+  (fills_row, fills_column) = (is_full(clues, braces, row), is_full(clues, braces, column))
+  braces + known.open.filter(
+    open => not (fills_row and open.is_in(row)) and not (fills_column and open.is_in(column))
+  )
+}
+
+pub fn is_full(clues: Clues, braces: [Square], line: Line) -> Bool {
+  claim every answer: List<Square> {
+    if result and solves(answer, clues) and (every brace in braces { answer.has(brace) }) {
+      every brace in answer {
+        if brace.is_in(line) { braces.has(brace) }
+      }
+    }
+  } by {
+    same_count_same_squares(braces, answer, line)
+  }
+
+  clues.count_for(line) == count_in(braces, line)
+}
+
 // If a part has as many squares in a line as the whole does, then they're the same squares.
-pub proof fn same_count_same_squares(part: [Square], whole: [Square], line: Line) {
+proof fn same_count_same_squares(part: [Square], whole: [Square], line: Line) {
   require every square in part { whole.has(square) }
   require count_in(part, line) == count_in(whole, line)
   claim every square in whole {

@@ -18,6 +18,8 @@ pub type Reason =
   | would_seize(Square)
   // Every chain that could hold this stiff square goes through here.
   | only_way(Square)
+  // A brace would use up its row's or its column's count, and so cut off this stiff square.
+  | dead_end(Square)
 
 pub data Step { reason: Reason, squares: List<Square> }
 

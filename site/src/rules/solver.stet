@@ -1,12 +1,19 @@
 // Solves a puzzle as a person would, by one forced step after another and without guessing.
-import ./chaining { find_only_way, find_redundant, find_seizure }
+import ./chaining { find_dead_end, find_only_way, find_redundant, find_seizure }
 import ./clues { Clues, solves }
 import ./counting { find_full_line, find_short_line }
 import ./knowledge { Knowledge, Step, is_forced, is_possible }
 import ./lattice { Square }
 
 // The kinds of reasoning, from the easiest to see to the hardest.
-pub type Tactic = full_line | short_line | redundant | seizure | only_way | seizure_by_marks
+pub type Tactic =
+  | full_line
+  | short_line
+  | redundant
+  | seizure
+  | only_way
+  | seizure_by_marks
+  | dead_end
 
 pub fn Tactic.find(self, clues: Clues, known: Knowledge) -> Step? {
   claim if result is some(step) { is_forced(step, clues, known) }
@@ -18,6 +25,7 @@ pub fn Tactic.find(self, clues: Clues, known: Knowledge) -> Step? {
     :seizure => find_seizure(clues, known, known.braces)
     :only_way => find_only_way(clues, known)
     :seizure_by_marks => find_seizure(clues, known, known.braces + clues.stiff)
+    :dead_end => find_dead_end(clues, known)
   }
 }
 

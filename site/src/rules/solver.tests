@@ -8,6 +8,7 @@ fn describe(step: Step) -> Text {
     :redundant => "redundant"
     :would_seize(mark) => "would seize {mark.name()}"
     :only_way(mark) => "only way to hold {mark.name()}"
+    :dead_end(mark) => "would cut off {mark.name()}"
   }
 
   "{names(step.squares)}: {why}"
@@ -42,6 +43,12 @@ test "a stiff mark links its row and column before its chain is known" {
   known.learn(Step { reason: :line_short(0), squares: [Square { row: 0, column: 2 }] })
   expect Tactic.seizure.find(clues, known) is none
   expect Tactic.seizure_by_marks.find(clues, known).map(describe) == "A2: would seize C2"
+}
+
+test "a brace can't use up the counts that a stiff mark's chain needs" {
+  clues = Clues.from_picture(". . 1\n1 # . .\n. . . .")
+  step = Tactic.dead_end.find(clues, Knowledge(clues))
+  expect step.map(describe) == "C1: would cut off A1"
 }
 
 test "clues with two answers, or with none, make no puzzle" {
