@@ -1,6 +1,6 @@
 // Finds the chain that links two lines, so that it can be shown.
 import ./lattice { Line, Square, line_count }
-import ./links { chain_links, is_chain, is_linked, links_stay_in_group }
+import ./links { chain_links, is_chain, is_linked, is_stiff, links_stay_in_group }
 
 // Returns a shortest chain, with its braces in order.
 pub fn find_chain(braces: [Square], from: Line, to: Line) -> List<Square>? {
@@ -26,6 +26,13 @@ pub fn find_chain(braces: [Square], from: Line, to: Line) -> List<Square>? {
 
     routes[brace.across(near)] = routes[near] + [brace]
   }
+}
+
+// The chain that makes a square stiff, from its row to its column.
+pub fn chain_holding(braces: [Square], square: Square) -> List<Square>? {
+  claim (result is not none) == is_stiff(braces, square)
+
+  find_chain(braces, square.row_line(), square.column_line())
 }
 
 // The first of the reached lines that has a brace which leads somewhere new, and that brace.

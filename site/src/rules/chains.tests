@@ -1,8 +1,7 @@
 import ./helpers { names, squares }
 
 fn chain_for(name: Str, braces: Str) -> Text? {
-  square = squares(name)[0]
-  find_chain(squares(braces), square.row_line(), square.column_line()).map(chain => names(chain))
+  chain_holding(squares(braces), squares(name)[0]).map(chain => names(chain))
 }
 
 test "a chain runs from the square's row to its column, and leaves out side branches" {
