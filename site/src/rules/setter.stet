@@ -27,7 +27,8 @@ pub fn set_puzzle(recipe: Recipe, seed: Int) -> Puzzle {
     puzzles.push(pare_down(all_clues(recipe.lattice, answer), recipe, edit rng))
   }
 
-  puzzles.max_by(interest) else panic("there were no drafts")
+  puzzles.max_by(puzzle => (has_both_marks(puzzle.clues), interest(puzzle)))
+    else panic("there were no drafts")
 }
 
 // Deals the lines into teams, and braces each team into one group.
@@ -93,6 +94,10 @@ fn without(clues: Clues, clue: Clue) -> Clues {
   }
 
   fewer
+}
+
+fn has_both_marks(clues: Clues) -> Bool {
+  not clues.stiff.is_empty() and not clues.floppy.is_empty()
 }
 
 // A good puzzle has few marks, uses each kind of reasoning about chains, and has a stiff mark that
