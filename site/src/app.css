@@ -1,0 +1,34 @@
+.page {
+  display: grid;
+  grid-template: auto minmax(0, 1fr) / minmax(0, 1fr);
+  gap: 0.8rem;
+  max-width: 92rem;
+  height: 100dvh;
+  min-height: 36rem;
+  margin: auto;
+  padding: 0.8rem 1.25rem 1.25rem;
+  outline: none;
+}
+
+.masthead { display: flex; flex-wrap: wrap; align-items: center; gap: 0.25rem 1.5rem }
+h1 { margin: 0 auto 0 0; font-size: 1.7rem }
+
+main { display: grid; grid-template: minmax(0, 1fr) / minmax(0, 1fr) 23rem; gap: 1.25rem }
+
+.board {
+  display: flex;
+  flex-direction: column;
+  overflow: hidden;
+  border: 1px solid var(--border);
+  border-radius: 1rem;
+  background: var(--card);
+}
+
+.stage { flex: 1; min-height: 0; background: linear-gradient(var(--sky-high), var(--sky-low)) }
+
+@media (max-width: 56rem) {
+  .page { height: auto; gap: 0.5rem; padding: 0.5rem 0.5rem 1.5rem }
+  h1 { font-size: 1.25rem }
+  main { grid-template: none / minmax(0, 1fr); gap: 0.75rem }
+  .stage { flex: none; height: min(88vw, 62dvh); min-height: 17rem }
+}

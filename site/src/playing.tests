@@ -1,0 +1,26 @@
+// Steps and questions that the page tests share.
+import test_tabs { BrowserTab, css, open_tab }
+
+pub fn open_bridge(name: Str) -> BrowserTab { open_tab("/?bridge={name}") }
+
+pub fn square(name: Str) -> Text { css("[data-square={name}]") }
+
+// Clicks each square of a list such as "A1 C2".
+pub fn click_squares(tab: BrowserTab, names: Str) {
+  for name in names.words() { tab.click(square(name)) }
+}
+
+// Names the squares that match a selector, which goes on from the square's own element.
+pub fn squares_with(tab: BrowserTab, selector: Str) -> Text {
+  var names = List<Text>()
+  for row in 1..=6 {
+    for column in "ABCDEFG".chars {
+      if tab.count(css("[data-square={column}{row}]{selector}")) > 0 { names.push("{column}{row}") }
+    }
+  }
+
+  names.join(" ")
+}
+
+pub fn braces(tab: BrowserTab) -> Text { squares_with(tab, " .brace") }
+pub fn crosses(tab: BrowserTab) -> Text { squares_with(tab, " .cross:not(.faint)") }

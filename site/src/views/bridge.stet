@@ -1,0 +1,51 @@
+// The bridge: its squares, the ants that it's made of, and the counts and names round its edge.
+import ../game
+import ../rules/clues { Count }
+import ../rules/lattice { Square, count_in, line_name }
+import ../shapes/pose { Point, Pose, span }
+import ./chip { Chip }
+import ./square { SquareButton }
+
+pub view Bridge() {
+  var tab_stop = Square { row: 0, column: 0 }
+  live lattice = game.clues.lattice
+  live pose = Pose(@lattice)
+  live width = span * (F64(max(@lattice.columns, 4)) + 1.6)
+  live height = span * (F64(max(@lattice.rows, 3)) + 1.9)
+
+  <svg
+    class="bridge"
+    viewBox="{-@width / 2.0 - 8.0} {-@height / 2.0} {@width} {@height}"
+    role="group"
+    aria-label="The bridge"
+  >
+    for square in @lattice.squares() key square.name() {
+      <SquareButton square={square} transform={@pose.onto_square(square)} tab_stop={edit @tab_stop}/>
+    }
+    <g class="struts" aria-hidden="true">
+      for i, strut in @pose.struts() key i { <use href="#ant" transform="{strut} scale(1 0.72)"/> }
+    </g>
+    for count in game.clues.counts { <CountBadge count={count} at={@pose.before(count.line, 0.52)}/> }
+    <g aria-hidden="true">
+      for line in @lattice.lines() {
+        <g transform="translate({@pose.beyond(line, 0.44).pair()})"><Chip line={line}/></g>
+      }
+    </g>
+  </svg>
+}
+
+view CountBadge(count: Count, at: Point) {
+  live placed = count_in(game.sketch.braces, count.line)
+
+  <g
+    class="count"
+    class.met={@placed == count.braces}
+    class.over={@placed > count.braces}
+    transform="translate({at.pair()})"
+    role="img"
+    aria-label="{line_name(count.line)} has {@placed} of {count.braces.with_noun("brace", "braces")}"
+  >
+    <circle r="26"/>
+    <text>"{count.braces}"</text>
+  </g>
+}

@@ -1,0 +1,13 @@
+.square { cursor: pointer; outline: none; -webkit-tap-highlight-color: transparent }
+.square.marked { cursor: help }
+
+.pane { fill: var(--pane); transition: fill 300ms }
+.stiff .pane { fill: color-mix(in oklab, var(--group) 42%, var(--pane)) }
+
+.ring { fill: transparent; stroke-width: 4; pointer-events: none }
+.at-fault .ring { fill: color-mix(in oklab, var(--fault) 22%, transparent); stroke: var(--fault) }
+.square:focus-visible .ring { stroke: var(--foreground) }
+
+@media (hover: hover) {
+  .square:hover .ring { fill: light-dark(#0001, #fff2) }
+}

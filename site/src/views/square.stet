@@ -1,0 +1,71 @@
+// One square of the bridge, with whatever is in it.
+import ../game
+import ../rules/lattice { Square }
+import ../rules/sketch { is_spent }
+import ./figures { Acorn, Brace, Cross, Dewdrop }
+
+// Moves the focus, unless that would take it off the bridge.
+fn step_from(square: Square, down: Int, across: Int) {
+  (row, column) = (square.row + down, square.column + across)
+  if 0 <= row < game.clues.lattice.rows and 0 <= column < game.clues.lattice.columns {
+    Window.focus("square-{row}-{column}")
+  }
+}
+
+fn press_key(square: Square, event: KeyEvent) {
+  if event.ctrl or event.meta or event.alt { return }
+  match event.key {
+    "ArrowUp" => step_from(square, -1, 0)
+    "ArrowDown" => step_from(square, 1, 0)
+    "ArrowLeft" => step_from(square, 0, -1)
+    "ArrowRight" => step_from(square, 0, 1)
+    "Enter" | " " => if not event.repeat { game.toggle(square, game.tool) }
+    "x" | "X" => if not event.repeat { game.toggle(square, :cross) }
+    else => return
+  }
+
+  event.prevent_default()
+}
+
+// The Tab key stops at just one square, and the arrow keys go on from there.
+pub view SquareButton(square: Square, transform: Str, edit tab_stop: Square) {
+  live piece = game.sketch.piece_at(square)
+  live is_stiff = game.groups.holds(square)
+  live has_acorn = game.clues.stiff.has(square)
+  live has_dewdrop = game.clues.floppy.has(square)
+  live is_at_fault = game.faults.redundant.has(square) or game.faults.seized.has(square)
+  live content = match @piece {
+    some(:brace) => "bracing ant"
+    some(:cross) => "crossed off"
+    none if @has_acorn => "acorn"
+    none if @has_dewdrop => "dewdrop"
+    none => "empty"
+  }
+
+  <g
+    id="square-{square.row}-{square.column}"
+    class="square group-{game.groups.labels[square.row_line()]}"
+    class.stiff={@is_stiff}
+    class.marked={@has_acorn or @has_dewdrop}
+    class.at-fault={@is_at_fault}
+    data-square={square.name()}
+    transform={transform}
+    role="button"
+    aria-label="{square.name()}, {@content}, {if @is_stiff { "stiff" } else { "floppy" }}"
+    tabindex={if @tab_stop == square { 0 } else { -1 }}
+    on.focus={@tab_stop = square}
+    on.keydown={press_key(square, event)}
+    on.click={game.toggle(square, game.tool)}
+    on.contextmenu.prevent={game.toggle(square, :cross)}
+  >
+    <rect class="pane" x="-50" y="-50" width="100" height="100"/>
+    <rect class="ring" x="-37" y="-37" width="74" height="74" rx="16"/>
+    match @piece {
+      some(:brace) => <Brace/>
+      some(:cross) => <Cross/>
+      none if @has_acorn => <Acorn/>
+      none if @has_dewdrop => <Dewdrop/>
+      none => if is_spent(game.clues, game.sketch.braces, square) { <Cross is_faint={true}/> }
+    }
+  </g>
+}

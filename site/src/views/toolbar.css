@@ -1,0 +1,3 @@
+.toolbar { display: flex; flex-wrap: wrap; align-items: center; gap: 0.5rem; padding: 0.7rem 0.9rem }
+.toolbar button { min-height: 2.5rem }
+.segmented svg { width: 1.4rem; height: 1.4rem }
