@@ -2,16 +2,18 @@
 import ../game
 import ../rules/clues { Count }
 import ../rules/lattice { Square, count_in, line_name }
-import ../shapes/pose { Point, Pose, span }
+import ../shaking
+import ../shapes/pose { Point, span }
 import ./chip { Chip }
+import ./scenery { Backdrop, Trees }
 import ./square { SquareButton }
 
 pub view Bridge() {
   var tab_stop = Square { row: 0, column: 0 }
   live lattice = game.clues.lattice
-  live pose = Pose(@lattice)
+  live pose = shaking.pose
   live width = span * (F64(max(@lattice.columns, 4)) + 1.6)
-  live height = span * (F64(max(@lattice.rows, 3)) + 1.9)
+  live height = span * (F64(max(@lattice.rows, 3)) + 2.1)
 
   <svg
     class="bridge"
@@ -19,6 +21,8 @@ pub view Bridge() {
     role="group"
     aria-label="The bridge"
   >
+    <Backdrop width={span * F64(@lattice.columns)} height={span * F64(@lattice.rows)}/>
+    <Trees pose={@pose}/>
     for square in @lattice.squares() key square.name() {
       <SquareButton square={square} transform={@pose.onto_square(square)} tab_stop={edit @tab_stop}/>
     }

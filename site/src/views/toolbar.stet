@@ -1,5 +1,7 @@
 // The buttons under the bridge.
+import icons { Icon }
 import ../game
+import ../shaking
 import ./figures { Brace, Cross }
 
 pub view Toolbar() {
@@ -14,5 +16,6 @@ pub view Toolbar() {
         "Cross"
       </button>
     </div>
+    <button class="primary" on.click={shaking.shake()}><Icon name={icons.wind}/>"Shake"</button>
   </div>
 }

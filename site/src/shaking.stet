@@ -1,0 +1,38 @@
+// The shake, as it plays out.
+import ./game
+import ./shapes/pose { Pose }
+import ./shapes/sway { peak_seconds, shake_seconds, swayed }
+
+// How far into a shake the bridge is.
+var seconds: F64? = none
+
+pub live pose = match @seconds {
+  some(seconds) => swayed(game.clues.lattice, game.groups, seconds)
+  none => Pose(game.clues.lattice)
+}
+
+pub action shake() {
+  skip if running
+
+  if Window.matches_media("(prefers-reduced-motion: reduce)") {
+    // One still picture of the folded bridge stands in for the swaying.
+    @seconds = peak_seconds
+    await sleep(3s)
+  } else {
+    start = await Window.next_frame()
+    loop {
+      elapsed = (await Window.next_frame() - start) / 1000.0
+      if elapsed >= shake_seconds { break }
+      @seconds = elapsed
+    }
+  }
+
+  @seconds = none
+}
+
+task settle_on_another_bridge {
+  restart on game.crossing
+
+  shake.stop()
+  @seconds = none
+}

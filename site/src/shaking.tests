@@ -1,0 +1,47 @@
+import test_tabs { BrowserTab, open_blank_tab, wait }
+import ./playing { click_squares, open_bridge, square }
+
+with test_tabs
+
+// Names the squares of a list that aren't drawn with right angles just now.
+fn folded(tab: BrowserTab, names: Str) -> Text {
+  names.words().list().filter(name => skew(tab, name) > 0.01).join(" ")
+}
+
+// The cosine of a square's corner, from its "matrix(a,b,c,d,x,y)".
+fn skew(tab: BrowserTab, name: Str) -> F64 {
+  transform = tab.attribute(square(name), "transform") else panic("the square has no transform")
+  numbers = transform[7..].split(',').list().filter_map(word => word.to_float())
+  (numbers[0] * numbers[2] + numbers[1] * numbers[3]).abs()
+}
+
+test "a shake folds just the squares that no chain holds, and then settles" {
+  tab = open_bridge("lesson-3")
+  click_squares(tab, "A1 C1 A3")
+  tab.click("Shake")
+  wait(1800ms)
+  expect folded(tab, "A1 B1 C1 A2 C2 A3 B3 C3") == "B1 A2 C2 B3"
+  wait(2s)
+  expect folded(tab, "A1 B1 C1 A2 B2 C2 A3 B3 C3") == ""
+}
+
+test "an ant that's placed during a shake stiffens its square" {
+  tab = open_bridge("lesson-3")
+  tab.click("Shake")
+  wait(1800ms)
+  expect folded(tab, "A1 C3") == "A1 C3"
+  tab.press_in(square("A1"), "enter")
+  expect folded(tab, "A1 C3") == "C3"
+}
+
+test "someone who asks for less motion gets one still picture" {
+  tab = open_blank_tab()
+  tab.set_reduced_motion(true)
+  tab.visit("/")
+  tab.click("Shake")
+  at_first = skew(tab, "A1")
+  wait(1s)
+  expect at_first > 0.01 and skew(tab, "A1") == at_first
+  wait(3s)
+  expect folded(tab, "A1") == ""
+}

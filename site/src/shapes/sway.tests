@@ -1,0 +1,40 @@
+import ../rules/lattice { Square }
+import ./pose { Point, span }
+
+fn distance(a: Point, b: Point) -> F64 { (a.x - b.x).hypot(a.y - b.y) }
+
+// How much the square's two diagonals differ, which is 0 for a true square.
+fn skew(pose: Pose, square: Square) -> F64 {
+  (row, column) = (square.row, square.column)
+  falling = distance(pose.joint(row, column), pose.joint(row + 1, column + 1))
+  rising = distance(pose.joint(row + 1, column), pose.joint(row, column + 1))
+  (falling - rising).abs()
+}
+
+test "no ant is stretched, stiff squares stay square, and floppy ones are seen to fold" (
+  lattice: Lattice,
+  braces: List<Square>,
+) {
+  groups = Groups(braces.filter(brace => lattice.has(brace)))
+  poses = List.filled_by(37, tenth => swayed(lattice, groups, F64(tenth) / 10.0))
+  for square in lattice.squares() {
+    for pose in poses {
+      corner = pose.joint(square.row + 1, square.column + 1)
+      expect (distance(corner, pose.joint(square.row, square.column + 1)) - span).abs() < 1e-9
+      expect (distance(corner, pose.joint(square.row + 1, square.column)) - span).abs() < 1e-9
+    }
+
+    if groups.holds(square) {
+      expect poses.all(pose => skew(pose, square) < 1e-9)
+    } else {
+      expect poses.any(pose => skew(pose, square) > 8.0)
+      expect skew(swayed(lattice, groups, peak_seconds), square) > 0.5
+    }
+  }
+}
+
+test "a shake starts and ends at rest" {
+  lattice = Lattice { rows: 2, columns: 3 }
+  corner = swayed(lattice, Groups([]), each(0.0, shake_seconds)).joint(0, 0)
+  expect distance(corner, Point { x: -150.0, y: -100.0 }) < 1e-9
+}
