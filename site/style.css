@@ -4,6 +4,7 @@
 
 :root {
   --font-heading: "Iowan Old Style", "Palatino Linotype", Palatino, Georgia, serif;
+  --font-size: 0.95rem;
   --radius: 0.6rem;
 
   --sky-high: light-dark(#fdf3d3, #10202b);
@@ -12,6 +13,7 @@
   --ant: light-dark(#43291a, #e2c9a0);
   --strut: light-dark(#63432c, #b39c78);
   --brace: light-dark(#cf3f10, #ff8248);
+  --chain: light-dark(#1857d6, #7cc4ff);
   --fault: light-dark(#c8163c, #f0456b);
 }
 

@@ -24,6 +24,17 @@ main { display: grid; grid-template: minmax(0, 1fr) / minmax(0, 1fr) 23rem; gap:
   background: var(--card);
 }
 
+aside { display: flex; flex-direction: column; gap: 0.75rem; overflow-y: auto }
+
+aside > :global(section) {
+  padding: 0.9rem 1.1rem;
+  border: 1px solid var(--border);
+  border-radius: 1rem;
+  background: var(--card);
+}
+
+aside :global(h2) { margin: 0 0 0.4rem; font-size: 1.2rem }
+
 .stage { flex: 1; min-height: 0; background: linear-gradient(var(--sky-high), var(--sky-low)) }
 
 @media (max-width: 56rem) {

@@ -3,6 +3,7 @@ import site
 import ./game
 import ./views/bridge { Bridge }
 import ./views/figures { AntStencil }
+import ./views/locks { LockedGroups }
 import ./views/toolbar { Toolbar }
 
 const config = site.Config { base: "./" }
@@ -16,6 +17,7 @@ view Page() {
         <div class="stage"><Bridge key={game.crossing.name()}/></div>
         <Toolbar/>
       </section>
+      <aside><LockedGroups/></aside>
     </main>
   </div>
 }

@@ -24,3 +24,16 @@ pub fn squares_with(tab: BrowserTab, selector: Str) -> Text {
 
 pub fn braces(tab: BrowserTab) -> Text { squares_with(tab, " .brace") }
 pub fn crosses(tab: BrowserTab) -> Text { squares_with(tab, " .cross:not(.faint)") }
+
+// Names the squares at which the drawn chain turns, on a bridge of this size that's at rest.
+pub fn trail(tab: BrowserTab, rows: Int, columns: Int) -> Text {
+  if tab.count(css(".trail")) == 0 { return "" }
+  points = tab.attribute(css(".trail .dashes"), "points") else panic("the trail has no points")
+  var names = List<Text>()
+  for point in points.words() {
+    [x, y] = point.split(',').list().filter_map(word => word.to_float()?.to_int()) else panic("a point has two numbers")
+    names.push("{Char(u8('A' + (x + 50 * columns) / 100))}{1 + (y + 50 * rows) / 100}")
+  }
+
+  names.join(" ")
+}

@@ -1,5 +1,6 @@
 // The bridge: its squares, the ants that it's made of, and the counts and names round its edge.
 import ../game
+import ../guide
 import ../rules/clues { Count }
 import ../rules/lattice { Square, count_in, line_name }
 import ../shaking
@@ -7,6 +8,7 @@ import ../shapes/pose { Point, span }
 import ./chip { Chip }
 import ./scenery { Backdrop, Trees }
 import ./square { SquareButton }
+import ./trail { TrailLine }
 
 pub view Bridge() {
   var tab_stop = Square { row: 0, column: 0 }
@@ -29,6 +31,7 @@ pub view Bridge() {
     <g class="struts" aria-hidden="true">
       for i, strut in @pose.struts() key i { <use href="#ant" transform="{strut} scale(1 0.72)"/> }
     </g>
+    if guide.spotlight?.trail is some(trail) { <TrailLine trail={trail} pose={@pose}/> }
     for count in game.clues.counts { <CountBadge count={count} at={@pose.before(count.line, 0.52)}/> }
     <g aria-hidden="true">
       for line in @lattice.lines() {

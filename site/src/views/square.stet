@@ -1,5 +1,6 @@
 // One square of the bridge, with whatever is in it.
 import ../game
+import ../guide
 import ../rules/lattice { Square }
 import ../rules/sketch { is_spent }
 import ./figures { Acorn, Brace, Cross, Dewdrop }
@@ -53,7 +54,13 @@ pub view SquareButton(square: Square, transform: Str, edit tab_stop: Square) {
     role="button"
     aria-label="{square.name()}, {@content}, {if @is_stiff { "stiff" } else { "floppy" }}"
     tabindex={if @tab_stop == square { 0 } else { -1 }}
-    on.focus={@tab_stop = square}
+    on.focus={
+      @tab_stop = square
+      guide.inspect(square)
+    }
+    on.blur={guide.inspect(none)}
+    on.pointerenter={guide.inspect(square)}
+    on.pointerleave={if not event.touch { guide.inspect(none) }}
     on.keydown={press_key(square, event)}
     on.click={game.toggle(square, game.tool)}
     on.contextmenu.prevent={game.toggle(square, :cross)}
