@@ -54,6 +54,10 @@ pub fn Knowledge.new(clues: Clues) -> Knowledge {
   }
 }
 
+pub fn Knowledge.partway(braces: [Square], open: [Square]) -> Knowledge {
+  Knowledge { braces, open: open.filter(square => not braces.has(square)) }
+}
+
 pub fn Knowledge.learn(edit self, step: Step) {
   @open.retain(square => not step.squares.has(square))
   if step.places_braces() { @braces.extend(step.squares) }

@@ -1,0 +1,77 @@
+// Finds the player's next step, from wherever they have got to.
+import ./clues { Clues }
+import ./knowledge { Knowledge, Reason, Step, is_possible }
+import ./lattice { Line, Square, count_in }
+import ./sketch { Piece, Sketch, is_spent }
+import ./solver { Puzzle, Tactic, next_step }
+
+// Says to put a piece on some squares. Its reason follows from what's `known`, and is none only for
+// a mistake that no single step shows up.
+pub data Hint { squares: List<Square>, piece: Piece, reason: Reason?, known: Knowledge }
+
+pub fn find_hint(puzzle: Puzzle, sketch: Sketch) -> Hint? {
+  // A hint never leads the player astray, even if their bridge has mistakes.
+  claim if result is some(hint) {
+    not hint.squares.is_empty()
+      and every square in hint.squares { puzzle.answer.has(square) == (hint.piece == :brace) }
+  }
+
+  mistakes = sketch.braces.filter(brace => not puzzle.answer.has(brace))
+    + sketch.crosses.filter(cross => puzzle.answer.has(cross))
+  known = rightly_known(puzzle, sketch, mistakes)
+  mistake =
+    mistakes.first() else return explained(try next_step(puzzle.clues, known, Tactic.all), known)
+
+  for tactic in Tactic.all {
+    step = tactic.find(puzzle.clues, known) else continue
+    if step.squares.any(square => mistakes.has(square)) { return explained(step, known) }
+  }
+
+  Hint {
+    squares: [mistake],
+    piece: if puzzle.answer.has(mistake) { :brace } else { :cross },
+    reason: none,
+    known,
+  }
+}
+
+fn explained(step: Step, known: Knowledge) -> Hint {
+  Hint {
+    squares: step.squares,
+    piece: if step.places_braces() { :brace } else { :cross },
+    reason: step.reason,
+    known,
+  }
+}
+
+// All that's right on the player's bridge, including the crosses that the page draws for them.
+fn rightly_known(puzzle: Puzzle, sketch: Sketch, mistakes: [Square]) -> Knowledge {
+  claim is_possible(puzzle.answer, puzzle.clues, result)
+
+  clues = puzzle.clues
+  braces = sketch.braces.filter(brace => puzzle.answer.has(brace))
+  var open = clues.lattice.squares().filter(square => {
+    is_crossed = (sketch.crosses.has(square) and not puzzle.answer.has(square))
+      or is_spent(clues, braces, square)
+    clues.has_room_at(square) and (mistakes.has(square) or not is_crossed)
+  })
+
+  // The tactics take the first square that they can decide. So mistakes go first, and then the
+  // squares of the lines that are nearest to being forced.
+  candidates = braces + open
+  open.sort_by(
+    square => (
+      not mistakes.has(square),
+      min(
+        slack(clues, candidates, square.row_line()),
+        slack(clues, candidates, square.column_line()),
+      ),
+    )
+  )
+  Knowledge.partway(braces, open)
+}
+
+// How many more of a line's squares have to be ruled out before its count forces the rest.
+fn slack(clues: Clues, candidates: [Square], line: Line) -> Int {
+  count_in(candidates, line) - (clues.count_for(line) else 0)
+}
