@@ -2,6 +2,7 @@
 import site
 import ./game
 import ./views/bridge { Bridge }
+import ./views/coach { Coach }
 import ./views/figures { AntStencil }
 import ./views/locks { LockedGroups }
 import ./views/toolbar { Toolbar }
@@ -17,7 +18,7 @@ view Page() {
         <div class="stage"><Bridge key={game.crossing.name()}/></div>
         <Toolbar/>
       </section>
-      <aside><LockedGroups/></aside>
+      <aside><Coach/><LockedGroups/></aside>
     </main>
   </div>
 }

@@ -2,6 +2,7 @@
 import router
 import ./rules/crossings { Crossing, first_crossing }
 import ./rules/groups { Groups }
+import ./rules/hints { Hint }
 import ./rules/lattice { Square }
 import ./rules/sketch { Piece, Sketch }
 
@@ -22,4 +23,8 @@ pub fn choose_tool(piece: Piece) { @tool = piece }
 
 pub fn toggle(square: Square, piece: Piece) {
   if @clues.has_room_at(square) { @sketch.toggle(square, piece) }
+}
+
+pub fn follow(hint: Hint) {
+  for square in hint.squares { @sketch.put(square, hint.piece) }
 }

@@ -1,20 +1,41 @@
 // What the page is telling the player, and so what it lights up on the bridge and in the diagram.
 import ./game
+import ./rules/hints { Hint, find_hint }
 import ./rules/lattice { Square }
+import ./rules/sketch { Sketch }
+import ./words/reasons { explain }
 import ./words/remark { Remark, about_square }
 
 // The square that's under the pointer, or that the keys have moved to.
 var inspected: Square? = none
 
+// The latest hint, and the bridge as it was when that was asked for.
+var asked: (Hint, Sketch)? = none
+
+pub live hint = standing_hint()
+pub live hint_remark = @hint.map(hint => explain(hint, game.clues))
 pub live inspection = @inspected.map(square => about_square(game.sketch.braces, square))
-pub live spotlight = @inspection
+pub live spotlight = @hint_remark else @inspection
 pub live lit_chain = @spotlight?.trail?.chain else []
 pub live lit_lines = @spotlight?.lines else []
 
 pub fn inspect(square: Square?) { @inspected = square }
 
+// A hint stands until it has been carried out, or something else on the bridge has changed.
+fn standing_hint() -> Hint? {
+  (given, before) = try @asked
+  is_done = given.squares.all(square => game.sketch.piece_at(square) == given.piece)
+  is_stale = game.sketch.without(given.squares) != before.without(given.squares)
+  if is_done or is_stale { none } else { given }
+}
+
+pub fn toggle_hint() {
+  @asked = if @hint is none { find_hint(game.puzzle, game.sketch).map(hint => (hint, game.sketch)) } else { none }
+}
+
 task start_afresh_on_another_bridge {
   restart on game.crossing
 
   @inspected = none
+  @asked = none
 }

@@ -37,3 +37,5 @@ pub fn trail(tab: BrowserTab, rows: Int, columns: Int) -> Text {
 
   names.join(" ")
 }
+
+pub fn coach(tab: BrowserTab) -> List<Text> { tab.texts(css(".coach p")) }

@@ -15,7 +15,7 @@ pub const lessons: List<Lesson> = [
   },
   Lesson {
     title: "Stiff from afar",
-    advice: "A brace locks its row to its column. The square with the seed has no room for an ant, but it has to stay stiff, so link its row to its column by a chain of braces elsewhere.",
+    advice: "A brace locks its row to its column. The square with the acorn has no room for an ant, but it has to stay stiff, so link its row to its column by a chain of braces elsewhere.",
     picture: """
         . . 1
       . . . .
@@ -43,8 +43,8 @@ pub const lessons: List<Lesson> = [
       """,
   },
   Lesson {
-    title: "A seed is a promise",
-    advice: "A seed's row and column are sure to end up locked together. So you can count it as a link in a chain, even before you know which braces will hold it.",
+    title: "An acorn is a promise",
+    advice: "An acorn's row and column are sure to end up locked together. So you can count it as a link in a chain, even before you know which braces will hold it.",
     picture: """
         1 1 2 1
       2 . . . .

@@ -33,6 +33,10 @@ pub fn Sketch.toggle(edit self, square: Square, piece: Piece) {
   @put(square, if @piece_at(square) == piece { none } else { piece })
 }
 
+pub fn Sketch.without(self, squares: [Square]) -> Sketch {
+  Sketch { braces: @braces.filter(brace => not squares.has(brace)), crosses: @crosses.filter(cross => not squares.has(cross)) }
+}
+
 // Whether the square's row or column has all its braces, so that the page can cross it off.
 pub fn is_spent(clues: Clues, braces: [Square], square: Square) -> Bool {
   is_full(clues, braces, square.row_line()) or is_full(clues, braces, square.column_line())

@@ -4,8 +4,11 @@
 .pane { fill: var(--pane); transition: fill 300ms }
 .stiff .pane { fill: color-mix(in oklab, var(--group) 42%, var(--pane)) }
 
+.lit .pane { fill: color-mix(in oklab, var(--chain) 20%, var(--pane)) }
+
 .ring { fill: transparent; stroke-width: 4; pointer-events: none }
 .at-fault .ring { fill: color-mix(in oklab, var(--fault) 22%, transparent); stroke: var(--fault) }
+.hinted .ring { stroke: var(--chain); stroke-width: 5 }
 .square:focus-visible .ring { stroke: var(--foreground) }
 
 @media (hover: hover) {

@@ -35,6 +35,8 @@ pub view SquareButton(square: Square, transform: Str, edit tab_stop: Square) {
   live has_acorn = game.clues.stiff.has(square)
   live has_dewdrop = game.clues.floppy.has(square)
   live is_at_fault = game.faults.redundant.has(square) or game.faults.seized.has(square)
+  live is_hinted = guide.hint?.squares.has(square) else false
+  live has_ghost = guide.lit_chain.has(square) or (@is_hinted and guide.hint?.piece == :brace)
   live content = match @piece {
     some(:brace) => "bracing ant"
     some(:cross) => "crossed off"
@@ -47,6 +49,8 @@ pub view SquareButton(square: Square, transform: Str, edit tab_stop: Square) {
     id="square-{square.row}-{square.column}"
     class="square group-{game.groups.labels[square.row_line()]}"
     class.stiff={@is_stiff}
+    class.lit={guide.hint_remark?.lines.any(line => square.is_in(line)) else false}
+    class.hinted={@is_hinted}
     class.marked={@has_acorn or @has_dewdrop}
     class.at-fault={@is_at_fault}
     data-square={square.name()}
@@ -72,6 +76,7 @@ pub view SquareButton(square: Square, transform: Str, edit tab_stop: Square) {
       some(:cross) => <Cross/>
       none if @has_acorn => <Acorn/>
       none if @has_dewdrop => <Dewdrop/>
+      none if @has_ghost => <Brace is_ghost={true}/>
       none => if is_spent(game.clues, game.sketch.braces, square) { <Cross is_faint={true}/> }
     }
   </g>

@@ -1,6 +1,7 @@
 // The buttons under the bridge.
 import icons { Icon }
 import ../game
+import ../guide
 import ../shaking
 import ./figures { Brace, Cross }
 
@@ -16,6 +17,7 @@ pub view Toolbar() {
         "Cross"
       </button>
     </div>
+    <button aria-pressed={guide.hint is not none} disabled={game.is_solved} on.click={guide.toggle_hint()}><Icon name={icons.lightbulb}/>"Hint"</button>
     <button class="primary" on.click={shaking.shake()}><Icon name={icons.wind}/>"Shake"</button>
   </div>
 }

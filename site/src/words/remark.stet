@@ -43,3 +43,9 @@ pub fn listed(words: [Text]) -> Text {
 }
 
 expect listed(["a"]) == "a" and listed(["a", "b", "c"]) == "a, b and c"
+
+pub fn named(squares: [Square]) -> Text {
+  listed(squares.sorted_by(square => (square.row, square.column)).map(square => square.name()))
+}
+
+pub fn capitalized(text: Str) -> Text { text[..1].upper_ascii() + text[1..] }

@@ -1,0 +1,79 @@
+import test_tabs
+import ./playing { braces, click_squares, coach, crosses, open_bridge, squares_with, trail }
+
+with test_tabs
+
+test "a hint about a count lights its line, and can place its ants" {
+  tab = open_bridge("lesson-3")
+  tab.click("Hint")
+  expect coach(tab) == ["Row 1 needs 2 more ants, and has room only at A1 and C1."]
+  expect squares_with(tab, ".lit") == "A1 B1 C1" and squares_with(tab, ".hinted") == "A1 C1"
+  expect braces(tab) == ""
+  tab.click("Place the ants")
+  expect braces(tab) == "A1 C1" and tab.is_visible("Leave it floppy")
+}
+
+test "a hint about a dewdrop draws the chain that an ant would complete" {
+  tab = open_bridge("lesson-3")
+  click_squares(tab, "A1 C1")
+  tab.click("Hint")
+  expect coach(tab) == [
+    "An ant at A2 would complete this chain, and hold the dewdrop at C2 stiff.",
+    "row 2 → column A → row 1 → column C",
+  ]
+  expect trail(tab, 3, 3) == "C2 A2 A1 C1" and squares_with(tab, " .ghost-brace") == "A2"
+  tab.click("Cross it off")
+  expect crosses(tab) == "A2" and trail(tab, 3, 3) == ""
+}
+
+test "a hint about an acorn draws the chain that has yet to be built" {
+  tab = open_bridge("lesson-2")
+  click_squares(tab, "A2 C2")
+  tab.click("Hint")
+  expect coach(tab)[0]
+    == "The acorn at B2 needs a chain. Every chain that's still possible, such as this one, has an ant at B1."
+  expect trail(tab, 2, 3) == "B2 A2 A1 B1" and squares_with(tab, " .ghost-brace") == "A1 B1"
+}
+
+test "a hint about a dead end lights the lines that would fill" {
+  tab = open_bridge("lesson-6")
+  tab.click("Hint")
+  expect coach(tab)[0].starts_with(
+    "An ant at C1 would fill row 1 and column C. But every chain that could hold the acorn at B1"
+  )
+  expect trail(tab, 3, 3) == "B1 A1 A2 B2" and squares_with(tab, ".lit") == "A1 B1 C1 C2 C3"
+}
+
+test "a hint says when it counts an acorn as a link" {
+  tab = open_bridge("lesson-5")
+  click_squares(tab, "C1 C2")
+  tab.click("Hint")
+  expect coach(tab)[0]
+    == "An ant at B3 would complete this chain, and hold the dewdrop at C3 stiff. The acorn at B2 counts as a link, since it has to end up stiff."
+  expect trail(tab, 3, 4) == "C3 B3 B2 C2"
+}
+
+test "a hint points out a mistake, and can mend it" {
+  tab = open_bridge("lesson-3")
+  click_squares(tab, "B3")
+  tab.click("Hint")
+  expect coach(tab) == ["The ant at B3 is a mistake. The answer has none there."]
+  tab.click("Cross it off")
+  expect (braces(tab), crosses(tab)) == ("", "B3")
+}
+
+test "a hint stays while it's followed by hand, and goes at any other move" {
+  tab = open_bridge("lesson-3")
+  tab.click("Hint")
+  click_squares(tab, "A1")
+  expect tab.is_visible("Place the ants")
+  click_squares(tab, "B2")
+  expect not tab.is_visible("Place the ants")
+}
+
+test "a second press of Hint puts it away" {
+  tab = open_bridge("lesson-3")
+  tab.click("Hint")
+  tab.click("Hint")
+  expect squares_with(tab, ".hinted") == "" and braces(tab) == ""
+}

@@ -1,0 +1,38 @@
+// The panel that says what to do, or what has just happened.
+import icons { Icon }
+import ../game
+import ../guide
+import ../rules/hints { Hint }
+import ../words/remark { Remark }
+
+pub view Coach() {
+  <section class="coach" aria-live="polite" tabindex="-1">
+    if (guide.hint, guide.hint_remark) is (some(hint), some(remark)) {
+      <HintNote hint={hint} remark={remark}/>
+    } else if game.crossing.lesson() is some(lesson) {
+      <h2>{lesson.title}</h2>
+      <p>{lesson.advice}</p>
+    } else {
+      <h2>"Place the bracing ants"</h2>
+      <p>"Meet every count, hold every acorn stiff, and leave every dewdrop floppy, with no ant to spare. You never need to guess."</p>
+    }
+  </section>
+}
+
+view HintNote(hint: Hint, remark: Remark) {
+  <h2><Icon name={icons.lightbulb}/>"Hint"</h2>
+  <Reasoning remark={remark}/>
+  <button on.click={game.follow(hint)}>
+    match (hint.piece, hint.squares.size) {
+      (:brace, 1) => "Place the ant"
+      (:brace, _) => "Place the ants"
+      (:cross, 1) => "Cross it off"
+      (:cross, _) => "Cross them off"
+    }
+  </button>
+}
+
+view Reasoning(remark: Remark) {
+  <p>{remark.text}</p>
+  if remark.trail is some(trail) { <p class="route">{trail.route()}</p> }
+}
