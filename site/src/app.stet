@@ -5,6 +5,7 @@ import ./views/bridge { Bridge }
 import ./views/coach { Coach }
 import ./views/figures { AntStencil }
 import ./views/locks { LockedGroups }
+import ./views/tally { Tally }
 import ./views/toolbar { Toolbar }
 
 const config = site.Config { base: "./" }
@@ -18,7 +19,7 @@ view Page() {
         <div class="stage"><Bridge key={game.crossing.name()}/></div>
         <Toolbar/>
       </section>
-      <aside><Coach/><LockedGroups/></aside>
+      <aside><Coach/><LockedGroups/><Tally/></aside>
     </main>
   </div>
 }

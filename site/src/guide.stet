@@ -5,6 +5,7 @@ import ./rules/lattice { Square }
 import ./rules/sketch { Sketch }
 import ./words/reasons { explain }
 import ./words/remark { Remark, about_square }
+import ./words/verdicts
 
 // The square that's under the pointer, or that the keys have moved to.
 var inspected: Square? = none
@@ -12,10 +13,15 @@ var inspected: Square? = none
 // The latest hint, and the bridge as it was when that was asked for.
 var asked: (Hint, Sketch)? = none
 
+// The braces that were there at the latest shake.
+var shaken: List<Square>? = none
+
+pub live is_reporting = @shaken == game.sketch.braces
+pub live warning = verdicts.warning(game.clues, game.sketch.braces, game.faults)
 pub live hint = standing_hint()
 pub live hint_remark = @hint.map(hint => explain(hint, game.clues))
 pub live inspection = @inspected.map(square => about_square(game.sketch.braces, square))
-pub live spotlight = @hint_remark else @inspection
+pub live spotlight = @hint_remark else (if @inspection?.trail is none { @warning else @inspection } else { @inspection })
 pub live lit_chain = @spotlight?.trail?.chain else []
 pub live lit_lines = @spotlight?.lines else []
 
@@ -33,9 +39,15 @@ pub fn toggle_hint() {
   @asked = if @hint is none { find_hint(game.puzzle, game.sketch).map(hint => (hint, game.sketch)) } else { none }
 }
 
+pub fn report_shake() {
+  @asked = none
+  @shaken = game.sketch.braces
+}
+
 task start_afresh_on_another_bridge {
   restart on game.crossing
 
   @inspected = none
   @asked = none
+  @shaken = none
 }

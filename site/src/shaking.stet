@@ -1,5 +1,6 @@
 // The shake, as it plays out.
 import ./game
+import ./guide
 import ./shapes/pose { Pose }
 import ./shapes/sway { peak_seconds, shake_seconds, swayed }
 
@@ -11,7 +12,12 @@ pub live pose = match @seconds {
   none => Pose(game.clues.lattice)
 }
 
-pub action shake() {
+pub fn shake() {
+  guide.report_shake()
+  sway()
+}
+
+action sway() {
   skip if running
 
   if Window.matches_media("(prefers-reduced-motion: reduce)") {
@@ -33,6 +39,6 @@ pub action shake() {
 task settle_on_another_bridge {
   restart on game.crossing
 
-  shake.stop()
+  sway.stop()
   @seconds = none
 }

@@ -4,11 +4,18 @@ import ../game
 import ../guide
 import ../rules/hints { Hint }
 import ../words/remark { Remark }
+import ../words/verdicts { shake_report }
 
 pub view Coach() {
   <section class="coach" aria-live="polite" tabindex="-1">
     if (guide.hint, guide.hint_remark) is (some(hint), some(remark)) {
       <HintNote hint={hint} remark={remark}/>
+    } else if guide.is_reporting {
+      <h2><Icon name={icons.wind}/>"Not ready to cross"</h2>
+      for finding in shake_report(game.clues, game.sketch.braces, game.faults) { <p>{finding}</p> }
+    } else if guide.warning is some(warning) {
+      <h2 class="danger"><Icon name={icons.triangle_alert}/>"Something's wrong"</h2>
+      <Reasoning remark={warning}/>
     } else if game.crossing.lesson() is some(lesson) {
       <h2>{lesson.title}</h2>
       <p>{lesson.advice}</p>

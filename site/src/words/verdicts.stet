@@ -1,0 +1,76 @@
+// Tells the player what's wrong with their bridge.
+import ../rules/clues { Clues, Faults }
+import ../rules/groups { Groups }
+import ../rules/lattice { Square, all_but, count_in, line_name }
+import ../rules/sketch { is_spent }
+import ./remark { Remark, Trail, capitalized, listed, named }
+
+// The first fault that's worth mentioning at once, without waiting for a shake.
+pub fn warning(clues: Clues, braces: [Square], faults: Faults) -> Remark? {
+  if faults.seized.first() is some(mark) {
+    return Remark {
+      text: "This chain holds the dewdrop at {mark.name()} stiff, but it has to fold.",
+      trail: Trail.through(braces, mark),
+    }
+  }
+
+  if faults.redundant.last() is some(brace) {
+    return Remark {
+      text: "The ant at {brace.name()} is redundant. This chain would hold its square stiff without it.",
+      trail: Trail.through(all_but(braces, brace), brace),
+    }
+  }
+
+  // Where a line has no count, meeting the others needn't mean that every ant has been placed.
+  is_counted_out = clues.lattice.squares().all(square => not clues.has_room_at(square) or braces.has(square) or is_spent(clues, braces, square))
+  if faults.missed_counts.is_empty() and is_counted_out and faults.folding.first() is some(mark) {
+    return Remark { text: "Every count is met, but no chain holds the acorn at {mark.name()}." }
+  }
+
+  count = try faults.missed_counts.first_where(count => count_in(braces, count.line) > count.braces)
+  ants = count_in(braces, count.line).with_noun("bracing ant", "bracing ants")
+  Remark {
+    text: "{capitalized(line_name(count.line))} has {ants}, but its count is {count.braces}.",
+    lines: [count.line],
+  }
+}
+
+// What a shake shows, with a sentence for each finding.
+pub fn shake_report(clues: Clues, braces: [Square], faults: Faults) -> List<Text> {
+  loose = clues.lattice.squares().size - stiff_squares(clues, braces)
+  var report: List<Text> = [
+    match loose {
+      0 => "No square folds."
+      else => "{loose} of the {clues.lattice.squares().size} squares fold."
+    },
+  ]
+  if not faults.folding.is_empty() {
+    report.push("{the("acorn", faults.folding)} should stay stiff, but can fold.")
+  }
+
+  if not faults.seized.is_empty() {
+    report.push("{the("dewdrop", faults.seized)} should fold, but can't.")
+  }
+
+  if not faults.redundant.is_empty() {
+    report.push("There's an ant to spare among {named(faults.redundant)}.")
+  }
+
+  match faults.missed_counts.map(count => line_name(count.line)) {
+    [] => {}
+    [line] => report.push("The count of {line} isn't met.")
+    lines if lines.size <= 3 => report.push("The counts of {listed(lines)} aren't met.")
+    lines => report.push("{lines.size} counts aren't met.")
+  }
+
+  report
+}
+
+fn stiff_squares(clues: Clues, braces: [Square]) -> Int {
+  groups = Groups(braces)
+  clues.lattice.squares().count(square => groups.holds(square))
+}
+
+fn the(mark: Str, squares: [Square]) -> Text {
+  "The {mark}{if squares.size > 1 { "s" } else { "" }} at {named(squares)}"
+}
