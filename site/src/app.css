@@ -19,6 +19,8 @@ main { display: grid; grid-template: minmax(0, 1fr) / minmax(0, 1fr) 23rem; gap:
   display: flex;
   flex-direction: column;
   overflow: hidden;
+  margin: 0;
+  padding: 0;
   border: 1px solid var(--border);
   border-radius: 1rem;
   background: var(--card);

@@ -1,30 +1,68 @@
 // The bridge that's being played, and all that follows from what's on it.
-import router
-import ./rules/crossings { Crossing, first_crossing }
+import storage
+import extra/undo { History }
+import ./journey
 import ./rules/groups { Groups }
 import ./rules/hints { Hint }
 import ./rules/lattice { Square }
+import ./rules/progress { Progress }
 import ./rules/sketch { Piece, Sketch }
 
-pub live crossing = Crossing.parse(router.query("bridge") else "") else first_crossing
-pub live puzzle = @crossing.puzzle()
-pub live clues = @puzzle.clues
+live saved = storage.slot("ant-bridge-progress", Progress {}, on.outside_change: @history.clear())
 
-pub var sketch = Sketch {}
+var history = History<Sketch>.new()
 
 // What a press on a square puts there.
 pub var tool = Piece.brace
 
+pub live progress = @saved.value
+pub live puzzle = journey.crossing.puzzle()
+pub live clues = @puzzle.clues
+pub live sketch = @progress.sketch_of(journey.crossing, @clues)
 pub live groups = Groups(@sketch.braces)
 pub live faults = @clues.faults(@sketch.braces)
 pub live is_solved = @faults.is_empty()
+pub live can_undo = @history.can_undo()
+pub live can_redo = @history.can_redo()
 
 pub fn choose_tool(piece: Piece) { @tool = piece }
 
+// A finished bridge takes no more pieces, so that it's safe to tap its squares and see their
+// chains.
 pub fn toggle(square: Square, piece: Piece) {
-  if @clues.has_room_at(square) { @sketch.toggle(square, piece) }
+  if @clues.has_room_at(square) and not @is_solved { make_move(it => it.toggle(square, piece)) }
 }
 
 pub fn follow(hint: Hint) {
-  for square in hint.squares { @sketch.put(square, hint.piece) }
+  make_move(it => for square in hint.squares { it.put(square, hint.piece) })
+}
+
+pub fn clear() { make_move(it => it = Sketch {}) }
+
+pub fn undo() {
+  var earlier = copy @sketch
+  if @history.undo(edit earlier) { save(earlier) }
+}
+
+pub fn redo() {
+  var later = copy @sketch
+  if @history.redo(edit later) { save(later) }
+}
+
+fn make_move(change: fn(edit Sketch)) {
+  var changed = copy @sketch
+  @history.change(edit changed, change)
+  save(changed)
+}
+
+fn save(changed: Sketch) {
+  crossing = journey.crossing
+  is_answer = @clues.faults(changed.braces).is_empty()
+  @saved.change(it => it.record(crossing, changed, is_answer))
+}
+
+task forget_moves_on_another_bridge {
+  restart on journey.crossing
+
+  @history.clear()
 }

@@ -1,5 +1,6 @@
 // What the page is telling the player, and so what it lights up on the bridge and in the diagram.
 import ./game
+import ./journey
 import ./rules/hints { Hint, find_hint }
 import ./rules/lattice { Square }
 import ./rules/sketch { Sketch }
@@ -21,7 +22,10 @@ pub live warning = verdicts.warning(game.clues, game.sketch.braces, game.faults)
 pub live hint = standing_hint()
 pub live hint_remark = @hint.map(hint => explain(hint, game.clues))
 pub live inspection = @inspected.map(square => about_square(game.sketch.braces, square))
-pub live spotlight = @hint_remark else (if @inspection?.trail is none { @warning else @inspection } else { @inspection })
+
+pub live spotlight = @hint_remark
+  else (if @inspection?.trail is none { @warning else @inspection } else { @inspection })
+
 pub live lit_chain = @spotlight?.trail?.chain else []
 pub live lit_lines = @spotlight?.lines else []
 
@@ -36,7 +40,11 @@ fn standing_hint() -> Hint? {
 }
 
 pub fn toggle_hint() {
-  @asked = if @hint is none { find_hint(game.puzzle, game.sketch).map(hint => (hint, game.sketch)) } else { none }
+  @asked = if @hint is none {
+    find_hint(game.puzzle, game.sketch).map(hint => (hint, game.sketch))
+  } else {
+    none
+  }
 }
 
 pub fn report_shake() {
@@ -45,7 +53,7 @@ pub fn report_shake() {
 }
 
 task start_afresh_on_another_bridge {
-  restart on game.crossing
+  restart on journey.crossing
 
   @inspected = none
   @asked = none

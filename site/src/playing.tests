@@ -31,7 +31,8 @@ pub fn trail(tab: BrowserTab, rows: Int, columns: Int) -> Text {
   points = tab.attribute(css(".trail .dashes"), "points") else panic("the trail has no points")
   var names = List<Text>()
   for point in points.words() {
-    [x, y] = point.split(',').list().filter_map(word => word.to_float()?.to_int()) else panic("a point has two numbers")
+    [x, y] = point.split(',').list().filter_map(word => word.to_float()?.to_int())
+      else panic("a point has two numbers")
     names.push("{Char(u8('A' + (x + 50 * columns) / 100))}{1 + (y + 50 * rows) / 100}")
   }
 

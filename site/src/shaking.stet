@@ -1,5 +1,6 @@
 // The shake, as it plays out.
 import ./game
+import ./journey
 import ./guide
 import ./shapes/pose { Pose }
 import ./shapes/sway { peak_seconds, shake_seconds, swayed }
@@ -37,7 +38,7 @@ action sway() {
 }
 
 task settle_on_another_bridge {
-  restart on game.crossing
+  restart on journey.crossing
 
   sway.stop()
   @seconds = none

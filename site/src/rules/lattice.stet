@@ -1,4 +1,5 @@
 // The rows, columns and squares of a bridge.
+import json { Json }
 
 pub const max_side = 8
 pub const line_count = 2 * max_side
@@ -10,7 +11,7 @@ pub type Side = Int where 1 <= it <= max_side
 // the rows come first.
 pub type Line = Int where 0 <= it < line_count
 
-pub data Square { row: Index, column: Index }
+pub data Square is Json { row: Index, column: Index }
 pub data Lattice { rows: Side, columns: Side }
 
 pub fn is_row(line: Line) -> Bool { line < max_side }

@@ -1,4 +1,5 @@
 // What the player has put on the bridge so far.
+import json { Json }
 import ./clues { Clues }
 import ./counting { is_full }
 import ./lattice { Square }
@@ -6,7 +7,7 @@ import ./lattice { Square }
 // A cross is the player's note that a square has no brace. The rules take no notice of it.
 pub type Piece = brace | cross
 
-pub data Sketch { braces: List<Square> = [], crosses: List<Square> = [] }
+pub data Sketch is Json { braces: List<Square> = [], crosses: List<Square> = [] }
 
 pub fn Sketch.is_empty(self) -> Bool { @braces.is_empty() and @crosses.is_empty() }
 
@@ -17,7 +18,9 @@ pub fn Sketch.piece_at(self, square: Square) -> Piece? {
 
 pub fn Sketch.put(edit self, square: Square, piece: Piece?) {
   claim @piece_at(square) == piece
-  claim every other: Square { other == square or @piece_at(other) == (old self).piece_at(other) }
+  claim every other: Square {
+    other == square or @piece_at(other) == (old self).piece_at(other)
+  }
 
   @braces.retain(other => other != square)
   @crosses.retain(other => other != square)
@@ -34,7 +37,10 @@ pub fn Sketch.toggle(edit self, square: Square, piece: Piece) {
 }
 
 pub fn Sketch.without(self, squares: [Square]) -> Sketch {
-  Sketch { braces: @braces.filter(brace => not squares.has(brace)), crosses: @crosses.filter(cross => not squares.has(cross)) }
+  Sketch {
+    braces: @braces.filter(brace => not squares.has(brace)),
+    crosses: @crosses.filter(cross => not squares.has(cross)),
+  }
 }
 
 // Whether the square's row or column has all its braces, so that the page can cross it off.

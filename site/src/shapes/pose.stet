@@ -14,14 +14,14 @@ pub fn Point.plus(self, step: Point, times: F64 = 1.0) -> Point {
 pub fn Point.pair(self) -> Text { "{@x.to_fixed(1)},{@y.to_fixed(1)}" }
 
 // `tilts` has each line's angle in radians, clockwise from where it rests.
-pub type Pose {
-  pub readonly lattice: Lattice,
-  tilts: [F64; line_count],
-  origin: Point,
-}
+pub type Pose { pub readonly lattice: Lattice, tilts: [F64; line_count], origin: Point }
 
 // The lattice is centered on (0, 0), and then lowered by `drop`.
-pub fn Pose.new(lattice: Lattice, tilts: [F64; line_count] = [0.0; line_count], drop: F64 = 0.0) -> Pose {
+pub fn Pose.new(
+  lattice: Lattice,
+  tilts: [F64; line_count] = [0.0; line_count],
+  drop: F64 = 0.0,
+) -> Pose {
   loose = Pose { lattice, tilts, origin: Point { x: 0.0, y: 0.0 } }
   far_corner = loose.joint(lattice.rows, lattice.columns)
   Pose { ..loose, origin: Point { x: 0.0, y: drop }.plus(far_corner, times: -0.5) }
@@ -50,13 +50,19 @@ pub fn Pose.point_in(self, square: Square, across: F64 = 0.5, down: F64 = 0.5) -
 
 // A point that's `gap` of a square off the top or the left end of a line.
 pub fn Pose.before(self, line: Line, gap: F64) -> Point {
-  if is_row(line) { return @point_in(Square { row: line, column: 0 }, across: -gap) }
+  if is_row(line) {
+    return @point_in(Square { row: line, column: 0 }, across: -gap)
+  }
+
   @point_in(Square { row: 0, column: line - max_side }, down: -gap)
 }
 
 // A point that's `gap` of a square off the bottom or the right end of a line.
 pub fn Pose.beyond(self, line: Line, gap: F64) -> Point {
-  if is_row(line) { return @point_in(Square { row: line, column: @lattice.columns - 1 }, across: 1.0 + gap) }
+  if is_row(line) {
+    return @point_in(Square { row: line, column: @lattice.columns - 1 }, across: 1.0 + gap)
+  }
+
   @point_in(Square { row: @lattice.rows - 1, column: line - max_side }, down: 1.0 + gap)
 }
 
@@ -74,7 +80,10 @@ pub fn Pose.struts(self) -> List<Text> {
   for row in 0..=@lattice.rows {
     for column in 0..=@lattice.columns {
       (joint, is_turned) = (@joint(row, column), (row + column) % 2 == 1)
-      if column < @lattice.columns { struts.push(along(joint, @stride(max_side + column), is_turned)) }
+      if column < @lattice.columns {
+        struts.push(along(joint, @stride(max_side + column), is_turned))
+      }
+
       if row < @lattice.rows { struts.push(along(joint, @stride(row), not is_turned)) }
     }
   }

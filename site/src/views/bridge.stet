@@ -26,13 +26,19 @@ pub view Bridge() {
     <Backdrop width={span * F64(@lattice.columns)} height={span * F64(@lattice.rows)}/>
     <Trees pose={@pose}/>
     for square in @lattice.squares() key square.name() {
-      <SquareButton square={square} transform={@pose.onto_square(square)} tab_stop={edit @tab_stop}/>
+      <SquareButton
+        square={square}
+        transform={@pose.onto_square(square)}
+        tab_stop={edit @tab_stop}
+      />
     }
     <g class="struts" aria-hidden="true">
       for i, strut in @pose.struts() key i { <use href="#ant" transform="{strut} scale(1 0.72)"/> }
     </g>
     if guide.spotlight?.trail is some(trail) { <TrailLine trail={trail} pose={@pose}/> }
-    for count in game.clues.counts { <CountBadge count={count} at={@pose.before(count.line, 0.52)}/> }
+    for count in game.clues.counts {
+      <CountBadge count={count} at={@pose.before(count.line, 0.52)}/>
+    }
     <g aria-hidden="true">
       for line in @lattice.lines() {
         <g transform="translate({@pose.beyond(line, 0.44).pair()})"><Chip line={line}/></g>

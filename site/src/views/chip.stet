@@ -6,7 +6,11 @@ import ../rules/lattice { Line, is_row, label }
 pub view Chip(line: Line) {
   live group = game.groups.labels[line]
 
-  <g class="line-chip group-{@group}" class.lit={guide.lit_lines.has(line)} class.locked={game.sketch.braces.any(brace => brace.is_in(line))}>
+  <g
+    class="line-chip group-{@group}"
+    class.lit={guide.lit_lines.has(line)}
+    class.locked={game.sketch.braces.any(brace => brace.is_in(line))}
+  >
     <rect x="-17" y="-17" width="34" height="34" rx={if is_row(line) { 17 } else { 7 }}/>
     <text>{label(line)}</text>
   </g>

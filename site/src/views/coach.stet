@@ -2,6 +2,7 @@
 import icons { Icon }
 import ../game
 import ../guide
+import ../journey
 import ../rules/hints { Hint }
 import ../words/remark { Remark }
 import ../words/verdicts { shake_report }
@@ -16,12 +17,14 @@ pub view Coach() {
     } else if guide.warning is some(warning) {
       <h2 class="danger"><Icon name={icons.triangle_alert}/>"Something's wrong"</h2>
       <Reasoning remark={warning}/>
-    } else if game.crossing.lesson() is some(lesson) {
+    } else if journey.crossing.lesson() is some(lesson) {
       <h2>{lesson.title}</h2>
       <p>{lesson.advice}</p>
     } else {
       <h2>"Place the bracing ants"</h2>
-      <p>"Meet every count, hold every acorn stiff, and leave every dewdrop floppy, with no ant to spare. You never need to guess."</p>
+      <p>
+        "Meet every count, hold every acorn stiff, and leave every dewdrop floppy, with no ant to spare. You never need to guess."
+      </p>
     }
   </section>
 }

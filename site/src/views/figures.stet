@@ -21,8 +21,17 @@ pub view AntStencil() {
           <ellipse cx="6" rx="9" ry="4.4"/>
           <ellipse cx="21" rx="7.2" ry="6.2"/>
         </g>
-        <path d="M-26,-3Q-19,-7 -12,-4" fill="none" stroke="#fff" opacity="0.3" stroke-width="1.8" stroke-linecap="round"/>
-        <g fill="#fff" opacity="0.85"><circle cx="24" cy="-3.2" r="1.2"/><circle cx="24" cy="3.2" r="1.2"/></g>
+        <path
+          d="M-26,-3Q-19,-7 -12,-4"
+          fill="none"
+          stroke="#fff"
+          opacity="0.3"
+          stroke-width="1.8"
+          stroke-linecap="round"
+        />
+        <g fill="#fff" opacity="0.85">
+          <circle cx="24" cy="-3.2" r="1.2"/><circle cx="24" cy="3.2" r="1.2"/>
+        </g>
       </g>
     </defs>
   </svg>
@@ -43,7 +52,10 @@ pub view Acorn() {
   <g class="acorn" transform="rotate(14)">
     <path class="nut" d="M-17,-6C-19,12 -9,22 0,27C9,22 19,12 17,-6Z"/>
     <path class="shine" d="M-10,2Q-10,11 -5,16"/>
-    <path class="cap" d="M-21,-3C-22,-16 -11,-21 -2,-21Q-2,-26 1,-29L5,-27Q2,-25 2,-21C11,-21 22,-16 21,-3Q0,2 -21,-3Z"/>
+    <path
+      class="cap"
+      d="M-21,-3C-22,-16 -11,-21 -2,-21Q-2,-26 1,-29L5,-27Q2,-25 2,-21C11,-21 22,-16 21,-3Q0,2 -21,-3Z"
+    />
     <path class="scales" d="M-14,-7l4,-8M-6,-5l5,-11M3,-5l4,-10M11,-6l3,-6"/>
   </g>
 }

@@ -15,21 +15,40 @@ pub view LockedGroups() {
 
   <section class="locks">
     <h2>"Locked groups"</h2>
-    <svg viewBox="{-@width / 2.0} -30 {@width} {depth + 60}" role="img" aria-label={in_words(@diagram)}>
+    <svg
+      viewBox="{-@width / 2.0} -30 {@width} {depth + 60}"
+      role="img"
+      aria-label={in_words(@diagram)}
+    >
       <g class="slides" style.translate="{-@diagram.width / 2.0}px">
         for band in @diagram.bands {
-          <rect class="band group-{band.group}" x={band.left - 3.0} y="-26" width={band.width + 6.0} height={depth + 52} rx="18"/>
+          <rect
+            class="band group-{band.group}"
+            x={band.left - 3.0}
+            y="-26"
+            width={band.width + 6.0}
+            height={depth + 52}
+            rx="18"
+          />
         }
-        for brace in game.sketch.braces key brace.name() { <Strand brace={brace} diagram={@diagram}/> }
+        for brace in game.sketch.braces key brace.name() {
+          <Strand brace={brace} diagram={@diagram}/>
+        }
         for line in game.clues.lattice.lines() {
-          <g class="slides" style.translate="{@diagram.places[line]}px {if is_row(line) { 0 } else { depth }}px">
+          <g
+            class="slides"
+            style.translate="{@diagram.places[line]}px {if is_row(line) { 0 } else { depth }}px"
+          >
             <Chip line={line}/>
           </g>
         }
       </g>
     </svg>
     <p class="caption">
-      {guide.inspection?.text else "Each ant ties its row to its column. A square is stiff when both are in one group. Point at a square to see why."}
+      {
+        guide.inspection?.text
+          else "Each ant ties its row to its column. A square is stiff when both are in one group. Point at a square to see why."
+      }
     </p>
   </section>
 }

@@ -17,7 +17,10 @@ pub view Backdrop(width: F64, height: F64) {
       }
       <path class="stream" d="M-1600,72{"q50,-14 100,0t100,0".repeat(16)}V1200H-1600Z"/>
       for ripple in -8..=8 {
-        <path class="ripple" d="M{ripple * 170},{90 + (ripple * 29).floor_mod(70)}q16,-7 32,0t32,0"/>
+        <path
+          class="ripple"
+          d="M{ripple * 170},{90 + (ripple * 29).floor_mod(70)}q16,-7 32,0t32,0"
+        />
       }
     </g>
   </g>
@@ -43,8 +46,14 @@ view Tree(x: F64, y: F64, top: Point, bottom: Point) {
   <Twig root={Point { x, y: -y }} tip={top}/>
   <Twig root={Point { x, y }} tip={bottom}/>
   <g transform="translate({x} 0)">
-    <path class="bark" d="M-10,-1200C-30,-400 -5,-200 -22,0S-20,300 -70,620V1200H210V620C150,300 130,100 135,-100S120,-600 130,-1200Z"/>
-    <path class="grain" d="M22,-700C10,-400 30,-260 14,-90M70,-420C78,-300 62,-200 72,-30M20,40C24,200 10,300 -8,480M92,60C88,200 104,330 124,520M52,250C54,350 48,420 52,560"/>
+    <path
+      class="bark"
+      d="M-10,-1200C-30,-400 -5,-200 -22,0S-20,300 -70,620V1200H210V620C150,300 130,100 135,-100S120,-600 130,-1200Z"
+    />
+    <path
+      class="grain"
+      d="M22,-700C10,-400 30,-260 14,-90M70,-420C78,-300 62,-200 72,-30M20,40C24,200 10,300 -8,480M92,60C88,200 104,330 124,520M52,250C54,350 48,420 52,560"
+    />
     <ellipse class="grain" cx="52" cy="70" rx="13" ry="27"/>
     <Leaf transform="translate(-14 {-y - 60.0}) rotate(212) scale(1.25)"/>
     <Leaf transform="translate(130 {-y * 0.4}) rotate(-35) scale(1.5)"/>

@@ -34,7 +34,9 @@ pub view SquareButton(square: Square, transform: Str, edit tab_stop: Square) {
   live is_stiff = game.groups.holds(square)
   live has_acorn = game.clues.stiff.has(square)
   live has_dewdrop = game.clues.floppy.has(square)
-  live is_at_fault = game.faults.redundant.has(square) or game.faults.seized.has(square) or (guide.is_reporting and game.faults.folding.has(square))
+  live is_at_fault = game.faults.redundant.has(square)
+    or game.faults.seized.has(square)
+    or (guide.is_reporting and game.faults.folding.has(square))
   live is_hinted = guide.hint?.squares.has(square) else false
   live has_ghost = guide.lit_chain.has(square) or (@is_hinted and guide.hint?.piece == :brace)
   live content = match @piece {

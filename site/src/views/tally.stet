@@ -6,12 +6,31 @@ pub view Tally() {
   (clues, faults) = (game.clues, game.faults)
 
   <section class="tally" aria-label="Clues">
-    <Entry meaning="Ants in that line" all={clues.counts.size} missed={faults.missed_counts.size} state="met">
+    <Entry
+      meaning="Ants in that line"
+      all={clues.counts.size}
+      missed={faults.missed_counts.size}
+      state="met"
+    >
       <circle r="24"/>
       <text>"2"</text>
     </Entry>
-    <Entry meaning="Must stay stiff" all={clues.stiff.size} missed={faults.folding.size} state="stiff"><Acorn/></Entry>
-    <Entry meaning="Must stay floppy" all={clues.floppy.size} missed={faults.seized.size} state="floppy"><Dewdrop/></Entry>
+    <Entry
+      meaning="Must stay stiff"
+      all={clues.stiff.size}
+      missed={faults.folding.size}
+      state="stiff"
+    >
+      <Acorn/>
+    </Entry>
+    <Entry
+      meaning="Must stay floppy"
+      all={clues.floppy.size}
+      missed={faults.seized.size}
+      state="floppy"
+    >
+      <Dewdrop/>
+    </Entry>
   </section>
 }
 

@@ -17,7 +17,28 @@ pub view Toolbar() {
         "Cross"
       </button>
     </div>
-    <button aria-pressed={guide.hint is not none} disabled={game.is_solved} on.click={guide.toggle_hint()}><Icon name={icons.lightbulb}/>"Hint"</button>
+    <div class="history">
+      <IconButton label="Undo" disabled={not game.can_undo} on.click={game.undo()}>
+        <Icon name={icons.undo_2}/>
+      </IconButton>
+      <IconButton label="Redo" disabled={not game.can_redo} on.click={game.redo()}>
+        <Icon name={icons.redo_2}/>
+      </IconButton>
+      <IconButton label="Clear" disabled={game.sketch.is_empty()} on.click={game.clear()}>
+        <Icon name={icons.eraser}/>
+      </IconButton>
+    </div>
+    <button
+      aria-pressed={guide.hint is not none}
+      disabled={game.is_solved}
+      on.click={guide.toggle_hint()}
+    >
+      <Icon name={icons.lightbulb}/>"Hint"
+    </button>
     <button class="primary" on.click={shaking.shake()}><Icon name={icons.wind}/>"Shake"</button>
   </div>
+}
+
+view IconButton(label: Str, children: view(), ...button) {
+  <button class="ghost icon" aria-label={label} data-tip={label} ...>children()</button>
 }

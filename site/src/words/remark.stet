@@ -26,7 +26,10 @@ pub fn Trail.route(self) -> Text {
 pub fn about_square(braces: [Square], square: Square) -> Remark {
   lines: List<Line> = [square.row_line(), square.column_line()]
   (name, ends) = (square.name(), lines.map(line_name).join(" to "))
-  if braces.has(square) { return Remark { text: "The ant at {name} locks {ends}.", lines } }
+  if braces.has(square) {
+    return Remark { text: "The ant at {name} locks {ends}.", lines }
+  }
+
   match Trail.through(braces, square) {
     some(trail) => Remark { text: "{name} is stiff: {trail.route()}.", trail, lines }
     none => Remark { text: "{name} is floppy: no chain links {ends}.", lines }

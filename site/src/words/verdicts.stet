@@ -22,7 +22,9 @@ pub fn warning(clues: Clues, braces: [Square], faults: Faults) -> Remark? {
   }
 
   // Where a line has no count, meeting the others needn't mean that every ant has been placed.
-  is_counted_out = clues.lattice.squares().all(square => not clues.has_room_at(square) or braces.has(square) or is_spent(clues, braces, square))
+  is_counted_out = clues.lattice.squares().all(
+    square => not clues.has_room_at(square) or braces.has(square) or is_spent(clues, braces, square)
+  )
   if faults.missed_counts.is_empty() and is_counted_out and faults.folding.first() is some(mark) {
     return Remark { text: "Every count is met, but no chain holds the acorn at {mark.name()}." }
   }

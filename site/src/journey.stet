@@ -1,0 +1,34 @@
+// Which bridge is open. The address names it, so that it can be shared and Back works.
+import router
+import storage
+import widgets/toasts
+import ./rules/crossings { Crossing, Level }
+import ./rules/progress { Bookmarks }
+
+live bookmarks = storage.slot("ant-bridge-bookmarks", Bookmarks {}, shows_notice: false)
+
+// This is read just once, so that another tab's bookmarks don't move this one.
+var resumed = @bookmarks.value.latest()
+
+pub live crossing = Crossing.parse(router.query("bridge") else "") else @resumed
+
+pub fn open(other: Crossing) {
+  if other != @crossing { router.push("?bridge={other.name()}") }
+}
+
+pub fn open_level(level: Level) {
+  if level != @crossing.level { open(@bookmarks.value.place_in(level)) }
+}
+
+task keep_bookmark {
+  restart on @crossing
+
+  visited = @crossing
+  @bookmarks.change(it => it.visit(visited))
+}
+
+task own_up_to_a_bad_link {
+  if router.query("bridge") is some(name) and Crossing.parse(name) is none {
+    toasts.show("That link names no bridge, so here is {@crossing.title()}.", kind: :warning)
+  }
+}

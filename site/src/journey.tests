@@ -1,0 +1,90 @@
+import test_tabs { css, open_tab, role }
+import ./playing { braces, click_squares, crosses, open_bridge, squares_with }
+
+with test_tabs
+
+test "the first visit opens the first lesson, and the arrows step through the bridges" {
+  tab = open_tab("/")
+  expect tab.title() == "Lesson 1 · Bracing the Ant Bridge" and tab.is_disabled("Previous bridge")
+  tab.click("Following bridge")
+  expect tab.address() == "/?bridge=lesson-2" and tab.is_visible("Stiff from afar")
+  tab.back()
+  expect tab.is_visible("Count the braces")
+}
+
+test "each level's tab goes back to where it was left, and so does a later visit" {
+  tab = open_bridge("gully-12")
+  expect tab.count(css(".square")) == 30
+  tab.click(role(:tab, "Brook"))
+  expect tab.address() == "/?bridge=brook-1" and tab.count(css(".square")) == 20
+  tab.click(role(:tab, "Gully"))
+  expect tab.address() == "/?bridge=gully-12"
+  tab.visit("/")
+  expect tab.title() == "Gully 12 · Bracing the Ant Bridge"
+}
+
+test "a link to no bridge says so" {
+  tab = open_bridge("gully-0")
+  expect tab.is_visible("That link names no bridge, so here is Lesson 1.")
+}
+
+test "each bridge keeps its own pieces, even after a reload" {
+  tab = open_bridge("lesson-3")
+  click_squares(tab, "A1")
+  tab.click("Cross")
+  click_squares(tab, "B2")
+  tab.click("Following bridge")
+  expect (braces(tab), crosses(tab)) == ("", "")
+  tab.click("Previous bridge")
+  tab.reload()
+  expect (braces(tab), crosses(tab)) == ("A1", "B2")
+}
+
+test "a hint, a shake and the moves to undo don't follow to another bridge" {
+  tab = open_bridge("lesson-5")
+  click_squares(tab, "A1 A1")
+  tab.click("Shake")
+  tab.click("Hint")
+  tab.click("Following bridge")
+  expect tab.is_visible("Dead ends") and squares_with(tab, ".hinted") == ""
+  expect tab.is_disabled("Undo")
+}
+
+test "moves can be undone and redone, and so can clearing the bridge" {
+  tab = open_bridge("lesson-3")
+  expect tab.is_disabled("Undo") and tab.is_disabled("Redo") and tab.is_disabled("Clear")
+  click_squares(tab, "A1 C1")
+  tab.click("Clear")
+  expect braces(tab) == ""
+  tab.click("Undo")
+  expect braces(tab) == "A1 C1"
+  tab.click("Undo")
+  expect braces(tab) == "A1"
+  tab.click("Redo")
+  expect braces(tab) == "A1 C1"
+}
+
+test "two tabs share a bridge, and neither undoes the other's moves or is moved by it" {
+  (first, second) = (open_tab("/"), open_tab("/"))
+  click_squares(first, "A2")
+  click_squares(second, "B2")
+  expect braces(first) == "A2 B2" and first.is_disabled("Undo")
+  second.click("Following bridge")
+  click_squares(second, "C2")
+  click_squares(first, "D2")
+  expect (braces(first), braces(second)) == ("A2 B2 D2", "C2")
+}
+
+test "saved pieces that don't fit the bridge are dropped" {
+  tab = open_bridge("lesson-2")
+  squares = `[{"row":1,"column":1},{"row":7,"column":7},{"row":0,"column":0},{"row":0,"column":0}]`
+  tab.store(:local, "ant-bridge-progress", `{"sketches":{"lesson-2":{"braces":` + squares + `}}}`)
+  expect braces(tab) == "A1" and tab.count(css(".strand")) == 1
+}
+
+test "the game can be played though nothing can be saved" {
+  tab = open_tab("/")
+  tab.set_storage_full(true)
+  click_squares(tab, "A2 B2")
+  expect braces(tab) == "A2 B2"
+}
