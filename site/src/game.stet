@@ -15,6 +15,9 @@ var history = History<Sketch>.new()
 // What a press on a square puts there.
 pub var tool = Piece.brace
 
+// Goes up each time that a move finishes a bridge.
+pub var finishes = 0
+
 pub live progress = @saved.value
 pub live puzzle = journey.crossing.puzzle()
 pub live clues = @puzzle.clues
@@ -58,6 +61,7 @@ fn make_move(change: fn(edit Sketch)) {
 fn save(changed: Sketch) {
   crossing = journey.crossing
   is_answer = @clues.faults(changed.braces).is_empty()
+  if is_answer { @finishes += 1 }
   @saved.change(it => it.record(crossing, changed, is_answer))
 }
 

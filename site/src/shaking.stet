@@ -8,6 +8,7 @@ import ./shapes/sway { peak_seconds, shake_seconds, swayed }
 // How far into a shake the bridge is.
 var seconds: F64? = none
 
+pub live is_still = not sway.running
 pub live pose = match @seconds {
   some(seconds) => swayed(game.clues.lattice, game.groups, seconds)
   none => Pose(game.clues.lattice)
@@ -35,6 +36,15 @@ action sway() {
   }
 
   @seconds = none
+}
+
+task test_a_finished_bridge {
+  restart on game.finishes
+
+  if game.finishes > 0 {
+    sway.stop()
+    sway()
+  }
 }
 
 task settle_on_another_bridge {

@@ -8,3 +8,7 @@
 .count.met text { fill: color-mix(in oklab, var(--ant) 70%, transparent) }
 .count.over circle { fill: var(--fault) }
 .count.over text { fill: #fff }
+
+/* The counts make way for the parade. */
+.count { transition: opacity 1s }
+.solved .count { opacity: 0.4 }

@@ -6,7 +6,8 @@ import ../rules/lattice { Square, count_in, line_name }
 import ../shaking
 import ../shapes/pose { Point, span }
 import ./chip { Chip }
-import ./scenery { Backdrop, Trees }
+import ./parade { Parade }
+import ./scenery { Backdrop, Trees, reach }
 import ./square { SquareButton }
 import ./trail { TrailLine }
 
@@ -19,11 +20,13 @@ pub view Bridge() {
 
   <svg
     class="bridge"
+    class.solved={game.is_solved}
     viewBox="{-@width / 2.0 - 8.0} {-@height / 2.0} {@width} {@height}"
     role="group"
     aria-label="The bridge"
   >
     <Backdrop width={span * F64(@lattice.columns)} height={span * F64(@lattice.rows)}/>
+    <Parade reach={span * F64(@lattice.columns) / 2.0 + reach + 40.0} y={-span * F64(@lattice.rows) / 2.0 - 5.0} is_marching={game.is_solved and shaking.is_still}/>
     <Trees pose={@pose}/>
     for square in @lattice.squares() key square.name() {
       <SquareButton

@@ -6,10 +6,13 @@ import ../journey
 import ../rules/hints { Hint }
 import ../words/remark { Remark }
 import ../words/verdicts { shake_report }
+import ./finish { Finish }
 
 pub view Coach() {
   <section class="coach" aria-live="polite" tabindex="-1">
-    if (guide.hint, guide.hint_remark) is (some(hint), some(remark)) {
+    if game.is_solved {
+      <Finish/>
+    } else if (guide.hint, guide.hint_remark) is (some(hint), some(remark)) {
       <HintNote hint={hint} remark={remark}/>
     } else if guide.is_reporting {
       <h2><Icon name={icons.wind}/>"Not ready to cross"</h2>

@@ -2,7 +2,7 @@
 import ../shapes/pose { Point, Pose, span }
 
 // How far each trunk is from the end of the bridge.
-const reach = 175.0
+pub const reach = 175.0
 
 // What's behind the bridge, which is this wide and this tall.
 pub view Backdrop(width: F64, height: F64) {

@@ -1,4 +1,5 @@
-// Tells the player what's wrong with their bridge.
+// Tells the player how their bridge stands.
+import ../rules/chains { chain_holding }
 import ../rules/clues { Clues, Faults }
 import ../rules/groups { Groups }
 import ../rules/lattice { Square, all_but, count_in, line_name }
@@ -66,6 +67,15 @@ pub fn shake_report(clues: Clues, braces: [Square], faults: Faults) -> List<Text
   }
 
   report
+}
+
+// Sums up a finished bridge.
+pub fn praise(clues: Clues, braces: [Square]) -> Text {
+  squares = clues.lattice.squares()
+  stiff = stiff_squares(clues, braces)
+  held = if stiff == squares.size { "all {stiff} squares stiff" } else { "{stiff} of the {squares.size} squares stiff, and the rest sway" }
+  longest = squares.filter_map(square => chain_holding(braces, square)?.size).max() else 0
+  "{braces.size} ants hold {held}. The longest chain is {longest.with_noun("ant", "ants")} long."
 }
 
 fn stiff_squares(clues: Clues, braces: [Square]) -> Int {

@@ -1,0 +1,57 @@
+import test_tabs { css, wait }
+import ./playing { braces, click_squares, coach, open_bridge, square, trail }
+
+with test_tabs
+
+test "the last ant shakes the bridge, and then the colony crosses" {
+  tab = open_bridge("lesson-2")
+  at_rest = tab.attribute(square("A1"), "transform")
+  click_squares(tab, "A1 B1 A2")
+  expect not tab.is_visible("The bridge holds!")
+  click_squares(tab, "C2")
+  expect tab.is_visible("The bridge holds!") and tab.is_disabled("Hint")
+  expect coach(tab)
+    == ["4 ants hold all 6 squares stiff. The longest chain is 3 ants long.", "Lessons: 1 solved"]
+  wait(1s)
+  expect tab.attribute(square("A1"), "transform") != at_rest and tab.count(css(".marching")) == 0
+  wait(3s)
+  expect tab.attribute(square("A1"), "transform") == at_rest and tab.count(css(".marching")) == 1
+}
+
+test "a finished bridge takes no more pieces, but still shows its chains" {
+  tab = open_bridge("lesson-6")
+  click_squares(tab, "A1 A2 B2 C3 A1 A3 B1")
+  expect braces(tab) == "A1 A2 B2 C3" and trail(tab, 3, 3) == "B1 A1 A2 B2"
+  expect coach(tab)[0]
+    == "4 ants hold 5 of the 9 squares stiff, and the rest sway. The longest chain is 3 ants long."
+}
+
+test "a bridge stays ticked when it's cleared, and counts once however often it's solved" {
+  tab = open_bridge("lesson-3")
+  expect tab.count(css("[aria-label=solved]")) == 0
+  click_squares(tab, "A1 C1 B2 A3")
+  tab.click("Clear")
+  tab.reload()
+  expect tab.count(css("[aria-label=solved]")) == 1 and tab.count(css(".marching")) == 0
+  click_squares(tab, "A1 C1 B2 A3")
+  expect coach(tab)[1] == "Lessons: 1 solved"
+}
+
+test "the last lesson leads on to the Brook, where hints alone finish a bridge" {
+  tab = open_bridge("lesson-6")
+  click_squares(tab, "A1 A2 B2 C3")
+  tab.click("On to Brook 1")
+  while not tab.is_visible("The bridge holds!") {
+    tab.click("Hint")
+    tab.click(css(".coach button"))
+  }
+
+  expect braces(tab) == "C1 E1 A2 B3 D3 A4 C4" and coach(tab)[1] == "Brook: 1 solved"
+}
+
+test "the link that's copied names the bridge" {
+  tab = open_bridge("lesson-2")
+  click_squares(tab, "A1 B1 A2 C2")
+  tab.click("Copy link")
+  expect (tab.copied() else "").ends_with("/?bridge=lesson-2")
+}

@@ -1,0 +1,32 @@
+// What the coach says of a finished bridge.
+import browser
+import icons { Icon }
+import widgets/toasts
+import ../game
+import ../journey
+import ../words/verdicts { praise }
+
+action copy_link() {
+  skip if running
+
+  link = "{window.location.origin}{window.location.pathname}?bridge={journey.crossing.name()}"
+  if await Clipboard.write(link) {
+    toasts.show("Copied a link to {journey.crossing.title()}.", kind: :success)
+  } else {
+    toasts.show("This browser wouldn't copy the link. It's {link}", duration: 20s)
+  }
+}
+
+pub view Finish() {
+  level = journey.crossing.level
+
+  <h2 class="success"><Icon name={icons.leaf}/>"The bridge holds!"</h2>
+  <p>{praise(game.clues, game.sketch.braces)}</p>
+  <p class="muted">"{level.title}: {game.progress.solved_in(level)} solved"</p>
+  <div class="row">
+    if journey.crossing.next() is some(next) {
+      <button class="primary" on.click={journey.open(next)}>"On to {next.title()}"<Icon name={icons.arrow_right}/></button>
+    }
+    <button class="ghost" on.click={copy_link()}><Icon name={icons.link}/>"Copy link"</button>
+  </div>
+}
