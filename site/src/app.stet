@@ -1,12 +1,15 @@
 // Bracing the Ant Bridge. The puzzle's rules are in rules/, and the drawings' geometry in shapes/.
+import icons { Icon }
 import site
 import widgets/tabs
 import widgets/toasts { ToastList }
 import widgets/tooltips { Tooltips }
+import ./commands
 import ./journey
 import ./views/bridge { Bridge }
 import ./views/coach { Coach }
 import ./views/figures { AntStencil }
+import ./views/help { Help }
 import ./views/locks { LockedGroups }
 import ./views/picker { Picker }
 import ./views/tally { Tally }
@@ -15,10 +18,15 @@ import ./views/toolbar { Toolbar }
 const config = site.Config { base: "./" }
 
 view Page() {
-  <div class="page">
+  <div class="page" on.keydown={commands.press_key(event)}>
     <title>"{journey.crossing.title()} · Bracing the Ant Bridge"</title>
     <AntStencil/>
-    <header class="masthead"><h1>"Bracing the Ant Bridge"</h1><Picker/></header>
+    <header class="masthead">
+      <h1>"Bracing the Ant Bridge"</h1><Picker/>
+      <button class="ghost" aria-label="How to play" on.click={commands.show_help(true)}>
+        <Icon name={icons.circle_question_mark}/><span class="wide-only">"How to play"</span>
+      </button>
+    </header>
     <main>
       <tabs.Panel id="levels" class="board">
         <div class="stage"><Bridge key={journey.crossing.name()}/></div>
@@ -26,6 +34,7 @@ view Page() {
       </tabs.Panel>
       <aside><Coach/><LockedGroups/><Tally/></aside>
     </main>
+    if commands.shows_help { <Help on.close={commands.show_help(false)}/> }
     <ToastList/>
     <Tooltips/>
   </div>

@@ -1,7 +1,5 @@
 .bridge { display: block; width: 100%; height: 100%; user-select: none; touch-action: manipulation }
 
-.struts { color: var(--strut); pointer-events: none }
-
 .count circle { fill: var(--ant); transition: fill 200ms }
 .count text { fill: var(--pane); font: 700 33px var(--font-sans); transition: fill 200ms }
 .count.met circle { fill: color-mix(in oklab, var(--ant) 13%, transparent) }

@@ -6,6 +6,7 @@ import ../rules/lattice { Square, count_in, line_name }
 import ../shaking
 import ../shapes/pose { Point, span }
 import ./chip { Chip }
+import ./figures { Struts }
 import ./parade { Parade }
 import ./scenery { Backdrop, Trees, reach }
 import ./square { SquareButton }
@@ -35,9 +36,7 @@ pub view Bridge() {
         tab_stop={edit @tab_stop}
       />
     }
-    <g class="struts" aria-hidden="true">
-      for i, strut in @pose.struts() key i { <use href="#ant" transform="{strut} scale(1 0.72)"/> }
-    </g>
+    <Struts pose={@pose}/>
     if guide.spotlight?.trail is some(trail) { <TrailLine trail={trail} pose={@pose}/> }
     for count in game.clues.counts {
       <CountBadge count={count} at={@pose.before(count.line, 0.52)}/>

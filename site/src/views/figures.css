@@ -1,5 +1,7 @@
 .stencil { position: absolute; width: 0; height: 0 }
 
+.struts { color: var(--strut); pointer-events: none }
+
 .brace, .ghost-brace { color: var(--brace) }
 .ghost-brace { opacity: 0.38 }
 

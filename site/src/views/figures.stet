@@ -1,5 +1,6 @@
 // The small drawings that are used all over the page. Each is centered on (0, 0), in a square that
 // is 100 wide.
+import ../shapes/pose { Pose }
 
 // The page draws this once, and every ant is a `<use href="#ant">`. An ant faces right, and holds
 // on at (-50, 0) and (50, 0).
@@ -35,6 +36,13 @@ pub view AntStencil() {
       </g>
     </defs>
   </svg>
+}
+
+// The ants of the lattice itself. They're drawn slim, so that the braces stand out.
+pub view Struts(pose: Pose) {
+  <g class="struts" aria-hidden="true">
+    for i, strut in pose.struts() key i { <use href="#ant" transform="{strut} scale(1 0.72)"/> }
+  </g>
 }
 
 pub view Brace(is_ghost: Bool = false) {
