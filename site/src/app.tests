@@ -74,3 +74,19 @@ test "a right click crosses a square off" {
   tab.right_click(square("A1"))
   expect (braces(tab), crosses(tab)) == ("", "A1")
 }
+
+test "the largest bridge fits a phone, with squares that a finger can hit" {
+  tab = open_bridge("ravine-1")
+  tab.resize(360, 700)
+  expect not tab.overflows_horizontally(css("html"))
+  expect tab.bounding_box(square("A1")).width > 36.0
+  expect tab.bounding_boxes(css(".count, .name"))
+    .all(box => box.x >= 0.0 and box.x + box.width <= 360.0)
+}
+
+test "no run of presses makes the page panic" {
+  set_time_limit(2m)
+  tab = open_bridge(each("lesson-2", "lesson-5", "brook-3"))
+  tab.set_frame_rate(2)
+  tab.run_random_steps(150)
+}

@@ -49,7 +49,9 @@ pub fn toggle_hint() {
 
 pub fn report_shake() {
   @asked = none
-  @shaken = game.sketch.braces
+
+  // There's nothing to report of a bridge with no braces, and a lesson's advice is more use.
+  @shaken = if game.sketch.braces.is_empty() { none } else { game.sketch.braces }
 }
 
 task start_afresh_on_another_bridge {

@@ -1,4 +1,4 @@
-import test_tabs
+import test_tabs { css }
 import ./playing { braces, click_squares, coach, crosses, open_bridge, squares_with, trail }
 
 with test_tabs
@@ -22,6 +22,8 @@ test "a hint about a dewdrop draws the chain that an ant would complete" {
     "row 2 → column A → row 1 → column C",
   ]
   expect trail(tab, 3, 3) == "C2 A2 A1 C1" and squares_with(tab, " .ghost-brace") == "A2"
+  expect squares_with(tab, " .ruled-out") == "A2"
+  expect tab.count(css(".strand.lit")) == 3 and tab.attribute(css(".unbuilt"), "data-brace") == "A2"
   tab.click("Cross it off")
   expect crosses(tab) == "A2" and trail(tab, 3, 3) == ""
 }

@@ -9,6 +9,7 @@ import ./shapes/sway { peak_seconds, shake_seconds, swayed }
 var seconds: F64? = none
 
 pub live is_still = not sway.running
+
 pub live pose = match @seconds {
   some(seconds) => swayed(game.clues.lattice, game.groups, seconds)
   none => Pose(game.clues.lattice)

@@ -36,7 +36,7 @@ test "a line with too many ants is reported" {
   expect coach(tab) == ["Column C has 1 bracing ant, but its count is 0."]
 }
 
-test "a shake reports what's still wrong, until the next move" {
+test "a shake reports what's still wrong, until an ant is moved" {
   tab = open_bridge("lesson-6")
   click_squares(tab, "A1 A2 C2 B3")
   tab.click("Shake")
@@ -63,4 +63,10 @@ test "with every count met, the page still says what's missing" {
   tab = open_bridge("lesson-6")
   click_squares(tab, "A1 A2 C2 B3")
   expect coach(tab) == ["Every count is met, but no chain holds the acorn at B1."]
+}
+
+test "shaking an empty bridge leaves the lesson's advice in place" {
+  tab = open_bridge("lesson-1")
+  tab.click("Shake")
+  expect tab.is_visible("Count the braces")
 }

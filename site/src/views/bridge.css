@@ -9,4 +9,8 @@
 
 /* The counts make way for the parade. */
 .count { transition: opacity 1s }
-.solved .count { opacity: 0.4 }
+.solved .count { opacity: 0.55 }
+
+@media (max-width: 34rem) {
+  .name { scale: 1.3 }
+}

@@ -27,7 +27,14 @@ pub view Bridge() {
     aria-label="The bridge"
   >
     <Backdrop width={span * F64(@lattice.columns)} height={span * F64(@lattice.rows)}/>
-    <Parade reach={span * F64(@lattice.columns) / 2.0 + reach + 40.0} y={-span * F64(@lattice.rows) / 2.0 - 5.0} is_marching={game.is_solved and shaking.is_still}/>
+    for count in game.clues.counts {
+      <CountBadge count={count} at={@pose.before(count.line, 0.52)}/>
+    }
+    <Parade
+      reach={span * F64(@lattice.columns) / 2.0 + reach + 40.0}
+      y={-span * F64(@lattice.rows) / 2.0 - 5.0}
+      is_marching={game.is_solved and shaking.is_still}
+    />
     <Trees pose={@pose}/>
     for square in @lattice.squares() key square.name() {
       <SquareButton
@@ -38,12 +45,11 @@ pub view Bridge() {
     }
     <Struts pose={@pose}/>
     if guide.spotlight?.trail is some(trail) { <TrailLine trail={trail} pose={@pose}/> }
-    for count in game.clues.counts {
-      <CountBadge count={count} at={@pose.before(count.line, 0.52)}/>
-    }
     <g aria-hidden="true">
       for line in @lattice.lines() {
-        <g transform="translate({@pose.beyond(line, 0.44).pair()})"><Chip line={line}/></g>
+        <g transform="translate({@pose.beyond(line, 0.44).pair()})">
+          <g class="name"><Chip line={line}/></g>
+        </g>
       }
     </g>
   </svg>

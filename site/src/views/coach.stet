@@ -22,7 +22,7 @@ pub view Coach() {
       <Reasoning remark={warning}/>
     } else if journey.crossing.lesson() is some(lesson) {
       <h2>{lesson.title}</h2>
-      <p>{lesson.advice}</p>
+      for paragraph in lesson.advice { <p>{paragraph}</p> }
     } else {
       <h2>"Place the bracing ants"</h2>
       <p>

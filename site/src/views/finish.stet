@@ -25,7 +25,9 @@ pub view Finish() {
   <p class="muted">"{level.title}: {game.progress.solved_in(level)} solved"</p>
   <div class="row">
     if journey.crossing.next() is some(next) {
-      <button class="primary" on.click={journey.open(next)}>"On to {next.title()}"<Icon name={icons.arrow_right}/></button>
+      <button class="primary" on.click={journey.open(next)}>
+        "On to {next.title()}"<Icon name={icons.arrow_right}/>
+      </button>
     }
     <button class="ghost" on.click={copy_link()}><Icon name={icons.link}/>"Copy link"</button>
   </div>

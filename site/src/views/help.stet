@@ -16,26 +16,45 @@ pub view Help(on.close) {
   <Dialog class="help" aria-label="How to play" on.close={on.close()}>
     <header>
       <h2>"How to play"</h2>
-      <button class="ghost icon" aria-label="Close" on.click={on.close()}><Icon name={icons.x}/></button>
+      <button class="ghost icon" aria-label="Close" on.click={on.close()}>
+        <Icon name={icons.x}/>
+      </button>
     </header>
-    <p>"The ants have linked legs into a bridge, but it folds like a garden trellis. Work out which squares need a diagonal ant to brace them."</p>
+    <p>
+      "The ants have linked legs into a bridge, but it folds like a garden trellis. Work out which squares need a diagonal ant to brace them."
+    </p>
     <div class="examples">
-      <Example braces={[top_left]}>"A brace locks its row to its column. Here the other squares still fold."</Example>
-      <Example braces={[top_left, top_right, bottom_left]}>"A chain of braces links the acorn's row to its column, so it's stiff too."</Example>
+      <Example braces={[top_left]}>
+        "A brace locks its row to its column. Here the other squares still fold."
+      </Example>
+      <Example braces={[top_left, top_right, bottom_left]}>
+        "A chain of braces links the acorn's row to its column, so it's stiff too."
+      </Example>
     </div>
     <ul>
-      <li><strong>"A number"</strong>" counts the braces in its row or column. Some lines don't have one."</li>
-      <li><strong>"An acorn"</strong>" marks a square that must be stiff, and "<strong>"a dewdrop"</strong>" one that must be floppy. Neither has room for an ant."</li>
+      <li>
+        <strong>"A number"</strong>
+        " counts the braces in its row or column. Some lines don't have one."
+      </li>
+      <li>
+        <strong>"An acorn"</strong>
+        " marks a square that must be stiff, and "
+        <strong>"a dewdrop"</strong>
+        " one that must be floppy. Neither has room for an ant."
+      </li>
       <li><strong>"No brace is redundant."</strong>" Its square must not be stiff without it."</li>
       <li>"Each bridge has one answer, and you can reach it without guessing."</li>
     </ul>
     <h3>"Controls"</h3>
-    <p>"Press a square to place an ant, and again to take it off. To note that a square is empty, right-click it or choose Cross. On a keyboard, the arrows move, Enter places, and X crosses."</p>
+    <p>
+      "Press a square to place an ant, and again to take it off. To note that a square is empty, right-click it or choose Cross. On a keyboard, the arrows move, Enter places, and X crosses."
+    </p>
     <shortcuts.Sheet commands={commands}/>
   </Dialog>
 }
 
-// A bridge of four squares, caught in the middle of a shake. Its last square has the mark that fits.
+// A bridge of four squares, caught in the middle of a shake. Its last square has the mark that
+// fits.
 view Example(braces: [Square], children: view()) {
   lattice = Lattice { rows: 2, columns: 2 }
   groups = Groups(braces)
@@ -45,7 +64,14 @@ view Example(braces: [Square], children: view()) {
     <svg viewBox="-135 -130 270 260" aria-hidden="true">
       for square in lattice.squares() key square.name() {
         <g transform={pose.onto_square(square)}>
-          <rect class="group-0" class.stiff={groups.holds(square)} x="-50" y="-50" width="100" height="100"/>
+          <rect
+            class="group-0"
+            class.stiff={groups.holds(square)}
+            x="-50"
+            y="-50"
+            width="100"
+            height="100"
+          />
           if braces.has(square) {
             <Brace/>
           } else if square.row == 1 and square.column == 1 {

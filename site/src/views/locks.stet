@@ -34,6 +34,9 @@ pub view LockedGroups() {
         for brace in game.sketch.braces key brace.name() {
           <Strand brace={brace} diagram={@diagram}/>
         }
+        for link in guide.lit_chain if not game.sketch.braces.has(link) key link.name() {
+          <Strand brace={link} diagram={@diagram}/>
+        }
         for line in game.clues.lattice.lines() {
           <g
             class="slides"
@@ -47,7 +50,7 @@ pub view LockedGroups() {
     <p class="caption">
       {
         guide.inspection?.text
-          else "Each ant ties its row to its column. A square is stiff when both are in one group. Point at a square to see why."
+          else "Each brace ties a row, above, to a column, below. A square is stiff if its two are in one group. Point at a square to see its chain."
       }
     </p>
   </section>
@@ -61,6 +64,7 @@ view Strand(brace: Square, diagram: Diagram) {
   <path
     class="strand slides"
     class.lit={guide.lit_chain.has(brace)}
+    class.unbuilt={not game.sketch.braces.has(brace)}
     class.redundant={game.faults.redundant.has(brace)}
     data-brace={brace.name()}
     d="M0,0C0,{depth / 2} 1,{depth / 2} 1,{depth}"

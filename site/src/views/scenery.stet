@@ -55,7 +55,7 @@ view Tree(x: F64, y: F64, top: Point, bottom: Point) {
       d="M22,-700C10,-400 30,-260 14,-90M70,-420C78,-300 62,-200 72,-30M20,40C24,200 10,300 -8,480M92,60C88,200 104,330 124,520M52,250C54,350 48,420 52,560"
     />
     <ellipse class="grain" cx="52" cy="70" rx="13" ry="27"/>
-    <Leaf transform="translate(-14 {-y - 60.0}) rotate(212) scale(1.25)"/>
+    <Leaf transform="translate(-14 {-y - 105.0}) rotate(196) scale(1.05)"/>
     <Leaf transform="translate(130 {-y * 0.4}) rotate(-35) scale(1.5)"/>
     <Leaf transform="translate(130 {-y * 0.4}) rotate(25) scale(1.1)"/>
   </g>

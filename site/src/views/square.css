@@ -11,6 +11,8 @@
 .hinted .ring { stroke: var(--chain); stroke-width: 5 }
 .square:focus-visible .ring { stroke: var(--foreground) }
 
+.ruled-out { stroke: var(--chain); stroke-width: 4; stroke-linecap: round }
+
 @media (hover: hover) {
   .square:hover .ring { fill: light-dark(#0001, #fff2) }
 }

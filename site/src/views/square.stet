@@ -81,5 +81,8 @@ pub view SquareButton(square: Square, transform: Str, edit tab_stop: Square) {
       none if @has_ghost => <Brace is_ghost={true}/>
       none => if is_spent(game.clues, game.sketch.braces, square) { <Cross is_faint={true}/> }
     }
+    if @is_hinted and guide.hint?.piece == :cross {
+      <path class="ruled-out" d="M-26,-26 26,26M26,-26 -26,26"/>
+    }
   </g>
 }

@@ -7,7 +7,7 @@ pub view Tally() {
 
   <section class="tally" aria-label="Clues">
     <Entry
-      meaning="Ants in that line"
+      meaning="Braces in that line"
       all={clues.counts.size}
       missed={faults.missed_counts.size}
       state="met"

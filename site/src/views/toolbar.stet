@@ -35,7 +35,9 @@ pub view Toolbar() {
     >
       <Icon name={icons.lightbulb}/>"Hint"
     </button>
-    <button class.primary={not game.is_solved} on.click={shaking.shake()}><Icon name={icons.wind}/>"Shake"</button>
+    <button class.primary={not game.is_solved} on.click={shaking.shake()}>
+      <Icon name={icons.wind}/>"Shake"
+    </button>
   </div>
 }
 

@@ -2,6 +2,9 @@
 .glow { stroke-width: 22; opacity: 0.22 }
 .dashes { stroke-width: 6; stroke-dasharray: 1 13 }
 
+.start { stroke-width: 3 }
+.link { fill: var(--chain); stroke: var(--pane); stroke-width: 3 }
+
 @media (prefers-reduced-motion: no-preference) {
   .dashes { animation: flow 600ms linear infinite }
 }

@@ -73,7 +73,12 @@ pub fn shake_report(clues: Clues, braces: [Square], faults: Faults) -> List<Text
 pub fn praise(clues: Clues, braces: [Square]) -> Text {
   squares = clues.lattice.squares()
   stiff = stiff_squares(clues, braces)
-  held = if stiff == squares.size { "all {stiff} squares stiff" } else { "{stiff} of the {squares.size} squares stiff, and the rest sway" }
+  held = if stiff == squares.size {
+    "all {stiff} squares stiff"
+  } else {
+    "{stiff} of the {squares.size} squares stiff, and the rest sway"
+  }
+
   longest = squares.filter_map(square => chain_holding(braces, square)?.size).max() else 0
   "{braces.size} ants hold {held}. The longest chain is {longest.with_noun("ant", "ants")} long."
 }
