@@ -6,7 +6,7 @@
 .link { fill: var(--chain); stroke: var(--pane); stroke-width: 3 }
 
 @media (prefers-reduced-motion: no-preference) {
-  .dashes { animation: flow 600ms linear infinite }
+  .dashes { animation: flow 600ms linear 8 }
 }
 
 @keyframes flow {
