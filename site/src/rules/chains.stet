@@ -31,6 +31,9 @@ pub fn find_chain(braces: [Square], from: Line, to: Line) -> List<Square>? {
 // The chain that makes a square stiff, from its row to its column.
 pub fn chain_holding(braces: [Square], square: Square) -> List<Square>? {
   claim (result is not none) == is_stiff(braces, square)
+  claim if result is some(chain) {
+    is_chain(braces, chain, square.row_line(), square.column_line())
+  }
 
   find_chain(braces, square.row_line(), square.column_line())
 }

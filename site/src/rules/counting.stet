@@ -70,8 +70,6 @@ pub fn is_full(clues: Clues, braces: [Square], line: Line) -> Bool {
         if brace.is_in(line) { braces.has(brace) }
       }
     }
-  } by {
-    same_count_same_squares(braces, answer, line)
   }
 
   clues.count_for(line) == count_in(braces, line)
@@ -84,19 +82,4 @@ proof fn same_count_same_squares(part: [Square], whole: [Square], line: Line) {
   claim every square in whole {
     if square.is_in(line) { part.has(square) }
   }
-
-  part_counts_less(part, whole, squares_in(line))
-}
-
-proof fn part_counts_less(part: [Square], whole: [Square], along: [Square]) {
-  require every square in part { whole.has(square) }
-
-  spec in_part = along.count(square => part.has(square))
-  spec in_whole = along.count(square => whole.has(square))
-  claim in_part <= in_whole
-  claim if in_part == in_whole {
-    every square in along { whole.has(square) == part.has(square) }
-  }
-
-  if along.size > 0 { part_counts_less(part, whole, along[1..]) }
 }

@@ -41,6 +41,9 @@ pub fn Groups.new(braces: [Square]) -> Groups {
     invariant keeps_together(labels, braces[..at]) and are_chained(labels, braces)
 
     (row, column) = (labels[brace.row_line()], labels[brace.column_line()])
+
+    // A line of one group reaches a line of the other in three legs, either way round: to the
+    // brace, across it, and on from there.
     prove every a: Line {
       every b: Line {
         if labels[a] == row and labels[b] == column {

@@ -21,8 +21,6 @@ pub spec fn is_linked(braces: [Square], from: Line, to: Line) -> Bool {
 
 pub proof fn chain_links(braces: [Square], chain: [Square], from: Line, to: Line) {
   claim if is_chain(braces, chain, from, to) { is_linked(braces, from, to) }
-
-  prove Walk { chain }.chain == chain
 }
 
 pub spec fn is_stiff(braces: [Square], square: Square) -> Bool {
@@ -89,7 +87,6 @@ pub proof fn links_join(braces: [Square], a: Line, b: Line, c: Line) {
     }
   } by {
     chains_join(braces, first.chain, second.chain, a, b, c)
-    chain_links(braces, first.chain + second.chain, a, c)
   }
 }
 
@@ -98,6 +95,7 @@ pub proof fn brace_links(braces: [Square], brace: Square) {
   claim is_linked(braces, brace.row_line(), brace.column_line())
   claim is_linked(braces, brace.column_line(), brace.row_line())
 
+  // The brace is a chain by itself, in either direction.
   chain_links(braces, [brace], brace.row_line(), brace.column_line())
   chain_links(braces, [brace], brace.column_line(), brace.row_line())
 }
