@@ -1,4 +1,5 @@
-// Bracing the Ant Bridge. The puzzle's rules are in rules/, and the drawings' geometry in shapes/.
+// Bracing the Ant Bridge. The puzzle's rules are in rules/, the drawings' geometry is in shapes/,
+// and the sentences that it makes up are in words/. The files beside this one hold the state.
 import icons { Icon }
 import site
 import widgets/tabs
@@ -22,7 +23,8 @@ view Page() {
     <title>"{journey.crossing.title()} · Bracing the Ant Bridge"</title>
     <AntStencil/>
     <header class="masthead">
-      <h1>"Bracing the Ant Bridge"</h1><Picker/>
+      <h1>"Bracing the Ant Bridge"</h1>
+      <Picker/>
       <button class="ghost" aria-label="How to play" on.click={commands.show_help(true)}>
         <Icon name={icons.circle_question_mark}/><span class="wide-only">"How to play"</span>
       </button>

@@ -1,4 +1,4 @@
-import test_tabs { css, open_tab, role }
+import test_tabs { BrowserTab, css, open_tab }
 import ./playing { braces, click_squares, crosses, open_bridge, square, squares_with }
 
 with test_tabs
@@ -89,4 +89,22 @@ test "no run of presses makes the page panic" {
   tab = open_bridge(each("lesson-2", "lesson-5", "brook-3"))
   tab.set_frame_rate(2)
   tab.run_random_steps(150)
+}
+
+fn center(tab: BrowserTab, target: Str) -> (Int, Int) {
+  box = tab.bounding_box(target)
+  (
+    (box.x + box.width / 2.0).to_int_clamped(0, 9999),
+    (box.y + box.height / 2.0).to_int_clamped(0, 9999),
+  )
+}
+
+test "each count and each name is in line with its own squares" {
+  tab = open_bridge("lesson-5")
+  (x, y) = center(tab, css("[data-square=D2] .pane"))
+  (left, level) = center(tab, css("[aria-label='row 2 has 0 of 1 brace'] circle"))
+  (above, top) = center(tab, css("[aria-label='column D has 0 of 1 brace'] circle"))
+  expect left < x and (level - y).abs() <= 1 and top < y and (above - x).abs() <= 1
+  expect (center(tab, css(".name", text: "2")).1 - y).abs() <= 1
+  expect (center(tab, css(".name", text: "D")).0 - x).abs() <= 1
 }

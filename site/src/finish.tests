@@ -55,3 +55,14 @@ test "the link that's copied names the bridge" {
   tab.click("Copy link")
   expect (tab.copied() else "").ends_with("/?bridge=lesson-2")
 }
+
+test "a finished bridge gives no hint, though it has a square that's not crossed off" {
+  tab = open_bridge("gully-1")
+  click_squares(tab, "E5 B3 C3 D3 F2 B4 E4 E1 A1 F5")
+  tab.press("h")
+  expect tab.count(css(".hinted")) == 1
+  click_squares(tab, "E5")
+  expect tab.is_visible("The bridge holds!") and tab.count(css(".hinted")) == 0
+  tab.press("h")
+  expect tab.count(css(".hinted")) == 0
+}

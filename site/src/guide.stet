@@ -22,21 +22,24 @@ pub live warning = verdicts.warning(game.clues, game.sketch.braces, game.faults)
 pub live hint = standing_hint()
 pub live hint_remark = @hint.map(hint => explain(hint, game.clues))
 pub live inspection = @inspected.map(square => about_square(game.sketch.braces, square))
-
-pub live spotlight = @hint_remark
-  else (if @inspection?.trail is none { @warning else @inspection } else { @inspection })
-
+pub live spotlight = most_pressing_remark()
 pub live lit_chain = @spotlight?.trail?.chain else []
 pub live lit_lines = @spotlight?.lines else []
 
 pub fn inspect(square: Square?) { @inspected = square }
 
-// A hint stands until it has been carried out, or something else on the bridge has changed.
+// A square that's pointed at takes over from a warning only if it has a chain of its own to show.
+fn most_pressing_remark() -> Remark? {
+  if @hint_remark is not none { return @hint_remark }
+  if @inspection?.trail is none and @warning is not none { @warning } else { @inspection }
+}
+
+// A hint stands until it has been carried out, something else has changed, or the bridge is finished.
 fn standing_hint() -> Hint? {
   (given, before) = try @asked
   is_done = given.squares.all(square => game.sketch.piece_at(square) == given.piece)
   is_stale = game.sketch.without(given.squares) != before.without(given.squares)
-  if is_done or is_stale { none } else { given }
+  if is_done or is_stale or game.is_solved { none } else { given }
 }
 
 pub fn toggle_hint() {

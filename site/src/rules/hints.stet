@@ -1,7 +1,7 @@
 // Finds the player's next step, from wherever they have got to.
 import ./clues { Clues }
 import ./knowledge { Knowledge, Reason, Step, is_possible }
-import ./lattice { Line, Square, count_in }
+import ./lattice { Square, count_in }
 import ./sketch { Piece, Sketch, is_spent }
 import ./solver { Puzzle, Tactic, next_step }
 
@@ -59,19 +59,16 @@ fn rightly_known(puzzle: Puzzle, sketch: Sketch, mistakes: [Square]) -> Knowledg
   // The tactics take the first square that they can decide. So mistakes go first, and then the
   // squares of the lines that are nearest to being forced.
   candidates = braces + open
-  open.sort_by(
-    square => (
-      not mistakes.has(square),
-      min(
-        slack(clues, candidates, square.row_line()),
-        slack(clues, candidates, square.column_line()),
-      ),
-    )
-  )
+  open.sort_by(square => (not mistakes.has(square), slack(clues, candidates, square)))
   Knowledge.partway(braces, open)
 }
 
-// How many more of a line's squares have to be ruled out before its count forces the rest.
-fn slack(clues: Clues, candidates: [Square], line: Line) -> Int {
-  count_in(candidates, line) - (clues.count_for(line) else 0)
+// How many more squares have to be ruled out before the count of this one's row, or of its column,
+// forces the rest.
+fn slack(clues: Clues, candidates: [Square], square: Square) -> Int {
+  (row, column) = (square.row_line(), square.column_line())
+  min(
+    count_in(candidates, row) - (clues.count_for(row) else 0),
+    count_in(candidates, column) - (clues.count_for(column) else 0),
+  )
 }
