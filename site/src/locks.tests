@@ -22,10 +22,15 @@ test "a strand runs from its row's chip to its column's" {
   tab = open_bridge("lesson-5")
   click_squares(tab, "B1 C1 C2 A3")
   chips = tab.bounding_boxes(css(".locks .line-chip"))
-  (row_1, column_b) = (chips[0].x + chips[0].width / 2.0, chips[4].x + chips[4].width / 2.0)
-  strand = tab.bounding_box(css("[data-brace=B1]"))
-  expect (strand.x - min(row_1, column_b)).abs() < 3.0
-  expect (strand.x + strand.width - max(row_1, column_b)).abs() < 3.0
+
+  // The chips are in the order 1, 2, 3, A, B, C, D.
+  for (name, row, column) in [("B1", 0, 4), ("C1", 0, 5), ("C2", 1, 5), ("A3", 2, 3)] {
+    (top, bottom) =
+      (chips[row].x + chips[row].width / 2.0, chips[column].x + chips[column].width / 2.0)
+    strand = tab.bounding_box(css("[data-brace={name}]"))
+    expect (strand.x - min(top, bottom)).abs() < 3.0
+    expect (strand.x + strand.width - max(top, bottom)).abs() < 3.0
+  }
 }
 
 test "pointing at a square tells why it's stiff or floppy, and lights its chain" {

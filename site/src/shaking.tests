@@ -45,3 +45,14 @@ test "someone who asks for less motion gets one still picture" {
   wait(3s)
   expect folded(tab, "A1") == ""
 }
+
+test "another bridge opens at rest, and isn't given the last one's report" {
+  tab = open_bridge("lesson-3")
+  click_squares(tab, "A1")
+  tab.click("Shake")
+  wait(1s)
+  tab.click("Following bridge")
+  wait(800ms)
+  click_squares(tab, "A1")
+  expect folded(tab, "B2 C3") == "" and tab.is_visible("No idle ants")
+}

@@ -38,3 +38,34 @@ test "a shake starts and ends at rest" {
   corner = swayed(lattice, Groups([]), each(0.0, shake_seconds)).joint(0, 0)
   expect distance(corner, Point { x: -150.0, y: -100.0 }) < 1e-9
 }
+
+const small = Lattice { rows: 2, columns: 3 }
+
+fn numbers_in(transform: Str) -> List<F64> {
+  spaced = transform.replace("(", " ").replace(")", " ").replace(",", " ")
+  spaced.words().list().filter_map(word => word.to_float())
+}
+
+test "a square's drawing is stretched between its own joints" {
+  pose = swayed(small, Groups([]), peak_seconds)
+  square = each(small.squares())
+  [a, b, c, d, e, f] = numbers_in(pose.onto_square(square)) else panic("a matrix has six numbers")
+  for (down, across) in [(0, 0), (0, 1), (1, 0), (1, 1)] {
+    (x, y) = (span * (F64(across) - 0.5), span * (F64(down) - 0.5))
+    corner = Point { x: a * x + c * y + e, y: b * x + d * y + f }
+    expect distance(corner, pose.joint(square.row + down, square.column + across)) < 0.5
+  }
+}
+
+test "each ant of the lattice holds on to a joint at both ends" {
+  pose = swayed(small, Groups([]), peak_seconds)
+  joints = Lattice { rows: 3, columns: 4 }.squares().map(at => pose.joint(at.row, at.column))
+  for strut in pose.struts() {
+    [x, y, degrees] = numbers_in(strut) else panic("a strut has a place and an angle")
+    heading = Point { x: degrees.to_radians().cos(), y: degrees.to_radians().sin() }
+    for reach in [-span / 2.0, span / 2.0] {
+      foot = Point { x, y }.plus(heading, times: reach)
+      expect joints.any(joint => distance(joint, foot) < 0.5)
+    }
+  }
+}
