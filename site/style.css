@@ -17,7 +17,7 @@
   --fault: light-dark(#c8163c, #f0456b);
 }
 
-body { background: light-dark(#f6efdf, #141311) }
+html, body { background: light-dark(#f6efdf, #141311) }
 
 svg text { text-anchor: middle; dominant-baseline: central }
 

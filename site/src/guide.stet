@@ -34,7 +34,8 @@ fn most_pressing_remark() -> Remark? {
   if @inspection?.trail is none and @warning is not none { @warning } else { @inspection }
 }
 
-// A hint stands until it has been carried out, something else has changed, or the bridge is finished.
+// A hint stands until it has been carried out, something else has changed, or the bridge is
+// finished.
 fn standing_hint() -> Hint? {
   (given, before) = try @asked
   is_done = given.squares.all(square => game.sketch.piece_at(square) == given.piece)
