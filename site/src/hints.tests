@@ -1,5 +1,7 @@
 import test_tabs { css }
-import ./playing { braces, click_squares, coach, crosses, open_bridge, squares_with, trail }
+import ./playing {
+  braces, click_squares, coach, crosses, lit_strands, open_bridge, squares_with, trail,
+}
 
 with test_tabs
 
@@ -44,6 +46,45 @@ test "a hint about a dead end lights the lines that would fill" {
     "An ant at C1 would fill row 1 and column C. But every chain that could hold the acorn at B1"
   )
   expect trail(tab, 3, 3) == "B1 A1 A2 B2" and squares_with(tab, ".lit") == "A1 B1 C1 C2 C3"
+}
+
+test "a chain that's called possible overfills no count" {
+  tab = open_bridge("brook-4")
+  click_squares(tab, "A3")
+  tab.click("Hint")
+  expect coach(tab) == [
+    "The acorn at D1 needs a chain. Every chain that's still possible, such as this one, has an ant at B1.",
+    "row 1 → column B → row 4 → column D",
+  ]
+  expect trail(tab, 4, 5) == "D1 B1 B4 D4" and squares_with(tab, " .ghost-brace") == "B1 B4 D4"
+  expect lit_strands(tab) == "B1 B4 D4"
+  click_squares(tab, "B1 B4 D4")
+  expect not tab.is_visible("Something's wrong")
+}
+
+test "a chain that's called possible holds no dewdrop" {
+  tab = open_bridge("brook-27")
+  click_squares(tab, "D2 D3")
+  tab.click("Cross")
+  click_squares(tab, "C3 E3")
+  tab.click("Hint")
+  expect coach(tab) == [
+    "The acorn at A3 needs a chain. Every chain that's still possible, such as this one, has an ant at B3.",
+    "row 3 → column B → row 4 → column A",
+  ]
+  expect trail(tab, 4, 5) == "A3 B3 B4 A4" and lit_strands(tab) == "B3 A4 B4"
+}
+
+test "a dead end's chain passes through no line whose count is 1" {
+  tab = open_bridge("ravine-1")
+  tab.click("Hint")
+  expect coach(tab) == [
+    "An ant at A3 would fill row 3 and column A. But every chain that could hold the acorn at C3, such as this one, needs a new ant somewhere else in row 3 or column A.",
+    "row 3 → column E → row 2 → column C",
+  ]
+  expect trail(tab, 6, 7) == "C3 E3 E2 C2" and lit_strands(tab) == "C2 E2 E3"
+  tab.click("Cross it off")
+  expect crosses(tab) == "A3"
 }
 
 test "a hint says when it counts an acorn as a link" {

@@ -10,16 +10,26 @@ pub fn click_squares(tab: BrowserTab, names: Str) {
   for name in names.words() { tab.click(square(name)) }
 }
 
-// Names the squares that match a selector, which goes on from the square's own element.
-pub fn squares_with(tab: BrowserTab, selector: Str) -> Text {
+// Names the squares that pass a test, in reading order.
+fn names_where(passes: fn(Str) -> Bool) -> Text {
   var names = List<Text>()
   for row in 1..=6 {
     for column in "ABCDEFG".chars {
-      if tab.count(css("[data-square={column}{row}]{selector}")) > 0 { names.push("{column}{row}") }
+      if passes("{column}{row}") { names.push("{column}{row}") }
     }
   }
 
   names.join(" ")
+}
+
+// Names the squares that match a selector, which goes on from the square's own element.
+pub fn squares_with(tab: BrowserTab, selector: Str) -> Text {
+  names_where(name => tab.count(css("[data-square={name}]{selector}")) > 0)
+}
+
+// Names the squares whose strands are lit in the diagram.
+pub fn lit_strands(tab: BrowserTab) -> Text {
+  names_where(name => tab.count(css(".strand.lit[data-brace={name}]")) > 0)
 }
 
 pub fn braces(tab: BrowserTab) -> Text { squares_with(tab, " .brace") }
