@@ -1,4 +1,4 @@
-import ./lattice { Square }
+import ./lattice { Line, Square, max_side }
 
 // Reads a list of names, such as "A1 C2".
 pub fn squares(names: Str) -> List<Square> {
@@ -6,3 +6,26 @@ pub fn squares(names: Str) -> List<Square> {
 }
 
 pub fn names(squares: [Square]) -> Text { squares.map(square => square.name()).join(" ") }
+
+// The rules again, in code that shares nothing with the solver.
+pub fn is_stiff_by_flooding(braces: [Square], square: Square) -> Bool {
+  var rows = Set.of([square.row]), columns = Set<Int>()
+  for _ in braces {
+    for brace in braces {
+      if rows.has(brace.row) or columns.has(brace.column) {
+        rows.add(brace.row)
+        columns.add(brace.column)
+      }
+    }
+  }
+
+  columns.has(square.column)
+}
+
+pub fn count_by_hand(braces: [Square], line: Line) -> Int {
+  braces.count(brace => line == brace.row or line == max_side + brace.column)
+}
+
+pub fn wastes_no_ant(braces: [Square]) -> Bool {
+  braces.all(brace => not is_stiff_by_flooding(braces.filter(other => other != brace), brace))
+}

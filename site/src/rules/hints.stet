@@ -16,6 +16,16 @@ pub fn find_hint(puzzle: Puzzle, sketch: Sketch) -> Hint? {
       and every square in hint.squares { puzzle.answer.has(square) == (hint.piece == :brace) }
   }
 
+  // It reasons from just the player's right ants, and from no square that's rightly crossed off.
+  claim if result is some(hint) {
+    every square: Square {
+      piece = sketch.piece_at(square)
+      is_braced = puzzle.answer.has(square)
+      hint.known.braces.has(square) == (piece == :brace and is_braced)
+        and if piece == :cross and not is_braced { not hint.known.open.has(square) }
+    }
+  }
+
   mistakes = sketch.braces.filter(brace => not puzzle.answer.has(brace))
     + sketch.crosses.filter(cross => puzzle.answer.has(cross))
   known = rightly_known(puzzle, sketch, mistakes)

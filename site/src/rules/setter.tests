@@ -1,4 +1,4 @@
-import ./lattice { max_side }
+import ./helpers { count_by_hand, is_stiff_by_flooding, wastes_no_ant }
 
 const small = Recipe {
   lattice: Lattice { rows: 3, columns: 4 },
@@ -7,29 +7,11 @@ const small = Recipe {
   tactics: Tactic.all,
 }
 
-// The rules again, in code that shares nothing with the solver.
-fn is_stiff_by_flooding(braces: [Square], square: Square) -> Bool {
-  var rows = Set.of([square.row]), columns = Set<Int>()
-  for _ in braces {
-    for brace in braces {
-      if rows.has(brace.row) or columns.has(brace.column) {
-        rows.add(brace.row)
-        columns.add(brace.column)
-      }
-    }
-  }
-
-  columns.has(square.column)
-}
-
 fn obeys(braces: [Square], clues: Clues) -> Bool {
-  clues.counts.all(
-    count => count.braces
-      == braces.count(brace => count.line == brace.row or count.line == max_side + brace.column)
-  )
+  clues.counts.all(count => count_by_hand(braces, count.line) == count.braces)
     and clues.stiff.all(mark => not braces.has(mark) and is_stiff_by_flooding(braces, mark))
     and clues.floppy.all(mark => not is_stiff_by_flooding(braces, mark))
-    and braces.all(brace => not is_stiff_by_flooding(braces.filter(other => other != brace), brace))
+    and wastes_no_ant(braces)
 }
 
 test "trying every set of braces finds the setter's answer and no other" {

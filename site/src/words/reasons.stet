@@ -3,9 +3,15 @@ import ../rules/clues { Clues }
 import ../rules/counting { is_full }
 import ../rules/hints { Hint }
 import ../rules/lattice { Line, Square, line_name }
+import ../rules/possible { is_possible_chain }
 import ./remark { Remark, Trail, capitalized, listed, named }
 
 pub fn explain(hint: Hint, clues: Clues) -> Remark {
+  // A chain that a hint calls possible can be built.
+  claim if hint.reason is some(:only_way(mark) | :dead_end(mark)) and result.trail is some(trail) {
+    trail.square == mark and is_possible_chain(trail.chain, mark, clues, hint.known)
+  }
+
   square = hint.squares[0]
   match hint.reason {
     some(:line_full(line)) => line_full(hint, line)
