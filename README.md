@@ -17,6 +17,7 @@ It's written in Stet, whose pages are experimental. This one has been tried only
 - A number counts the braces in its row or column. An acorn marks a stiff square, and a dewdrop a floppy one.
 - No brace in the answer is redundant, which means that its square wouldn't be stiff without it.
 - The clues force every brace, and a hint shows the chain that it relies on. One that rests on a count alone lights that line instead.
+- A chain that a hint calls possible is a shortest one that can be built. It uses no marked square and none that's rightly crossed off, and with its ants added to your right ones, no line is over its count, no dewdrop is stiff and no ant is redundant. For this, a wrong ant or a wrong cross counts as an empty square.
 
 The brief leaves these open, so they were decided here.
 
@@ -35,13 +36,15 @@ For every bridge of up to 8 by 8 squares, and any braces at all:
 - Each of the solver's steps is true of every answer that fits the clues and what's known so far. So no puzzle has a second answer.
 - Every puzzle's answer meets its clues and has no redundant brace. That holds because it's checked each time that a puzzle is made.
 - A hint never tells you to brace or cross off a square against the answer, whatever mistakes are on your bridge.
+- A chain that a hint calls possible holds its acorn, and can be built, as the rules above put it.
 
-The definitions that these rest on are in site/src/rules/links.stet, and in `solves` in clues.stet. The proofs and the code share one function that counts a line's braces, which is only tested.
+The definitions that these rest on are in site/src/rules/links.stet and possible.stet, and in `solves` in clues.stet. The proofs and the code share one function that counts a line's braces, which is only tested.
 
 ## What's only tested
 
 - That the setter succeeds. A test sets all 2,997 numbered bridges. For 40 small ones, another tries every set of braces against rules that are written separately.
 - That there's always a hint until the bridge is finished, and that its words and its chain fit its reasoning.
+- That a possible chain is always found, and that none is shorter. A test tries every shorter chain, on the lessons and 100 bridges of each level, with and without mistakes.
 - That a shake stretches no ant, keeps stiff squares square, and visibly folds every floppy one.
 - All that the page draws and does: the bridge, the diagram, the messages, the keys, Undo, saving and two tabs at once.
 

@@ -3,7 +3,7 @@ import ../rules/clues { Clues }
 import ../rules/counting { is_full }
 import ../rules/hints { Hint }
 import ../rules/lattice { Line, Square, line_name }
-import ../rules/possible { is_possible_chain }
+import ../rules/possible { is_possible_chain, possible_chain }
 import ./remark { Remark, Trail, capitalized, listed, named }
 
 pub fn explain(hint: Hint, clues: Clues) -> Remark {
@@ -18,7 +18,7 @@ pub fn explain(hint: Hint, clues: Clues) -> Remark {
     some(:line_short(line)) => line_short(hint, line)
     some(:redundant) => redundant(hint, square)
     some(:would_seize(mark)) => would_seize(hint, clues, mark)
-    some(:only_way(mark)) => only_way(hint, mark)
+    some(:only_way(mark)) => only_way(hint, clues, mark)
     some(:dead_end(mark)) => dead_end(hint, clues, mark)
     none if hint.piece == :brace => Remark {
       text: "The cross at {square.name()} is a mistake. The answer has an ant there.",
@@ -65,10 +65,10 @@ fn would_seize(hint: Hint, clues: Clues, mark: Square) -> Remark {
   Remark { text: "{text} {promise}", trail }
 }
 
-fn only_way(hint: Hint, mark: Square) -> Remark {
+fn only_way(hint: Hint, clues: Clues, mark: Square) -> Remark {
   Remark {
     text: "The acorn at {mark.name()} needs a chain. Every chain that's still possible, such as this one, has an ant at {named(hint.squares)}.",
-    trail: Trail.through(hint.known.braces + hint.known.open, mark),
+    trail: possible_trail(hint, clues, mark),
   }
 }
 
@@ -78,7 +78,12 @@ fn dead_end(hint: Hint, clues: Clues, mark: Square) -> Remark {
   lines = [square.row_line(), square.column_line()].filter(line => is_full(clues, braces, line))
   Remark {
     text: "An ant at {square.name()} would fill {listed(lines.map(line_name))}. But every chain that could hold the acorn at {mark.name()}, such as this one, needs a new ant somewhere else in {lines.map(line_name).join(" or ")}.",
-    trail: Trail.through(hint.known.braces + hint.known.open, mark),
+    trail: possible_trail(hint, clues, mark),
     lines,
   }
+}
+
+// There's always one for a hint's acorn, since the answer's own chain is possible.
+fn possible_trail(hint: Hint, clues: Clues, mark: Square) -> Trail? {
+  Trail { square: mark, chain: try possible_chain(mark, clues, hint.known) }
 }
