@@ -34,13 +34,9 @@ fn most_pressing_remark() -> Remark? {
   if @inspection?.trail is none and @warning is not none { @warning } else { @inspection }
 }
 
-// A hint stands until it has been carried out, something else has changed, or the bridge is
-// finished.
 fn standing_hint() -> Hint? {
   (given, before) = try @asked
-  is_done = given.squares.all(square => game.sketch.piece_at(square) == given.piece)
-  is_stale = game.sketch.without(given.squares) != before.without(given.squares)
-  if is_done or is_stale or game.is_solved { none } else { given }
+  if game.is_solved { none } else { given.remainder(before, game.sketch) }
 }
 
 pub fn toggle_hint() {

@@ -45,6 +45,33 @@ pub fn find_hint(puzzle: Puzzle, sketch: Sketch) -> Hint? {
   }
 }
 
+// What's left of a hint that was given for the bridge as it was `before`. It stands until it has
+// been carried out, or something else has changed.
+pub fn Hint.remainder(self, before: Sketch, now: Sketch) -> Hint? {
+  // It gives the same advice, for just the squares where that's still to be followed.
+  claim if result is some(hint) {
+    identical(hint, Hint { ..self, squares: hint.squares })
+      and not hint.squares.is_empty()
+      and every square: Square {
+        hint.squares.has(square) == (@squares.has(square) and now.piece_at(square) != @piece)
+      }
+  }
+
+  // A piece that it calls a mistake is on the bridge.
+  claim if result is some(hint) and hint.reason is none {
+    every square in hint.squares { now.piece_at(square) is some(piece) and piece != hint.piece }
+  }
+
+  // The pieces that it reasons from haven't moved.
+  claim if result is not none {
+    every square: Square { @squares.has(square) or now.piece_at(square) == before.piece_at(square) }
+  }
+
+  is_done = @squares.all(square => now.piece_at(square) == @piece)
+  is_stale = now.without(@squares) != before.without(@squares)
+  if is_done or is_stale { none } else { self }
+}
+
 fn explained(step: Step, known: Knowledge) -> Hint {
   Hint {
     squares: step.squares,

@@ -2,7 +2,7 @@ import random
 import ../rules/crossings { Crossing, Level }
 import ../rules/helpers { count_by_hand, is_stiff_by_flooding, names, wastes_no_ant }
 import ../rules/hints { find_hint }
-import ../rules/sketch { Sketch }
+import ../rules/sketch { Piece, Sketch }
 import ../rules/solver { Puzzle }
 
 // Walks the trail from its square's row, and checks that it ends in that square's column.
@@ -122,6 +122,89 @@ test "a chain that's called possible can be built, and no shorter one can" {
       shorter = chains_from(mark.row_line(), [], mark, puzzle.clues, trail.chain.size)
       expect shorter.filter(chain => can_be_built(chain, puzzle, sketch)).map(chain => names(chain))
         == []
+    }
+  }
+}
+
+// Every bridge that differs from this one on no squares but these.
+fn variations(sketch: Sketch, squares: [Square]) -> List<Sketch> {
+  [square, ..] = squares else return [sketch]
+  pieces: List<Piece?> = [none, some(:brace), some(:cross)]
+  pieces.flat_map(piece => {
+    var varied = copy sketch
+    varied.put(square, piece)
+    variations(varied, squares[1..])
+  })
+}
+
+fn right_pieces(puzzle: Puzzle, sketch: Sketch) -> Sketch {
+  Sketch {
+    braces: sketch.braces.filter(brace => puzzle.answer.has(brace)),
+    crosses: sketch.crosses.filter(cross => not puzzle.answer.has(cross)),
+  }
+}
+
+// Whether the square is empty, and neither of its lines has all its ants.
+fn has_room(square: Square, clues: Clues, sketch: Sketch) -> Bool {
+  clues.has_room_at(square)
+    and sketch.piece_at(square) is none
+    and not clues.counts.any(
+      count => square.is_in(count.line) and count_by_hand(sketch.braces, count.line) == count.braces
+    )
+}
+
+// Holds what a hint says against the bridge that's in front of the player.
+fn check_is_true(hint: Hint, puzzle: Puzzle, sketch: Sketch) {
+  (clues, text) = (puzzle.clues, explain(hint, puzzle.clues).text)
+  (square, right) = (hint.squares[0], right_pieces(puzzle, sketch))
+  expect text.contains(named(hint.squares))
+  for asked in hint.squares {
+    expect sketch.piece_at(asked) != hint.piece
+    expect puzzle.answer.has(asked) == (hint.piece == :brace)
+  }
+
+  match hint.reason {
+    none => {
+      piece = if sketch.braces.has(square) {
+        "ant"
+      } else if sketch.crosses.has(square) {
+        "cross"
+      } else {
+        "empty square"
+      }
+
+      expect text.starts_with("The {piece} at {square.name()} is a mistake.")
+    }
+    some(:line_short(line)) => {
+      count = clues.count_for(line) else panic("the line has no count")
+      expect text.contains(" needs {count - count_by_hand(sketch.braces, line)} more ant")
+      room =
+        clues.lattice.squares().filter(other => other.is_in(line) and has_room(other, clues, right))
+      expect named(room) == named(hint.squares)
+    }
+    some(:line_full(line)) =>
+      expect clues.count_for(line) == count_by_hand(sketch.without(hint.squares).braces, line)
+    some(_) => check(hint, clues, right)
+  }
+}
+
+test "whatever is done on a hint's squares, what it goes on saying is true" {
+  set_time_limit(2m)
+  level = each(Level.all)
+  for number in 1..=min(level.crossings, 25) {
+    puzzle = Crossing { level, number }.puzzle()
+    for before in bridges_on_the_way(puzzle, number) {
+      given = find_hint(puzzle, before) else panic("there's no hint")
+      expect given.remainder(before, before) == given
+      for now in variations(before, given.squares) {
+        match given.remainder(before, now) {
+          some(hint) => check_is_true(hint, puzzle, now)
+
+          // A hint that gives a reason stays until it has been carried out.
+          none => expect given.reason is none
+            or given.squares.all(square => now.piece_at(square) == given.piece)
+        }
+      }
     }
   }
 }
