@@ -25,7 +25,8 @@ The brief leaves these open, so they were decided here.
 - Some lines have no count.
 - The page faintly crosses off the rest of a line that has its count. Crosses are only notes, and aren't needed to finish.
 - A finished bridge takes no more pieces until it's cleared or a move is undone. It stays ticked either way.
-- A hint deals with the player's mistakes first. If no single step shows a mistake up, the hint just names the square, and has no chain.
+- A hint deals with the player's mistakes first. If no single step shows a mistake up, the hint just names the square, and has no chain. Such a hint shows only while that piece is on that square.
+- A hint stays while you follow it by hand, and is then for just the ants or crosses that are still to be placed. It goes at a move on any other square.
 
 ## What's proved
 
@@ -37,13 +38,14 @@ For every bridge of up to 8 by 8 squares, and any braces at all:
 - Every puzzle's answer meets its clues and has no redundant brace. That holds because it's checked each time that a puzzle is made.
 - A hint never tells you to brace or cross off a square against the answer, whatever mistakes are on your bridge.
 - A chain that a hint calls possible holds its acorn, and can be built, as the rules above put it.
+- A hint that's still showing is for just the squares that don't yet have its piece, and no other square has changed since it was given. If it calls a piece a mistake, that piece is on the bridge.
 
 The definitions that these rest on are in site/src/rules/links.stet and possible.stet, and in `solves` in clues.stet. The proofs and the code share one function that counts a line's braces, which is only tested.
 
 ## What's only tested
 
 - That the setter succeeds. A test sets all 2,997 numbered bridges. For 40 small ones, another tries every set of braces against rules that are written separately.
-- That there's always a hint until the bridge is finished, and that its words and its chain fit its reasoning.
+- That there's always a hint until the bridge is finished, and that its words and its chain fit its reasoning, whatever you then put on its squares.
 - That a possible chain is always found, and that none is shorter. A test tries every shorter chain, on the lessons and 100 bridges of each level, with and without mistakes.
 - That a shake stretches no ant, keeps stiff squares square, and visibly folds every floppy one.
 - All that the page draws and does: the bridge, the diagram, the messages, the keys, Undo, saving and two tabs at once.

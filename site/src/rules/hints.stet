@@ -46,7 +46,7 @@ pub fn find_hint(puzzle: Puzzle, sketch: Sketch) -> Hint? {
 }
 
 // What's left of a hint that was given for the bridge as it was `before`. It stands until it has
-// been carried out, or something else has changed.
+// been carried out, the mistake that it names has gone, or something else has changed.
 pub fn Hint.remainder(self, before: Sketch, now: Sketch) -> Hint? {
   // It gives the same advice, for just the squares where that's still to be followed.
   claim if result is some(hint) {
@@ -67,9 +67,10 @@ pub fn Hint.remainder(self, before: Sketch, now: Sketch) -> Hint? {
     every square: Square { @squares.has(square) or now.piece_at(square) == before.piece_at(square) }
   }
 
-  is_done = @squares.all(square => now.piece_at(square) == @piece)
+  left = @squares.filter(square => now.piece_at(square) != @piece)
+  is_taken_back = @reason is none and left.any(square => now.piece_at(square) is none)
   is_stale = now.without(@squares) != before.without(@squares)
-  if is_done or is_stale { none } else { self }
+  if left.is_empty() or is_taken_back or is_stale { none } else { Hint { ..self, squares: left } }
 }
 
 fn explained(step: Step, known: Knowledge) -> Hint {
