@@ -96,6 +96,18 @@ test "a hint says when it counts an acorn as a link" {
   expect trail(tab, 3, 4) == "C3 B3 B2 C2"
 }
 
+test "the hints for Lesson 4 rule out a redundant ant" {
+  tab = open_bridge("lesson-4")
+  var said = List<Text>()
+  while not tab.is_visible("The bridge holds!") {
+    tab.click("Hint")
+    said.push(coach(tab)[0])
+    tab.click(css(".coach button"))
+  }
+
+  expect said.any(text => text.ends_with("stiff already, so an ant there would be redundant."))
+}
+
 test "a hint points out a mistake, and can mend it" {
   tab = open_bridge("lesson-3")
   click_squares(tab, "B3")

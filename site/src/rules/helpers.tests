@@ -1,3 +1,4 @@
+import ./clues { Clues }
 import ./lattice { Line, Square, max_side }
 
 // Reads a list of names, such as "A1 C2".
@@ -28,4 +29,22 @@ pub fn count_by_hand(braces: [Square], line: Line) -> Int {
 
 pub fn wastes_no_ant(braces: [Square]) -> Bool {
   braces.all(brace => not is_stiff_by_flooding(braces.filter(other => other != brace), brace))
+}
+
+fn meets(braces: [Square], clues: Clues) -> Bool {
+  clues.counts.all(count => count_by_hand(braces, count.line) == count.braces)
+    and clues.stiff.all(mark => not braces.has(mark) and is_stiff_by_flooding(braces, mark))
+    and clues.floppy.all(mark => not is_stiff_by_flooding(braces, mark))
+}
+
+// Tries every set of braces against the counts and the marks. Some that pass may waste an ant.
+pub fn sets_that_meet(clues: Clues) -> List<List<Square>> {
+  (all, width) = (clues.lattice.squares(), clues.lattice.columns)
+  var sets = List<List<Square>>()
+  for bits in 0..1 << all.size {
+    braces = all.filter(square => (bits >> (width * square.row + square.column)) & 1 == 1)
+    if meets(braces, clues) { sets.push(braces) }
+  }
+
+  sets
 }

@@ -1,4 +1,4 @@
-import ./helpers { count_by_hand, is_stiff_by_flooding, wastes_no_ant }
+import ./helpers { sets_that_meet, wastes_no_ant }
 
 const small = Recipe {
   lattice: Lattice { rows: 3, columns: 4 },
@@ -7,23 +7,10 @@ const small = Recipe {
   tactics: Tactic.all,
 }
 
-fn obeys(braces: [Square], clues: Clues) -> Bool {
-  clues.counts.all(count => count_by_hand(braces, count.line) == count.braces)
-    and clues.stiff.all(mark => not braces.has(mark) and is_stiff_by_flooding(braces, mark))
-    and clues.floppy.all(mark => not is_stiff_by_flooding(braces, mark))
-    and wastes_no_ant(braces)
-}
-
 test "trying every set of braces finds the setter's answer and no other" {
   puzzle = set_puzzle(small, each(0..40))
-  squares = small.lattice.squares()
-  var answers = List<List<Square>>()
-  for bits in 0..1 << squares.size {
-    braces = squares.filter(square => (bits >> (4 * square.row + square.column)) & 1 == 1)
-    if obeys(braces, puzzle.clues) { answers.push(braces) }
-  }
-
-  expect answers == [squares.filter(square => puzzle.answer.has(square))]
+  answers = sets_that_meet(puzzle.clues).filter(braces => wastes_no_ant(braces))
+  expect answers == [small.lattice.squares().filter(square => puzzle.answer.has(square))]
 }
 
 test "an answer has as many groups as its recipe asks for" (seed: Int) {
