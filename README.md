@@ -47,6 +47,7 @@ The definitions that these rest on are in site/src/rules/links.stet and possible
 - That the setter succeeds. A test sets all 2,997 numbered bridges. For 40 small ones, another tries every set of braces against rules that are written separately.
 - That there's always a hint until the bridge is finished, and that its words and its chain fit its reasoning, whatever you then put on its squares.
 - That a possible chain is always found, and that none is shorter. A test tries every shorter chain, on the lessons and 100 bridges of each level, with and without mistakes.
+- That each lesson takes its own idea to solve, and none from a later lesson. Lesson 4 would have more answers if ants could be redundant.
 - That a shake stretches no ant, keeps stiff squares square, and visibly folds every floppy one.
 - All that the page draws and does: the bridge, the diagram, the messages, the keys, Undo, saving and two tabs at once.
 

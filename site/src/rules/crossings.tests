@@ -25,7 +25,7 @@ test "the lessons have the answers that were worked out by hand" {
   expect answer_to("lesson-1") == "B1 A2 B2 D2 B3"
   expect answer_to("lesson-2") == "A1 B1 A2 C2"
   expect answer_to("lesson-3") == "A1 C1 B2 A3"
-  expect answer_to("lesson-4") == "A1 B1 C1 A2 D2 A3"
+  expect answer_to("lesson-4") == "A1 B1 C1 A2 A3 D3"
   expect answer_to("lesson-5") == "B1 C1 C2 A3 D3"
   expect answer_to("lesson-6") == "A1 A2 B2 C3"
 }

@@ -48,10 +48,10 @@ pub const lessons: List<Lesson> = [
       "A square is tinted once it's stiff. If it has no ant by then, it must not get one.",
     ],
     picture: """
-        3 . . 1
+        3 . 1 1
       3 . . . #
+      . . . . .
       2 . . . .
-      1 . . . .
       """,
   },
   Lesson {
