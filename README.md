@@ -45,7 +45,7 @@ The definitions that these rest on are in site/src/rules/links.stet and possible
 ## What's only tested
 
 - That the setter succeeds. A test sets all 2,997 numbered bridges. For 40 small ones, another tries every set of braces against rules that are written separately.
-- That there's always a hint until the bridge is finished, and that its words and its chain fit its reasoning, whatever you then put on its squares.
+- That there's always a hint until the bridge is finished, that it stays while you follow it by hand, and that its words and its chain fit its reasoning, whatever you put on its squares.
 - That a possible chain is always found, and that none is shorter. A test tries every shorter chain, on the lessons and 100 bridges of each level, with and without mistakes.
 - That each lesson takes its own idea to solve, and none from a later lesson. Lesson 4 would have more answers if ants could be redundant.
 - That a shake stretches no ant, keeps stiff squares square, and visibly folds every floppy one.
@@ -57,7 +57,7 @@ All of it is in site/src.
 
 | Where | What it has |
 |-|-|
-| rules/ | Chains, groups, clues, the solver, the setter and hints, with no page in them |
+| rules/ | Chains, groups, clues, the solver, the setter, hints and their possible chains, with no page in them |
 | shapes/ | The lattice's geometry, its sway, and the diagram's layout |
 | words/ | The sentences for hints, warnings and reports |
 | journey, game, guide, shaking and commands | The page's state: which bridge is open, what's on it, what's being said, the shake, and the shortcuts |

@@ -64,7 +64,9 @@ pub fn Hint.remainder(self, before: Sketch, now: Sketch) -> Hint? {
 
   // The pieces that it reasons from haven't moved.
   claim if result is not none {
-    every square: Square { @squares.has(square) or now.piece_at(square) == before.piece_at(square) }
+    every square: Square {
+      @squares.has(square) or now.piece_at(square) == before.piece_at(square)
+    }
   }
 
   left = @squares.filter(square => now.piece_at(square) != @piece)
