@@ -23,6 +23,29 @@ test "each level's tab goes back to where it was left, and so does a later visit
   expect tab.title() == "Gully 12 · Bracing the Ant Bridge"
 }
 
+// The other pins run as native code, and this one runs the JavaScript that players get.
+test "a link opens the clues that it always has" {
+  (name, counts, acorns, dewdrops) = each(
+    ("brook-999", "1 2 3 1 1 1 2 1", "B4", "C2 A4 C4 D4"),
+    ("gully-999", "2 2 1 3 2 1 1 2 2", "B1 C1 E1 D2 B4", "F1"),
+    ("ravine-999", "1 3 1 1 1 1 1 2 1 1", "C2 E2 F5", "E1 A2 G3 E4 G4 F6"),
+  )
+  tab = open_bridge(name)
+  expect tab.texts(css(".count")).join(" ") == counts
+  expect (squares_with(tab, " .acorn"), squares_with(tab, " .dewdrop")) == (acorns, dewdrops)
+}
+
+test "a game that was saved by an earlier version still opens" {
+  tab = open_tab("/")
+  sketch = `{"braces":[{"row":0,"column":2}],"crosses":[{"row":1,"column":3}]}`
+  progress = `{"sketches":{"gully-12":` + sketch + `},"solved":["gully-12"]}`
+  tab.store(:local, "ant-bridge-progress", progress)
+  tab.store(:local, "ant-bridge-bookmarks", `{"names":["brook-7","gully-12"]}`)
+  tab.reload()
+  expect tab.title() == "Gully 12 · Bracing the Ant Bridge"
+  expect (braces(tab), crosses(tab)) == ("C1", "D2") and tab.count(css("[aria-label=solved]")) == 1
+}
+
 test "a link to no bridge says so" {
   tab = open_bridge("gully-0")
   expect tab.is_visible("That link names no bridge, so here is Lesson 1.")

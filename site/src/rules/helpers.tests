@@ -1,5 +1,5 @@
 import ./clues { Clues }
-import ./lattice { Line, Square, max_side }
+import ./lattice { Line, Square, is_row, max_side }
 
 // Reads a list of names, such as "A1 C2".
 pub fn squares(names: Str) -> List<Square> {
@@ -7,6 +7,23 @@ pub fn squares(names: Str) -> List<Square> {
 }
 
 pub fn names(squares: [Square]) -> Text { squares.map(square => square.name()).join(" ") }
+
+// Draws the clues as `Clues.from_picture` reads them. It shows all that a player sees of them, and
+// nothing of the order that they're stored in.
+pub fn picture(clues: Clues) -> Text {
+  columns = clues.lattice.lines().filter(line => not is_row(line))
+  var drawn = "  " + columns.map(column => count_symbol(clues, column)).join(" ")
+  for square in clues.lattice.squares() {
+    if square.column == 0 { drawn.add("\n{count_symbol(clues, square.row)}") }
+    drawn.add(if clues.stiff.has(square) { " #" } else if clues.floppy.has(square) { " ~" } else { " ." })
+  }
+
+  drawn
+}
+
+fn count_symbol(clues: Clues, line: Line) -> Text {
+  clues.count_for(line).map(braces => "{braces}") else "."
+}
 
 // The rules again, in code that shares nothing with the solver.
 pub fn is_stiff_by_flooding(braces: [Square], square: Square) -> Bool {
