@@ -50,6 +50,19 @@ pub fn Faults.is_empty(self) -> Bool {
 
 pub fn Clues.faults(self, braces: [Square]) -> Faults {
   claim result.is_empty() == solves(braces, self)
+
+  // This doesn't go through `has_room_at`, which the code shares with `solves`.
+  claim every square: Square {
+    is_outside = square.row >= @lattice.rows or square.column >= @lattice.columns
+    is_marked = @stiff.has(square) or @floppy.has(square)
+    result.misplaced.has(square) == (braces.has(square) and (is_outside or is_marked))
+  }
+
+  claim every count: Count {
+    result.missed_counts.has(count)
+      == (@counts.has(count) and count_in(braces, count.line) != count.braces)
+  }
+
   claim every square: Square {
     result.redundant.has(square) == (braces.has(square) and is_redundant(braces, square))
   }

@@ -15,7 +15,9 @@ pub fn picture(clues: Clues) -> Text {
   var drawn = "  " + columns.map(column => count_symbol(clues, column)).join(" ")
   for square in clues.lattice.squares() {
     if square.column == 0 { drawn.add("\n{count_symbol(clues, square.row)}") }
-    drawn.add(if clues.stiff.has(square) { " #" } else if clues.floppy.has(square) { " ~" } else { " ." })
+    drawn.add(
+      if clues.stiff.has(square) { " #" } else if clues.floppy.has(square) { " ~" } else { " ." }
+    )
   }
 
   drawn

@@ -26,9 +26,21 @@ pub fn Square.across(self, line: Line) -> Line {
   if is_row(line) { @column_line() } else { @row_line() }
 }
 
+// The rules and the code are both written in terms of lines, so this says what they have to mean.
+pub proof fn lines_are_rows_and_columns(square: Square, other: Square, line: Line) {
+  claim is_row(square.row_line()) and not is_row(square.column_line())
+  claim other.is_in(square.row_line()) == (other.row == square.row)
+  claim other.is_in(square.column_line()) == (other.column == square.column)
+  claim square.is_in(line) == (line == square.row_line() or line == square.column_line())
+  claim if square.is_in(line) {
+    square.is_in(square.across(line)) and square.across(line) != line
+  }
+}
+
 // The squares along a line, as far as the largest bridge goes.
 pub fn squares_in(line: Line) -> List<Square> {
   claim every square: Square { result.has(square) == square.is_in(line) }
+  claim result.all_distinct(square => square)
 
   if is_row(line) {
     List.filled_by(max_side, column => Square { row: line, column })
@@ -37,11 +49,46 @@ pub fn squares_in(line: Line) -> List<Square> {
   }
 }
 
+// How many different squares of the list are in the line.
+spec fn different_in(squares: [Square], line: Line) -> Int {
+  last = squares.last() else return 0
+  earlier = squares[..squares.size - 1]
+  different_in(earlier, line) + if last.is_in(line) and not earlier.has(last) { 1 } else { 0 }
+}
+
 pub fn count_in(squares: [Square], line: Line) -> Int {
-  squares_in(line).count(square => squares.has(square))
+  claim result == different_in(squares, line)
+  claim if squares.all_distinct(square => square) {
+    result == squares.count(square => square.is_in(line))
+  }
+
+  along = squares_in(line)
+  proof counting_along_agrees(along, squares, line)
+  along.count(square => squares.has(square))
+}
+
+// Going along the line counts the same squares as going through the list does.
+proof fn counting_along_agrees(along: [Square], squares: [Square], line: Line) {
+  require along.all_distinct(square => square)
+  require every square: Square { along.has(square) == square.is_in(line) }
+  claim along.count(square => squares.has(square)) == different_in(squares, line)
+
+  if squares.last() is some(last) {
+    earlier = squares[..squares.size - 1]
+    counting_along_agrees(along, earlier, line)
+    if along.find(last) is some(at) {
+      count_differs_at(along, at, square => squares.has(square), square => earlier.has(square))
+    } else {
+      count_same(along, square => squares.has(square), square => earlier.has(square))
+    }
+  }
 }
 
 pub fn all_but(squares: [Square], left_out: Square) -> List<Square> {
+  claim every square: Square {
+    result.has(square) == (squares.has(square) and square != left_out)
+  }
+
   squares.filter(square => square != left_out)
 }
 
