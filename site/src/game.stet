@@ -8,7 +8,7 @@ import ./rules/lattice { Square }
 import ./rules/progress { Progress }
 import ./rules/sketch { Piece, Sketch }
 
-live saved = storage.slot("ant-bridge-progress", Progress {}, on.outside_change: @history.clear())
+live saved = storage.slot("ant-bridge-progress", Progress(), on.outside_change: @history.clear())
 
 var history = History<Sketch>.new()
 

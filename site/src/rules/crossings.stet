@@ -28,6 +28,12 @@ pub fn Crossing.parse(name: Str) -> Crossing? {
 
 pub fn Crossing.name(self) -> Text { "{@level.name}-{@number}" }
 
+// A link opens the bridge that it was copied from, and no two bridges share a saved game.
+pub proof fn names_read_back(crossing: Crossing, other: Crossing) {
+  claim Crossing.parse(crossing.name()) == crossing
+  claim if crossing.name() == other.name() { crossing == other }
+}
+
 pub fn Crossing.title(self) -> Text {
   if @level == :lesson { "Lesson {@number}" } else { "{@level.title} {@number}" }
 }

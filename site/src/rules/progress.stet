@@ -1,19 +1,57 @@
 // What the browser keeps between visits. Bridges go by their names, such as "gully-12".
 import json { Json }
 import ./clues { Clues }
-import ./crossings { Crossing, Level, first_crossing }
-import ./sketch { Sketch }
+import ./crossings { Crossing, Level, first_crossing, names_read_back }
+import ./lattice { Square }
+import ./sketch { Sketch, is_tidy }
 
-pub data Progress { sketches: Map<Text, Sketch> = Map(), solved: List<Text> = [] }
-Progress is Json
+pub type Progress { sketches: Map<Text, Sketch> = Map(), solved: List<Text> = [] }
+  // Nothing that's done to it takes a tick away.
+  claim every method {
+    every name in old @solved { @solved.has(name) }
+  }
+
+pub Progress is Json
+
+pub fn Progress.new() -> Progress { Progress {} }
+
+spec fn saved_for(progress: Progress, crossing: Crossing) -> Sketch {
+  progress.sketches.get(crossing.name()) else Sketch {}
+}
+
+spec fn fits(sketch: Sketch, clues: Clues) -> Bool {
+  is_tidy(sketch)
+    and (every brace in sketch.braces { clues.has_room_at(brace) })
+    and (every cross in sketch.crosses { clues.has_room_at(cross) })
+}
 
 // Saved text can be edited by hand, so this leaves out whatever doesn't fit the bridge.
 pub fn Progress.sketch_of(self, crossing: Crossing, clues: Clues) -> Sketch {
-  claim every brace in result.braces { clues.has_room_at(brace) }
+  claim fits(result, clues)
+  claim every square: Square {
+    if clues.has_room_at(square) {
+      result.piece_at(square) == saved_for(self, crossing).piece_at(square)
+    }
+  }
+
+  // The order is kept too, since a warning blames the ant that was placed last.
+  claim if fits(saved_for(self, crossing), clues) { result == saved_for(self, crossing) }
 
   var sketch = Sketch {}
   saved = @sketches.get(crossing.name()) else return sketch
-  for square in saved.crosses + saved.braces {
+  squares = saved.crosses + saved.braces
+  for at, square in squares {
+    invariant fits(sketch, clues)
+    invariant every done in squares[..at] {
+      if clues.has_room_at(done) { sketch.piece_at(done) == saved.piece_at(done) }
+    }
+
+    invariant every other: Square { squares[..at].has(other) or sketch.piece_at(other) is none }
+    invariant if fits(saved, clues) {
+      sketch.crosses == saved.crosses[..min(at, saved.crosses.size)]
+        and sketch.braces == saved.braces[..max(at - saved.crosses.size, 0)]
+    }
+
     if clues.has_room_at(square) { sketch.put(square, saved.piece_at(square)) }
   }
 
@@ -22,6 +60,25 @@ pub fn Progress.sketch_of(self, crossing: Crossing, clues: Clues) -> Sketch {
 
 // A bridge that has once been solved stays so, even if it's cleared to be played again.
 pub fn Progress.record(edit self, crossing: Crossing, sketch: Sketch, is_solved: Bool) {
+  claim saved_for(self, crossing) == sketch
+  claim @has_solved(crossing) == (is_solved or (old self).has_solved(crossing))
+  claim every other: Crossing {
+    if other != crossing {
+      saved_for(self, other) == saved_for(old self, other)
+        and @has_solved(other) == (old self).has_solved(other)
+    }
+  } by {
+    names_read_back(crossing, other)
+  }
+
+  // A bridge counts once, however often it's solved.
+  claim every level: Level {
+    is_new = is_solved and not (old self).has_solved(crossing) and level == crossing.level
+    @solved_in(level) == (old self).solved_in(level) + if is_new { 1 } else { 0 }
+  } by {
+    names_read_back(crossing, crossing)
+  }
+
   name = crossing.name()
   @sketches[name] = sketch
   if is_solved and not @solved.has(name) { @solved.push(name) }
@@ -38,6 +95,14 @@ pub data Bookmarks { names: List<Text> = [] }
 Bookmarks is Json
 
 pub fn Bookmarks.visit(edit self, crossing: Crossing) {
+  claim @latest() == crossing and @place_in(crossing.level) == crossing by {
+    names_read_back(crossing, crossing)
+  }
+
+  claim every name in old @names {
+    @names.has(name) or Crossing.parse(name)?.level == crossing.level
+  }
+
   @names.retain(name => Crossing.parse(name)?.level != crossing.level)
   @names.push(crossing.name())
 }

@@ -11,7 +11,17 @@ pub data Sketch is Json { braces: List<Square> = [], crosses: List<Square> = [] 
 
 pub fn Sketch.is_empty(self) -> Bool { @braces.is_empty() and @crosses.is_empty() }
 
+// No square has two pieces, whether of one kind or of both.
+pub spec fn is_tidy(sketch: Sketch) -> Bool {
+  sketch.braces.all_distinct(brace => brace)
+    and sketch.crosses.all_distinct(cross => cross)
+    and every brace in sketch.braces { not sketch.crosses.has(brace) }
+}
+
 pub fn Sketch.piece_at(self, square: Square) -> Piece? {
+  claim (result == :brace) == @braces.has(square)
+  claim (result is none) == (not @braces.has(square) and not @crosses.has(square))
+
   if @braces.has(square) { return :brace }
   if @crosses.has(square) { :cross } else { none }
 }
@@ -20,6 +30,14 @@ pub fn Sketch.put(edit self, square: Square, piece: Piece?) {
   claim @piece_at(square) == piece
   claim every other: Square {
     other == square or @piece_at(other) == (old self).piece_at(other)
+  }
+
+  claim if is_tidy(old self) { is_tidy(self) }
+
+  // A new piece goes last, and the rest keep their order.
+  claim if (old self).piece_at(square) is none {
+    @braces == old @braces + (if piece == :brace { [square] } else { [] })
+      and @crosses == old @crosses + (if piece == :cross { [square] } else { [] })
   }
 
   @braces.retain(other => other != square)
@@ -33,6 +51,11 @@ pub fn Sketch.put(edit self, square: Square, piece: Piece?) {
 
 // Puts the piece on the square, or takes it off if it's there already.
 pub fn Sketch.toggle(edit self, square: Square, piece: Piece) {
+  claim @piece_at(square) == if (old self).piece_at(square) == piece { none } else { some(piece) }
+  claim every other: Square {
+    other == square or @piece_at(other) == (old self).piece_at(other)
+  }
+
   @put(square, if @piece_at(square) == piece { none } else { piece })
 }
 
