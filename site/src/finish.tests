@@ -26,6 +26,13 @@ test "a finished bridge takes no more pieces, but still shows its chains" {
     == "4 ants hold 5 of the 9 squares stiff, and the rest sway. The longest chain is 3 ants long."
 }
 
+test "a larger bridge has the longest chain that was worked out by hand" {
+  tab = open_bridge("gully-1")
+  click_squares(tab, "A1 E1 F2 B3 C3 D3 B4 E4 F5")
+  expect coach(tab)[0]
+    == "9 ants hold 17 of the 30 squares stiff, and the rest sway. The longest chain is 5 ants long."
+}
+
 test "a bridge stays ticked when it's cleared, and counts once however often it's solved" {
   tab = open_bridge("lesson-3")
   expect tab.count(css("[aria-label=solved]")) == 0

@@ -27,6 +27,27 @@ pub spec fn is_stiff(braces: [Square], square: Square) -> Bool {
   is_linked(braces, square.row_line(), square.column_line())
 }
 
+// No chain between the two lines has fewer braces than this.
+pub spec fn takes_at_least(size: Int, braces: [Square], from: Line, to: Line) -> Bool {
+  every walk: Walk {
+    if is_chain(braces, walk.chain, from, to) { walk.chain.size >= size }
+  }
+}
+
+pub proof fn chain_takes_at_least(
+  size: Int,
+  braces: [Square],
+  chain: [Square],
+  from: Line,
+  to: Line,
+) {
+  require takes_at_least(size, braces, from, to) and is_chain(braces, chain, from, to)
+  claim chain.size >= size
+
+  spec walk = Walk { chain }
+  prove is_chain(braces, walk.chain, from, to)
+}
+
 // Each line has a label, and no brace has one label for its row and another for its column.
 pub spec fn keeps_together(labels: [Int], braces: [Square]) -> Bool {
   labels.size == line_count

@@ -1,8 +1,9 @@
 // Tells the player how their bridge stands.
-import ../rules/chains { chain_holding }
+import ../rules/chains { longest_chain }
 import ../rules/clues { Clues, Faults }
 import ../rules/groups { Groups }
 import ../rules/lattice { Square, all_but, count_in, line_name }
+import ../rules/links { is_stiff }
 import ../rules/sketch { is_spent }
 import ./remark { Remark, Trail, capitalized, listed, named }
 
@@ -79,11 +80,13 @@ pub fn praise(clues: Clues, braces: [Square]) -> Text {
     "{stiff} of the {squares.size} squares stiff, and the rest sway"
   }
 
-  longest = squares.filter_map(square => chain_holding(braces, square)?.size).max() else 0
+  longest = longest_chain(braces, squares)
   "{braces.size} ants hold {held}. The longest chain is {longest.with_noun("ant", "ants")} long."
 }
 
 fn stiff_squares(clues: Clues, braces: [Square]) -> Int {
+  claim result == clues.lattice.squares().count(square => is_stiff(braces, square))
+
   groups = Groups(braces)
   clues.lattice.squares().count(square => groups.holds(square))
 }
