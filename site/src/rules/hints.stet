@@ -2,7 +2,7 @@
 import ./clues { Clues }
 import ./knowledge { Knowledge, Reason, Step, is_possible }
 import ./lattice { Square, count_in }
-import ./sketch { Piece, Sketch, is_spent }
+import ./sketch { Piece, Sketch, agree_but_for, is_spent }
 import ./solver { Puzzle, Tactic, next_step }
 
 // Says to put a piece on some squares. Its reason follows from what's `known`, and is none only for
@@ -67,6 +67,13 @@ pub fn Hint.remainder(self, before: Sketch, now: Sketch) -> Hint? {
     every square: Square {
       @squares.has(square) or now.piece_at(square) == before.piece_at(square)
     }
+  }
+
+  // It stays for as long as there's something left to do, whatever is done on its own squares.
+  claim if agree_but_for(@squares, before, now)
+      and any square in @squares { now.piece_at(square) != @piece } {
+    result is not none
+      or (@reason is none and any square in @squares { now.piece_at(square) is none })
   }
 
   left = @squares.filter(square => now.piece_at(square) != @piece)

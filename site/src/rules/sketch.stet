@@ -18,6 +18,14 @@ pub spec fn is_tidy(sketch: Sketch) -> Bool {
     and every brace in sketch.braces { not sketch.crosses.has(brace) }
 }
 
+// Off these squares, the two have the same pieces, which were placed in the same order.
+pub spec fn agree_but_for(squares: [Square], first: Sketch, second: Sketch) -> Bool {
+  first.braces.filter(brace => not squares.has(brace))
+      == second.braces.filter(brace => not squares.has(brace))
+    and first.crosses.filter(cross => not squares.has(cross))
+      == second.crosses.filter(cross => not squares.has(cross))
+}
+
 pub fn Sketch.piece_at(self, square: Square) -> Piece? {
   claim (result == :brace) == @braces.has(square)
   claim (result is none) == (not @braces.has(square) and not @crosses.has(square))
@@ -34,7 +42,16 @@ pub fn Sketch.put(edit self, square: Square, piece: Piece?) {
 
   claim if is_tidy(old self) { is_tidy(self) }
 
-  // A new piece goes last, and the rest keep their order.
+  // The other pieces keep their order, and a new one goes last.
+  claim every squares: List<Square> {
+    if squares.has(square) { agree_but_for(squares, old self, self) }
+  } by {
+    if squares.has(square) {
+      leaving_out_twice(old @braces, square, squares)
+      leaving_out_twice(old @crosses, square, squares)
+    }
+  }
+
   claim if (old self).piece_at(square) is none {
     @braces == old @braces + (if piece == :brace { [square] } else { [] })
       and @crosses == old @crosses + (if piece == :cross { [square] } else { [] })
@@ -49,11 +66,21 @@ pub fn Sketch.put(edit self, square: Square, piece: Piece?) {
   }
 }
 
+proof fn leaving_out_twice(pieces: [Square], square: Square, squares: [Square]) {
+  require squares.has(square)
+  claim pieces.filter(other => other != square).filter(other => not squares.has(other))
+    == pieces.filter(other => not squares.has(other))
+}
+
 // Puts the piece on the square, or takes it off if it's there already.
 pub fn Sketch.toggle(edit self, square: Square, piece: Piece) {
   claim @piece_at(square) == if (old self).piece_at(square) == piece { none } else { some(piece) }
   claim every other: Square {
     other == square or @piece_at(other) == (old self).piece_at(other)
+  }
+
+  claim every squares: List<Square> {
+    if squares.has(square) { agree_but_for(squares, old self, self) }
   }
 
   @put(square, if @piece_at(square) == piece { none } else { piece })
