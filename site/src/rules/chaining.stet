@@ -1,14 +1,16 @@
 // The steps that follow from chains of braces.
 import ./clues { Clues, is_redundant }
 import ./counting { room_after }
+import ./grounds { is_well_founded }
 import ./groups { Groups, links_carry_over }
 import ./knowledge { Knowledge, Step, is_forced, is_possible }
 import ./lattice { Square, all_but }
-import ./links { is_stiff }
+import ./links { is_stiff, more_braces_hold_more }
 
 // A square that's stiff already can't have a brace.
 pub fn find_redundant(clues: Clues, known: Knowledge) -> Step? {
   claim if result is some(step) { is_forced(step, clues, known) }
+  claim if result is some(step) { is_well_founded(step, clues, known) }
 
   groups = Groups(known.braces)
   square = try known.open.first_where(square => groups.holds(square))
@@ -26,6 +28,7 @@ pub fn find_redundant(clues: Clues, known: Knowledge) -> Step? {
 pub fn find_seizure(clues: Clues, known: Knowledge, links: [Square]) -> Step? {
   proved require every link in links { known.braces.has(link) or clues.stiff.has(link) }
   claim if result is some(step) { is_forced(step, clues, known) }
+  claim if result is some(step) { is_well_founded(step, clues, known) }
 
   for square in known.open {
     supposed = links + [square]
@@ -37,6 +40,7 @@ pub fn find_seizure(clues: Clues, known: Knowledge, links: [Square]) -> Step? {
       links_carry_over(supposed, answer, mark)
     }
 
+    proof more_braces_hold_more(supposed, known.braces + clues.stiff + [square], mark)
     return Step { reason: :would_seize(mark), squares: [square] }
   }
 
@@ -46,6 +50,7 @@ pub fn find_seizure(clues: Clues, known: Knowledge, links: [Square]) -> Step? {
 // A square has to have a brace if a stiff mark couldn't be held without it.
 pub fn find_only_way(clues: Clues, known: Knowledge) -> Step? {
   claim if result is some(step) { is_forced(step, clues, known) }
+  claim if result is some(step) { is_well_founded(step, clues, known) }
 
   candidates = known.braces + known.open
   for square in known.open {
@@ -67,6 +72,7 @@ pub fn find_only_way(clues: Clues, known: Knowledge) -> Step? {
 // A square can't have a brace that would leave a stiff mark with no room for its chain.
 pub fn find_dead_end(clues: Clues, known: Knowledge) -> Step? {
   claim if result is some(step) { is_forced(step, clues, known) }
+  claim if result is some(step) { is_well_founded(step, clues, known) }
 
   for square in known.open {
     room = room_after(clues, known, square)

@@ -1,10 +1,12 @@
 // The steps that follow from one line's count.
-import ./clues { Clues, solves }
+import ./clues { Clues, Count, solves }
+import ./grounds { is_well_founded, meets_count, room_left }
 import ./knowledge { Knowledge, Step, is_forced, is_possible }
 import ./lattice { Line, Square, count_in, squares_in }
 
 pub fn find_full_line(clues: Clues, known: Knowledge) -> Step? {
   claim if result is some(step) { is_forced(step, clues, known) }
+  claim if result is some(step) { is_well_founded(step, clues, known) }
 
   for count in clues.counts {
     squares = known.open.filter(square => square.is_in(count.line))
@@ -26,6 +28,7 @@ pub fn find_full_line(clues: Clues, known: Knowledge) -> Step? {
 
 pub fn find_short_line(clues: Clues, known: Knowledge) -> Step? {
   claim if result is some(step) { is_forced(step, clues, known) }
+  claim if result is some(step) { is_well_founded(step, clues, known) }
 
   candidates = known.braces + known.open
   for count in clues.counts {
@@ -49,6 +52,7 @@ pub fn find_short_line(clues: Clues, known: Knowledge) -> Step? {
 // The squares that could still end up with braces if this one had one. That leaves out the rest of
 // its row and its column, if it would fill them.
 pub fn room_after(clues: Clues, known: Knowledge, square: Square) -> List<Square> {
+  claim result == room_left(square, clues, known)
   claim every answer: List<Square> {
     if is_possible(answer, clues, known) and answer.has(square) {
       every brace in answer { result.has(brace) }
@@ -64,6 +68,7 @@ pub fn room_after(clues: Clues, known: Knowledge, square: Square) -> List<Square
 }
 
 pub fn is_full(clues: Clues, braces: [Square], line: Line) -> Bool {
+  claim result == meets_count(braces, line, clues)
   claim every answer: List<Square> {
     if result and solves(answer, clues) and (every brace in braces { answer.has(brace) }) {
       every brace in answer {
@@ -72,7 +77,7 @@ pub fn is_full(clues: Clues, braces: [Square], line: Line) -> Bool {
     }
   }
 
-  clues.count_for(line) == count_in(braces, line)
+  clues.counts.has(Count { line, braces: count_in(braces, line) })
 }
 
 // If a part has as many squares in a line as the whole does, then they're the same squares.

@@ -1,5 +1,6 @@
 // Finds the player's next step, from wherever they have got to.
 import ./clues { Clues }
+import ./grounds { is_well_founded }
 import ./knowledge { Knowledge, Reason, Step, is_possible }
 import ./lattice { Square, count_in }
 import ./sketch { Piece, Sketch, agree_but_for, is_spent }
@@ -25,6 +26,24 @@ pub fn find_hint(puzzle: Puzzle, sketch: Sketch) -> Hint? {
         and if piece == :cross and not is_braced { not hint.known.open.has(square) }
     }
   }
+
+  // Its reason is true of what's known, and is a reason for that piece and not for the other.
+  claim if result is some(hint) and hint.reason is some(reason) {
+    is_well_founded(Step { reason, squares: hint.squares }, puzzle.clues, hint.known)
+      and (hint.piece == :brace) == (reason is :line_short(_) | :only_way(_))
+  }
+
+  // It takes a square to be empty only if the player can see that it is.
+  claim if result is some(hint) {
+    every square: Square {
+      is_ruled_out = not puzzle.clues.has_room_at(square)
+        or sketch.crosses.has(square)
+        or is_spent(puzzle.clues, hint.known.braces, square)
+      hint.known.braces.has(square) or hint.known.open.has(square) or is_ruled_out
+    }
+  }
+
+  claim if result is some(hint) { is_possible(puzzle.answer, puzzle.clues, hint.known) }
 
   mistakes = sketch.braces.filter(brace => not puzzle.answer.has(brace))
     + sketch.crosses.filter(cross => puzzle.answer.has(cross))

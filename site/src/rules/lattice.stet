@@ -50,7 +50,7 @@ pub fn squares_in(line: Line) -> List<Square> {
 }
 
 // How many different squares of the list are in the line.
-spec fn different_in(squares: [Square], line: Line) -> Int {
+pub spec fn different_in(squares: [Square], line: Line) -> Int {
   last = squares.last() else return 0
   earlier = squares[..squares.size - 1]
   different_in(earlier, line) + if last.is_in(line) and not earlier.has(last) { 1 } else { 0 }

@@ -27,6 +27,35 @@ pub spec fn is_stiff(braces: [Square], square: Square) -> Bool {
   is_linked(braces, square.row_line(), square.column_line())
 }
 
+// A chain is still one among any braces that include its own.
+pub proof fn chain_carries_over(
+  braces: [Square],
+  others: [Square],
+  chain: [Square],
+  from: Line,
+  to: Line,
+) {
+  require is_chain(braces, chain, from, to)
+  claim every link in chain { braces.has(link) }
+  claim if (every link in chain { others.has(link) }) { is_chain(others, chain, from, to) }
+
+  if chain.last() is some(last) {
+    chain_carries_over(braces, others, chain[..chain.size - 1], from, last.across(to))
+  }
+}
+
+pub proof fn more_braces_hold_more(part: [Square], whole: [Square], square: Square) {
+  require every brace in part { whole.has(brace) }
+  claim if is_stiff(part, square) { is_stiff(whole, square) }
+
+  (row, column) = (square.row_line(), square.column_line())
+  prove every walk: Walk {
+    if is_chain(part, walk.chain, row, column) { is_chain(whole, walk.chain, row, column) }
+  } by {
+    chain_carries_over(part, whole, walk.chain, row, column)
+  }
+}
+
 // No chain between the two lines has fewer braces than this.
 pub spec fn takes_at_least(size: Int, braces: [Square], from: Line, to: Line) -> Bool {
   every walk: Walk {

@@ -2,7 +2,8 @@
 import json { Json }
 import ./clues { Clues }
 import ./counting { is_full }
-import ./lattice { Square }
+import ./grounds { meets_count }
+import ./lattice { Line, Square }
 
 // A cross is the player's note that a square has no brace. The rules take no notice of it.
 pub type Piece = brace | cross
@@ -95,5 +96,7 @@ pub fn Sketch.without(self, squares: [Square]) -> Sketch {
 
 // Whether the square's row or column has all its braces, so that the page can cross it off.
 pub fn is_spent(clues: Clues, braces: [Square], square: Square) -> Bool {
+  claim result == any line: Line { square.is_in(line) and meets_count(braces, line, clues) }
+
   is_full(clues, braces, square.row_line()) or is_full(clues, braces, square.column_line())
 }

@@ -2,6 +2,7 @@
 import ./chaining { find_dead_end, find_only_way, find_redundant, find_seizure }
 import ./clues { Clues, solves }
 import ./counting { find_full_line, find_short_line }
+import ./grounds { is_well_founded }
 import ./knowledge { Knowledge, Step, is_forced, is_possible }
 import ./lattice { Square }
 
@@ -17,6 +18,7 @@ pub type Tactic =
 
 pub fn Tactic.find(self, clues: Clues, known: Knowledge) -> Step? {
   claim if result is some(step) { is_forced(step, clues, known) }
+  claim if result is some(step) { is_well_founded(step, clues, known) }
 
   match self {
     :full_line => find_full_line(clues, known)
@@ -32,6 +34,7 @@ pub fn Tactic.find(self, clues: Clues, known: Knowledge) -> Step? {
 // Returns a step by the first of the tactics that finds one.
 pub fn next_step(clues: Clues, known: Knowledge, tactics: [Tactic]) -> Step? {
   claim if result is some(step) { is_forced(step, clues, known) }
+  claim if result is some(step) { is_well_founded(step, clues, known) }
 
   for tactic in tactics {
     if tactic.find(clues, known) is some(step) { return step }

@@ -1,0 +1,52 @@
+// What each reason for a step asserts, and so what has to be true for a hint to give it.
+//
+// Nothing here runs, and none of it is shared with the code that looks for steps.
+import ./clues { Clues }
+import ./knowledge { Knowledge, Reason, Step }
+import ./lattice { Line, Square, different_in }
+import ./links { is_stiff }
+
+// The line has a count, and that many of these squares are in it.
+pub spec fn meets_count(squares: [Square], line: Line, clues: Clues) -> Bool {
+  any count in clues.counts {
+    count.line == line and count.braces == different_in(squares, line)
+  }
+}
+
+// The squares that would have braces, or could still get them, if this one had one.
+pub spec fn room_left(square: Square, clues: Clues, known: Knowledge) -> [Square] {
+  braces = known.braces + [square]
+  fills_row = meets_count(braces, square.row_line(), clues)
+  fills_column = meets_count(braces, square.column_line(), clues)
+  braces + known.open.filter(
+    other => not (fills_row and other.row == square.row)
+      and not (fills_column and other.column == square.column)
+  )
+}
+
+// What the reason says about this square is true of what's known.
+pub spec fn applies(reason: Reason, square: Square, clues: Clues, known: Knowledge) -> Bool {
+  candidates = known.braces + known.open
+  match reason {
+    :line_full(line) => square.is_in(line) and meets_count(known.braces, line, clues)
+    :line_short(line) => square.is_in(line) and meets_count(candidates, line, clues)
+    :redundant => is_stiff(known.braces, square)
+    :would_seize(mark) =>
+      clues.floppy.has(mark) and is_stiff(known.braces + clues.stiff + [square], mark)
+    :only_way(mark) =>
+      clues.stiff.has(mark) and not is_stiff(candidates.filter(other => other != square), mark)
+    :dead_end(mark) => clues.stiff.has(mark) and not is_stiff(room_left(square, clues, known), mark)
+  }
+}
+
+// The step's reason is true of its squares. They're all that's open in a line, or else just one.
+pub spec fn is_well_founded(step: Step, clues: Clues, known: Knowledge) -> Bool {
+  (every square in step.squares {
+    known.open.has(square) and applies(step.reason, square, clues, known)
+  })
+    and match step.reason {
+      :line_full(line) | :line_short(line) =>
+        step.squares == known.open.filter(square => square.is_in(line))
+      else => step.squares.size == 1
+    }
+}
