@@ -1,16 +1,25 @@
 // The steps that follow from one line's count.
 import ./clues { Clues, Count, solves }
-import ./grounds { is_well_founded, meets_count, room_left }
+import ./grounds { is_well_founded, meets_count, room_left, settles_none }
 import ./knowledge { Knowledge, Step, is_forced, is_possible }
 import ./lattice { Line, Square, count_in, squares_in }
 
-pub fn find_full_line(clues: Clues, known: Knowledge) -> Step? {
+pub fn find_full_line(clues: Clues, known: Knowledge, among: [Square]) -> Step? {
+  proved require every square in among { known.open.has(square) }
   claim if result is some(step) { is_forced(step, clues, known) }
   claim if result is some(step) { is_well_founded(step, clues, known) }
+  claim if result is some(step) {
+    any square in step.squares { among.has(square) }
+  }
+
+  claim if result is none {
+    every line: Line { settles_none(:line_full(line), among, clues, known) }
+  }
 
   for count in clues.counts {
-    squares = known.open.filter(square => square.is_in(count.line))
-    if not squares.is_empty() and count_in(known.braces, count.line) == count.braces {
+    is_wanted = among.any(square => square.is_in(count.line))
+    if is_wanted and count_in(known.braces, count.line) == count.braces {
+      squares = known.open.filter(square => square.is_in(count.line))
       prove every answer: List<Square> {
         if is_possible(answer, clues, known) {
           every square in squares { not answer.has(square) }
@@ -26,14 +35,23 @@ pub fn find_full_line(clues: Clues, known: Knowledge) -> Step? {
   none
 }
 
-pub fn find_short_line(clues: Clues, known: Knowledge) -> Step? {
+pub fn find_short_line(clues: Clues, known: Knowledge, among: [Square]) -> Step? {
+  proved require every square in among { known.open.has(square) }
   claim if result is some(step) { is_forced(step, clues, known) }
   claim if result is some(step) { is_well_founded(step, clues, known) }
+  claim if result is some(step) {
+    any square in step.squares { among.has(square) }
+  }
+
+  claim if result is none {
+    every line: Line { settles_none(:line_short(line), among, clues, known) }
+  }
 
   candidates = known.braces + known.open
   for count in clues.counts {
-    squares = known.open.filter(square => square.is_in(count.line))
-    if not squares.is_empty() and count_in(candidates, count.line) == count.braces {
+    is_wanted = among.any(square => square.is_in(count.line))
+    if is_wanted and count_in(candidates, count.line) == count.braces {
+      squares = known.open.filter(square => square.is_in(count.line))
       prove every answer: List<Square> {
         if is_possible(answer, clues, known) {
           every square in squares { answer.has(square) }

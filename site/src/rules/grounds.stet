@@ -39,6 +39,20 @@ pub spec fn applies(reason: Reason, square: Square, clues: Clues, known: Knowled
   }
 }
 
+pub spec fn settles_none(
+  reason: Reason,
+  squares: [Square],
+  clues: Clues,
+  known: Knowledge,
+) -> Bool {
+  every square in squares { not applies(reason, square, clues, known) }
+}
+
+// No single step decides any of these squares.
+pub spec fn no_step_decides(squares: [Square], clues: Clues, known: Knowledge) -> Bool {
+  every reason: Reason { settles_none(reason, squares, clues, known) }
+}
+
 // The step's reason is true of its squares. They're all that's open in a line, or else just one.
 pub spec fn is_well_founded(step: Step, clues: Clues, known: Knowledge) -> Bool {
   (every square in step.squares {

@@ -1,6 +1,6 @@
 // Finds the player's next step, from wherever they have got to.
 import ./clues { Clues }
-import ./grounds { is_well_founded }
+import ./grounds { is_well_founded, no_step_decides }
 import ./knowledge { Knowledge, Reason, Step, is_possible }
 import ./lattice { Square, count_in }
 import ./sketch { Piece, Sketch, agree_but_for, is_spent }
@@ -9,6 +9,10 @@ import ./solver { Puzzle, Tactic, next_step }
 // Says to put a piece on some squares. Its reason follows from what's `known`, and is none only for
 // a mistake that no single step shows up.
 pub data Hint { squares: List<Square>, piece: Piece, reason: Reason?, known: Knowledge }
+
+spec fn is_mistake(square: Square, sketch: Sketch, puzzle: Puzzle) -> Bool {
+  sketch.piece_at(square) is some(piece) and (piece == :brace) != puzzle.answer.has(square)
+}
 
 pub fn find_hint(puzzle: Puzzle, sketch: Sketch) -> Hint? {
   // A hint never leads the player astray, even if their bridge has mistakes.
@@ -45,17 +49,41 @@ pub fn find_hint(puzzle: Puzzle, sketch: Sketch) -> Hint? {
 
   claim if result is some(hint) { is_possible(puzzle.answer, puzzle.clues, hint.known) }
 
-  mistakes = sketch.braces.filter(brace => not puzzle.answer.has(brace))
-    + sketch.crosses.filter(cross => puzzle.answer.has(cross))
-  known = rightly_known(puzzle, sketch, mistakes)
-  mistake =
-    mistakes.first() else return explained(try next_step(puzzle.clues, known, Tactic.all), known)
-
-  for tactic in Tactic.all {
-    step = tactic.find(puzzle.clues, known) else continue
-    if step.squares.any(square => mistakes.has(square)) { return explained(step, known) }
+  // A mistake comes before anything else.
+  claim if (any square: Square { is_mistake(square, sketch, puzzle) }) {
+    result is some(hint) and any square in hint.squares { is_mistake(square, sketch, puzzle) }
   }
 
+  // It goes without a reason only to name a mistake, when no single step shows up any of them.
+  claim if result is some(hint) and hint.reason is none {
+    hint.squares.size == 1
+      and is_mistake(hint.squares[0], sketch, puzzle)
+      and no_step_decides(
+        hint.known.open.filter(square => is_mistake(square, sketch, puzzle)),
+        puzzle.clues,
+        hint.known,
+      )
+  }
+
+  // No mistake escapes that by being left out of what's open.
+  claim if result is some(hint) {
+    every square: Square {
+      if is_mistake(square, sketch, puzzle) and puzzle.clues.has_room_at(square) {
+        hint.known.open.has(square)
+      }
+    }
+  }
+
+  mistakes = sketch.braces.filter(brace => not puzzle.answer.has(brace))
+    + sketch.crosses.filter(cross => puzzle.answer.has(cross) and not sketch.braces.has(cross))
+  prove every square: Square { mistakes.has(square) == is_mistake(square, sketch, puzzle) }
+  known = rightly_known(puzzle, sketch, mistakes)
+  wanted = known.open.filter(square => mistakes.is_empty() or mistakes.has(square))
+  if next_step(puzzle.clues, known, wanted, Tactic.all) is some(step) {
+    return explained(step, known)
+  }
+
+  mistake = try mistakes.first()
   Hint {
     squares: [mistake],
     piece: if puzzle.answer.has(mistake) { :brace } else { :cross },
@@ -113,6 +141,15 @@ fn explained(step: Step, known: Knowledge) -> Hint {
 // All that's right on the player's bridge, including the crosses that the page draws for them.
 fn rightly_known(puzzle: Puzzle, sketch: Sketch, mistakes: [Square]) -> Knowledge {
   claim is_possible(puzzle.answer, puzzle.clues, result)
+  claim result.braces == sketch.braces.filter(brace => puzzle.answer.has(brace))
+  claim every square: Square {
+    is_crossed = (sketch.crosses.has(square) and not puzzle.answer.has(square))
+      or is_spent(puzzle.clues, result.braces, square)
+    result.open.has(square)
+      == (puzzle.clues.has_room_at(square)
+        and not result.braces.has(square)
+        and (mistakes.has(square) or not is_crossed))
+  }
 
   clues = puzzle.clues
   braces = sketch.braces.filter(brace => puzzle.answer.has(brace))
@@ -122,10 +159,12 @@ fn rightly_known(puzzle: Puzzle, sketch: Sketch, mistakes: [Square]) -> Knowledg
     clues.has_room_at(square) and (mistakes.has(square) or not is_crossed)
   })
 
-  // The tactics take the first square that they can decide. So mistakes go first, and then the
-  // squares of the lines that are nearest to being forced.
+  // The tactics take the first square that they can decide. So the squares go first whose lines
+  // are nearest to being forced.
   candidates = braces + open
-  open.sort_by(square => (not mistakes.has(square), slack(clues, candidates, square)))
+  spec unsorted = open
+  open.sort_by(square => slack(clues, candidates, square))
+  prove every square: Square { open.has(square) == unsorted.has(square) }
   Knowledge.partway(braces, open)
 }
 

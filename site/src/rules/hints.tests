@@ -18,6 +18,11 @@ test "a wrong ant or cross comes before anything else, with its reason if one st
   expect hint_for(3, "B3") == ("B3", :cross, none)
 }
 
+test "a wrong cross gets its reason, though an earlier line is short too" {
+  column_b = squares("B1")[0].column_line()
+  expect hint_for(1, "", crosses: "B1") == ("B1 B2 B3", :brace, :line_short(column_b))
+}
+
 test "from any bridge at all, following the hints reaches the answer" (
   crossing: Crossing,
   moves: List<(Square, Piece)>,

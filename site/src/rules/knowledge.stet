@@ -55,6 +55,11 @@ pub fn Knowledge.new(clues: Clues) -> Knowledge {
 }
 
 pub fn Knowledge.partway(braces: [Square], open: [Square]) -> Knowledge {
+  claim result.braces == braces
+  claim every square: Square {
+    result.open.has(square) == (open.has(square) and not braces.has(square))
+  }
+
   Knowledge { braces, open: open.filter(square => not braces.has(square)) }
 }
 

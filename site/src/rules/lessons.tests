@@ -31,8 +31,9 @@ test "each lesson's hints use its own idea before the bridge is finished, and no
   while not clues.faults(sketch.braces).is_empty() {
     hint = find_hint(puzzle, sketch) else panic("there's no hint")
     used.push(
-      Tactic.all.first_where(tactic => tactic.find(clues, hint.known)?.reason == hint.reason)
-        else panic("no tactic gives that hint")
+      Tactic.all.first_where(
+        tactic => tactic.find(clues, hint.known, hint.known.open)?.reason == hint.reason
+      ) else panic("no tactic gives that hint")
     )
     for square in hint.squares { sketch.put(square, hint.piece) }
   }

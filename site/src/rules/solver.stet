@@ -2,8 +2,8 @@
 import ./chaining { find_dead_end, find_only_way, find_redundant, find_seizure }
 import ./clues { Clues, solves }
 import ./counting { find_full_line, find_short_line }
-import ./grounds { is_well_founded }
-import ./knowledge { Knowledge, Step, is_forced, is_possible }
+import ./grounds { is_well_founded, no_step_decides, settles_none }
+import ./knowledge { Knowledge, Reason, Step, is_forced, is_possible }
 import ./lattice { Square }
 
 // The kinds of reasoning, from the easiest to see to the hardest.
@@ -16,28 +16,57 @@ pub type Tactic =
   | seizure_by_marks
   | dead_end
 
-pub fn Tactic.find(self, clues: Clues, known: Knowledge) -> Step? {
+// Whether the tactic misses no step that has this reason.
+spec fn covers(tactic: Tactic, reason: Reason) -> Bool {
+  match reason {
+    :line_full(_) => tactic == :full_line
+    :line_short(_) => tactic == :short_line
+    :redundant => tactic == :redundant
+    :would_seize(_) => tactic == :seizure_by_marks
+    :only_way(_) => tactic == :only_way
+    :dead_end(_) => tactic == :dead_end
+  }
+}
+
+// Looks for a step that decides one of the open squares that are `among` these.
+pub fn Tactic.find(self, clues: Clues, known: Knowledge, among: [Square]) -> Step? {
+  proved require every square in among { known.open.has(square) }
   claim if result is some(step) { is_forced(step, clues, known) }
   claim if result is some(step) { is_well_founded(step, clues, known) }
+  claim if result is some(step) {
+    any square in step.squares { among.has(square) }
+  }
+
+  claim if result is none {
+    every reason: Reason {
+      if covers(self, reason) { settles_none(reason, among, clues, known) }
+    }
+  }
 
   match self {
-    :full_line => find_full_line(clues, known)
-    :short_line => find_short_line(clues, known)
-    :redundant => find_redundant(clues, known)
-    :seizure => find_seizure(clues, known, known.braces)
-    :only_way => find_only_way(clues, known)
-    :seizure_by_marks => find_seizure(clues, known, known.braces + clues.stiff)
-    :dead_end => find_dead_end(clues, known)
+    :full_line => find_full_line(clues, known, among)
+    :short_line => find_short_line(clues, known, among)
+    :redundant => find_redundant(clues, known, among)
+    :seizure => find_seizure(clues, known, among, known.braces)
+    :only_way => find_only_way(clues, known, among)
+    :seizure_by_marks => find_seizure(clues, known, among, known.braces + clues.stiff)
+    :dead_end => find_dead_end(clues, known, among)
   }
 }
 
 // Returns a step by the first of the tactics that finds one.
-pub fn next_step(clues: Clues, known: Knowledge, tactics: [Tactic]) -> Step? {
+pub fn next_step(clues: Clues, known: Knowledge, among: [Square], tactics: [Tactic]) -> Step? {
+  proved require every square in among { known.open.has(square) }
   claim if result is some(step) { is_forced(step, clues, known) }
   claim if result is some(step) { is_well_founded(step, clues, known) }
+  claim if result is some(step) {
+    any square in step.squares { among.has(square) }
+  }
+
+  claim if result is none and tactics == Tactic.all { no_step_decides(among, clues, known) }
 
   for tactic in tactics {
-    if tactic.find(clues, known) is some(step) { return step }
+    if tactic.find(clues, known, among) is some(step) { return step }
   }
 
   none
@@ -66,7 +95,7 @@ pub fn Puzzle.solve(clues: Clues, tactics: [Tactic]) -> Puzzle? {
       if solves(answer, clues) { is_possible(answer, clues, known) }
     }
 
-    step = try next_step(clues, known, tactics)
+    step = try next_step(clues, known, known.open, tactics)
     known.learn(step)
     steps.push(step)
   }

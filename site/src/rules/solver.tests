@@ -41,13 +41,15 @@ test "a stiff mark links its row and column before its chain is known" {
   clues = Clues.from_picture(". . .\n. # . .\n. . . ~\n. . . .")
   var known = Knowledge(clues)
   known.learn(Step { reason: :line_short(0), squares: [Square { row: 0, column: 2 }] })
-  expect Tactic.seizure.find(clues, known) is none
-  expect Tactic.seizure_by_marks.find(clues, known).map(describe) == "A2: would seize C2"
+  expect Tactic.seizure.find(clues, known, known.open) is none
+  expect Tactic.seizure_by_marks.find(clues, known, known.open).map(describe)
+    == "A2: would seize C2"
 }
 
 test "a brace can't use up the counts that a stiff mark's chain needs" {
   clues = Clues.from_picture(". . 1\n1 # . .\n. . . .")
-  step = Tactic.dead_end.find(clues, Knowledge(clues))
+  known = Knowledge(clues)
+  step = Tactic.dead_end.find(clues, known, known.open)
   expect step.map(describe) == "C1: would cut off A1"
 }
 
