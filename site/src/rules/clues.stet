@@ -1,7 +1,7 @@
 // What the player is told, and what it takes to solve it.
 import ./groups { Groups }
-import ./lattice { Lattice, Line, Square, all_but, count_in, is_row, max_side }
-import ./links { is_stiff }
+import ./lattice { Lattice, Line, Square, all_but, count_in, is_row, max_side, part_counts_no_more }
+import ./links { is_stiff, more_braces_hold_more }
 
 pub data Count { key line: Line, braces: Int }
 
@@ -27,6 +27,34 @@ pub spec fn solves(braces: [Square], clues: Clues) -> Bool {
     and (every count in clues.counts { count_in(braces, count.line) == count.braces })
     and (every square in clues.stiff { is_stiff(braces, square) })
     and (every square in clues.floppy { not is_stiff(braces, square) })
+}
+
+// The rules take no notice of the order of the braces, or of one that's listed twice.
+pub proof fn only_the_squares_matter(answer: [Square], braces: [Square], clues: Clues) {
+  require solves(answer, clues)
+    and every square: Square { braces.has(square) == answer.has(square) }
+  claim solves(braces, clues)
+
+  prove every brace in braces { not is_redundant(braces, brace) } by {
+    more_braces_hold_more(
+      braces.filter(other => other != brace),
+      answer.filter(other => other != brace),
+      brace,
+    )
+  }
+
+  prove every count in clues.counts { count_in(braces, count.line) == count.braces } by {
+    part_counts_no_more(braces, answer, count.line)
+    part_counts_no_more(answer, braces, count.line)
+  }
+
+  prove every mark in clues.stiff { is_stiff(braces, mark) } by {
+    more_braces_hold_more(answer, braces, mark)
+  }
+
+  prove every mark in clues.floppy { not is_stiff(braces, mark) } by {
+    more_braces_hold_more(braces, answer, mark)
+  }
 }
 
 // All the ways in which some braces fall short of the rules.

@@ -1,6 +1,7 @@
 // Finds the player's next step, from wherever they have got to.
-import ./clues { Clues }
+import ./clues { Clues, only_the_squares_matter, solves }
 import ./grounds { is_well_founded, no_step_decides }
+import ./headway { is_standstill }
 import ./knowledge { Knowledge, Reason, Step, is_possible }
 import ./lattice { Square, count_in }
 import ./sketch { Piece, Sketch, agree_but_for, is_spent }
@@ -15,6 +16,14 @@ spec fn is_mistake(square: Square, sketch: Sketch, puzzle: Puzzle) -> Bool {
 }
 
 pub fn find_hint(puzzle: Puzzle, sketch: Sketch) -> Hint? {
+  // There's a hint for as long as the bridge is unfinished.
+  claim result is not none or solves(sketch.braces, puzzle.clues)
+
+  // It never asks for a piece that's there already, so following it always gets somewhere.
+  claim if result is some(hint) {
+    every square in hint.squares { sketch.piece_at(square) != hint.piece }
+  }
+
   // A hint never leads the player astray, even if their bridge has mistakes.
   claim if result is some(hint) {
     not hint.squares.is_empty()
@@ -83,7 +92,12 @@ pub fn find_hint(puzzle: Puzzle, sketch: Sketch) -> Hint? {
     return explained(step, known)
   }
 
-  mistake = try mistakes.first()
+  mistake = mistakes.first() else {
+    prove is_standstill(known, puzzle.answer, puzzle.clues)
+    proof only_the_squares_matter(puzzle.answer, sketch.braces, puzzle.clues)
+    return none
+  }
+
   Hint {
     squares: [mistake],
     piece: if puzzle.answer.has(mistake) { :brace } else { :cross },

@@ -84,6 +84,20 @@ proof fn counting_along_agrees(along: [Square], squares: [Square], line: Line) {
   }
 }
 
+// A part has no more squares in a line than the whole does, and as many only if it has them all.
+pub proof fn part_counts_no_more(part: [Square], whole: [Square], line: Line) {
+  require every square in part { whole.has(square) }
+  claim different_in(part, line) <= different_in(whole, line)
+  claim if different_in(part, line) == different_in(whole, line) {
+    every square in whole {
+      if square.is_in(line) { part.has(square) }
+    }
+  }
+
+  counting_along_agrees(squares_in(line), part, line)
+  counting_along_agrees(squares_in(line), whole, line)
+}
+
 pub fn all_but(squares: [Square], left_out: Square) -> List<Square> {
   claim every square: Square {
     result.has(square) == (squares.has(square) and square != left_out)

@@ -3,6 +3,7 @@ import ./chaining { find_dead_end, find_only_way, find_redundant, find_seizure }
 import ./clues { Clues, solves }
 import ./counting { find_full_line, find_short_line }
 import ./grounds { is_well_founded, no_step_decides, settles_none }
+import ./headway { is_standstill, knows_as_much, standstill_is_past }
 import ./knowledge { Knowledge, Reason, Step, is_forced, is_possible }
 import ./lattice { Square }
 
@@ -84,6 +85,10 @@ pub type Puzzle {
       every square: Square { other.has(square) == @answer.has(square) }
     }
   }
+  // However much of it has been worked out, and in whatever order, there's a step to take next.
+  claim every known: Knowledge {
+    if is_standstill(known, @answer, @clues) { known.open.is_empty() }
+  }
 
 // This is the only way to make a Puzzle. It's none unless these tactics decide every square.
 pub fn Puzzle.solve(clues: Clues, tactics: [Tactic]) -> Puzzle? {
@@ -95,7 +100,23 @@ pub fn Puzzle.solve(clues: Clues, tactics: [Tactic]) -> Puzzle? {
       if solves(answer, clues) { is_possible(answer, clues, known) }
     }
 
+    invariant every answer: List<Square> {
+      every other: Knowledge {
+        if is_standstill(other, answer, clues) { knows_as_much(other, known) }
+      }
+    }
+
     step = try next_step(clues, known, known.open, tactics)
+    prove every answer: List<Square> {
+      every other: Knowledge {
+        if is_standstill(other, answer, clues) {
+          every square in step.squares { not other.open.has(square) }
+        }
+      }
+    } by {
+      standstill_is_past(step, known, other, answer, clues)
+    }
+
     known.learn(step)
     steps.push(step)
   }
