@@ -1,13 +1,15 @@
 // The chains that could still be built to hold a stiff mark.
 import ./clues { Clues, is_redundant }
 import ./knowledge { Knowledge }
-import ./lattice { Line, Square, count_in, squares_in }
-import ./links { is_chain, is_stiff }
+import ./lattice { Line, Square, count_in, different_in, part_counts_no_more, squares_in }
+import ./links { Walk, is_chain, is_stiff, more_braces_hold_more }
+
+part possible_proof
 
 // These braces may be too few, but they break none of the rules that more braces couldn't mend.
 spec fn does_no_harm(braces: [Square], clues: Clues) -> Bool {
   (every brace in braces { clues.has_room_at(brace) and not is_redundant(braces, brace) })
-    and (every count in clues.counts { count_in(braces, count.line) <= count.braces })
+    and (every count in clues.counts { different_in(braces, count.line) <= count.braces })
     and (every square in clues.floppy { not is_stiff(braces, square) })
 }
 
@@ -23,33 +25,78 @@ pub spec fn is_possible_chain(
     and does_no_harm(known.braces + chain, clues)
 }
 
+pub spec fn is_shortest_possible(
+  chain: [Square],
+  mark: Square,
+  clues: Clues,
+  known: Knowledge,
+) -> Bool {
+  is_possible_chain(chain, mark, clues, known) and every walk: Walk {
+    if is_possible_chain(walk.chain, mark, clues, known) { walk.chain.size >= chain.size }
+  }
+}
+
 // Returns a shortest possible chain. Ties go by the order of the squares on the bridge, since the
 // order of `known.open` depends on the answer.
 pub fn possible_chain(mark: Square, clues: Clues, known: Knowledge) -> List<Square>? {
-  claim if result is some(chain) { is_possible_chain(chain, mark, clues, known) }
+  claim if result is some(chain) { is_shortest_possible(chain, mark, clues, known) }
+  claim if result is none {
+    every walk: Walk { not is_possible_chain(walk.chain, mark, clues, known) }
+  }
 
   // Whether a link does harm depends on the links before it. So unlike `find_chain`, this has to
   // keep every route to a line, and not just the first.
   links = known.braces + known.open
   var routes: List<(Line, List<Square>)> = [(mark.row_line(), [])]
+  spec var size = 0
   while not routes.is_empty() {
+    invariant size >= 0 and misses_none(routes, size, mark, clues, known)
+    invariant every (_, chain) in routes { chain.size == size }
     invariant every (line, chain) in routes { is_chain(links, chain, mark.row_line(), line) }
 
+    proof no_chain_is_missed(routes, size, mark, clues, known)
     var longer = List<(Line, List<Square>)>()
-    for (line, chain) in routes {
+    for at, (line, chain) in routes {
+      invariant every (end, done) in routes[..at] {
+        is_carried_on(end, done, longer, mark, clues, known)
+      }
+
+      invariant every (_, next) in longer { next.size == size + 1 }
+
       if not is_harmless(copy known.braces + chain, clues) { continue }
       if line == mark.column_line() { return chain }
-      for link in squares_in(line) {
-        if links.has(link) and not chain.has(link) {
-          longer.push((link.across(line), chain + [link]))
-        }
-      }
+      longer.append(ways_on(line, chain, links))
     }
 
+    proof next_round_misses_none(routes, longer, size, mark, clues, known)
+    spec size += 1
     routes = longer
   }
 
+  proof no_chain_is_missed(routes, size, mark, clues, known)
   none
+}
+
+// Each way to add a new link to a chain that has got to this line, and the line that it leads to.
+fn ways_on(line: Line, chain: [Square], links: [Square]) -> List<(Line, List<Square>)> {
+  claim every link in links {
+    if link.is_in(line) and not chain.has(link) {
+      is_among(result, chain + [link], link.across(line))
+    }
+  }
+
+  claim every (end, longer) in result {
+    any link in links {
+      link.is_in(line)
+        and not chain.has(link)
+        and end == link.across(line)
+        and longer == chain + [link]
+    }
+  }
+
+  squares_in(line)
+    .filter(link => links.has(link) and not chain.has(link))
+    .map(link => (link.across(line), chain + [link]))
 }
 
 fn is_harmless(braces: [Square], clues: Clues) -> Bool {
