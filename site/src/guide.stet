@@ -20,7 +20,7 @@ var shaken: List<Square>? = none
 pub live is_reporting = @shaken == game.sketch.braces
 pub live warning = verdicts.warning(game.clues, game.sketch.braces, game.faults)
 pub live hint = standing_hint()
-pub live hint_remark = @hint.map(hint => explain(hint, game.clues))
+pub live hint_remark = @hint.map(hint => explain(hint))
 pub live inspection = @inspected.map(square => about_square(game.sketch.braces, square))
 pub live spotlight = most_pressing_remark()
 pub live lit_chain = @spotlight?.trail?.chain else []

@@ -111,3 +111,14 @@ test "the game can be played though nothing can be saved" {
   click_squares(tab, "A2 B2")
   expect braces(tab) == "A2 B2"
 }
+
+test "a hint isn't put to another bridge's clues, though that bridge has the same pieces" {
+  tab = open_bridge("lesson-6")
+  click_squares(tab, "C1 C2")
+  tab.click("Previous bridge")
+  click_squares(tab, "C1 C2")
+  tab.click("Hint")
+  expect squares_with(tab, ".hinted") == "B3"
+  tab.click("Following bridge")
+  expect braces(tab) == "C1 C2" and squares_with(tab, ".hinted") == ""
+}

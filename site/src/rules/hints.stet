@@ -1,6 +1,6 @@
 // Finds the player's next step, from wherever they have got to.
 import ./clues { Clues, only_the_squares_matter, solves }
-import ./grounds { is_well_founded, no_step_decides }
+import ./grounds { applies, is_well_founded, no_step_decides }
 import ./headway { is_standstill }
 import ./knowledge { Knowledge, Reason, Step, is_possible }
 import ./lattice { Square, count_in }
@@ -9,7 +9,21 @@ import ./solver { Puzzle, Tactic, next_step }
 
 // Says to put a piece on some squares. Its reason follows from what's `known`, and is none only for
 // a mistake that no single step shows up.
-pub data Hint { squares: List<Square>, piece: Piece, reason: Reason?, known: Knowledge }
+pub type Hint {
+  pub readonly squares: List<Square>,
+  pub readonly piece: Piece,
+  pub readonly reason: Reason?,
+  pub readonly clues: Clues,
+  pub readonly known: Knowledge,
+}
+  claim not @squares.is_empty()
+  claim any answer: List<Square> { is_possible(answer, @clues, @known) }
+  // Its reason is true of each of its squares, even once it has been narrowed to fewer.
+  claim if @reason is some(reason) {
+    (every square in @squares {
+      @known.open.has(square) and applies(reason, square, @clues, @known)
+    }) and (reason is :line_full(_) | :line_short(_) or @squares.size == 1)
+  }
 
 spec fn is_mistake(square: Square, sketch: Sketch, puzzle: Puzzle) -> Bool {
   sketch.piece_at(square) is some(piece) and (piece == :brace) != puzzle.answer.has(square)
@@ -56,7 +70,9 @@ pub fn find_hint(puzzle: Puzzle, sketch: Sketch) -> Hint? {
     }
   }
 
-  claim if result is some(hint) { is_possible(puzzle.answer, puzzle.clues, hint.known) }
+  claim if result is some(hint) {
+    hint.clues == puzzle.clues and is_possible(puzzle.answer, puzzle.clues, hint.known)
+  }
 
   // A mistake comes before anything else.
   claim if (any square: Square { is_mistake(square, sketch, puzzle) }) {
@@ -89,7 +105,7 @@ pub fn find_hint(puzzle: Puzzle, sketch: Sketch) -> Hint? {
   known = rightly_known(puzzle, sketch, mistakes)
   wanted = known.open.filter(square => mistakes.is_empty() or mistakes.has(square))
   if next_step(puzzle.clues, known, wanted, Tactic.all) is some(step) {
-    return explained(step, known)
+    return explained(step, puzzle.clues, known)
   }
 
   mistake = mistakes.first() else {
@@ -102,6 +118,7 @@ pub fn find_hint(puzzle: Puzzle, sketch: Sketch) -> Hint? {
     squares: [mistake],
     piece: if puzzle.answer.has(mistake) { :brace } else { :cross },
     reason: none,
+    clues: puzzle.clues,
     known,
   }
 }
@@ -143,11 +160,15 @@ pub fn Hint.remainder(self, before: Sketch, now: Sketch) -> Hint? {
   if left.is_empty() or is_taken_back or is_stale { none } else { Hint { ..self, squares: left } }
 }
 
-fn explained(step: Step, known: Knowledge) -> Hint {
+fn explained(step: Step, clues: Clues, known: Knowledge) -> Hint {
+  proved require is_well_founded(step, clues, known) and not step.squares.is_empty()
+  proved require any answer: List<Square> { is_possible(answer, clues, known) }
+
   Hint {
     squares: step.squares,
     piece: if step.places_braces() { :brace } else { :cross },
     reason: step.reason,
+    clues,
     known,
   }
 }

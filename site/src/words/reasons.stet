@@ -1,15 +1,14 @@
 // Puts a hint's reasoning into words, with the chain that it relies on.
-import ../rules/clues { Clues }
 import ../rules/counting { is_full }
 import ../rules/hints { Hint }
 import ../rules/lattice { Line, Square, line_name }
 import ../rules/possible { is_possible_chain, possible_chain }
 import ./remark { Remark, Trail, capitalized, listed, named }
 
-pub fn explain(hint: Hint, clues: Clues) -> Remark {
+pub fn explain(hint: Hint) -> Remark {
   // A chain that a hint calls possible can be built.
   claim if hint.reason is some(:only_way(mark) | :dead_end(mark)) and result.trail is some(trail) {
-    trail.square == mark and is_possible_chain(trail.chain, mark, clues, hint.known)
+    trail.square == mark and is_possible_chain(trail.chain, mark, hint.clues, hint.known)
   }
 
   square = hint.squares[0]
@@ -17,9 +16,9 @@ pub fn explain(hint: Hint, clues: Clues) -> Remark {
     some(:line_full(line)) => line_full(hint, line)
     some(:line_short(line)) => line_short(hint, line)
     some(:redundant) => redundant(hint, square)
-    some(:would_seize(mark)) => would_seize(hint, clues, mark)
-    some(:only_way(mark)) => only_way(hint, clues, mark)
-    some(:dead_end(mark)) => dead_end(hint, clues, mark)
+    some(:would_seize(mark)) => would_seize(hint, mark)
+    some(:only_way(mark)) => only_way(hint, mark)
+    some(:dead_end(mark)) => dead_end(hint, mark)
     none if hint.piece == :brace => Remark {
       text: "The cross at {square.name()} is a mistake. The answer has an ant there.",
     }
@@ -49,13 +48,13 @@ fn redundant(hint: Hint, square: Square) -> Remark {
   }
 }
 
-fn would_seize(hint: Hint, clues: Clues, mark: Square) -> Remark {
+fn would_seize(hint: Hint, mark: Square) -> Remark {
   braces = hint.known.braces + hint.squares
   text = "An ant at {named(hint.squares)} would complete this chain, and hold the dewdrop at {mark.name()} stiff."
   if Trail.through(braces, mark) is some(trail) { return Remark { text, trail } }
 
-  trail = Trail.through(braces + clues.stiff, mark) else panic("the solver found such a chain")
-  acorns = trail.chain.filter(link => clues.stiff.has(link))
+  trail = Trail.through(braces + hint.clues.stiff, mark) else panic("the solver found such a chain")
+  acorns = trail.chain.filter(link => hint.clues.stiff.has(link))
   promise = if acorns.size == 1 {
     "The acorn at {named(acorns)} counts as a link, since it has to end up stiff."
   } else {
@@ -65,25 +64,26 @@ fn would_seize(hint: Hint, clues: Clues, mark: Square) -> Remark {
   Remark { text: "{text} {promise}", trail }
 }
 
-fn only_way(hint: Hint, clues: Clues, mark: Square) -> Remark {
+fn only_way(hint: Hint, mark: Square) -> Remark {
   Remark {
     text: "The acorn at {mark.name()} needs a chain. Every chain that's still possible, such as this one, has an ant at {named(hint.squares)}.",
-    trail: possible_trail(hint, clues, mark),
+    trail: possible_trail(hint, mark),
   }
 }
 
-fn dead_end(hint: Hint, clues: Clues, mark: Square) -> Remark {
+fn dead_end(hint: Hint, mark: Square) -> Remark {
   square = hint.squares[0]
   braces = hint.known.braces + [square]
-  lines = [square.row_line(), square.column_line()].filter(line => is_full(clues, braces, line))
+  lines =
+    [square.row_line(), square.column_line()].filter(line => is_full(hint.clues, braces, line))
   Remark {
     text: "An ant at {square.name()} would fill {listed(lines.map(line_name))}. But every chain that could hold the acorn at {mark.name()}, such as this one, needs a new ant somewhere else in {lines.map(line_name).join(" or ")}.",
-    trail: possible_trail(hint, clues, mark),
+    trail: possible_trail(hint, mark),
     lines,
   }
 }
 
 // There's always one for a hint's acorn, since the answer's own chain is possible.
-fn possible_trail(hint: Hint, clues: Clues, mark: Square) -> Trail? {
-  Trail { square: mark, chain: try possible_chain(mark, clues, hint.known) }
+fn possible_trail(hint: Hint, mark: Square) -> Trail? {
+  Trail { square: mark, chain: try possible_chain(mark, hint.clues, hint.known) }
 }

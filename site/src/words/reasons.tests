@@ -4,6 +4,7 @@ import ../rules/helpers { count_by_hand, is_stiff_by_flooding, names, wastes_no_
 import ../rules/hints { find_hint }
 import ../rules/sketch { Piece, Sketch }
 import ../rules/solver { Puzzle }
+import ../rules/clues { Clues }
 
 // Walks the trail from its square's row, and checks that it ends in that square's column.
 fn is_unbroken(trail: Trail) -> Bool {
@@ -17,7 +18,7 @@ fn is_unbroken(trail: Trail) -> Bool {
 }
 
 fn check(hint: Hint, clues: Clues, sketch: Sketch) {
-  remark = explain(hint, clues)
+  remark = explain(hint)
   if hint.reason is some(:line_full(line) | :line_short(line)) {
     expect remark.lines == [line]
     return
@@ -116,7 +117,7 @@ test "a chain that's called possible can be built, and no shorter one can" {
     for sketch in bridges_on_the_way(puzzle, number) {
       hint = find_hint(puzzle, sketch) else panic("there's no hint")
       some(:only_way(mark) | :dead_end(mark)) = hint.reason else continue
-      trail = explain(hint, puzzle.clues).trail else panic("a hint about chains shows none")
+      trail = explain(hint).trail else panic("a hint about chains shows none")
       expect trail.square == mark and is_unbroken(trail)
       expect can_be_built(trail.chain, puzzle, sketch)
       shorter = chains_from(mark.row_line(), [], mark, puzzle.clues, trail.chain.size)
@@ -155,7 +156,7 @@ fn has_room(square: Square, clues: Clues, sketch: Sketch) -> Bool {
 
 // Holds what a hint says against the bridge that's in front of the player.
 fn check_is_true(hint: Hint, puzzle: Puzzle, sketch: Sketch) {
-  (clues, text) = (puzzle.clues, explain(hint, puzzle.clues).text)
+  (clues, text) = (puzzle.clues, explain(hint).text)
   (square, right) = (hint.squares[0], right_pieces(puzzle, sketch))
   expect text.contains(named(hint.squares))
   for asked in hint.squares {
