@@ -1,8 +1,8 @@
 // The chains that could still be built to hold a stiff mark.
 import ./clues { Clues, is_redundant }
-import ./knowledge { Knowledge }
+import ./knowledge { Knowledge, is_possible }
 import ./lattice { Line, Square, count_in, different_in, part_counts_no_more, squares_in }
-import ./links { Walk, is_chain, is_stiff, more_braces_hold_more }
+import ./links { Walk, chain_carries_over, is_chain, is_stiff, more_braces_hold_more }
 
 part possible_proof
 
@@ -42,6 +42,13 @@ pub fn possible_chain(mark: Square, clues: Clues, known: Knowledge) -> List<Squa
   claim if result is some(chain) { is_shortest_possible(chain, mark, clues, known) }
   claim if result is none {
     every walk: Walk { not is_possible_chain(walk.chain, mark, clues, known) }
+  }
+
+  // There's always one for a stiff mark, since the answer's own chain is possible.
+  claim every answer: List<Square> {
+    if is_possible(answer, clues, known) and clues.stiff.has(mark) { result is not none }
+  } by {
+    answer_has_a_chain(answer, mark, clues, known)
   }
 
   // Whether a link does harm depends on the links before it. So unlike `find_chain`, this has to

@@ -201,3 +201,18 @@ proof fn no_chain_is_missed(
     route_is_not_missed(route, mark.column_line(), routes, size, mark, clues, known)
   }
 }
+
+proof fn answer_has_a_chain(answer: [Square], mark: Square, clues: Clues, known: Knowledge) {
+  require is_possible(answer, clues, known) and clues.stiff.has(mark)
+  claim any walk: Walk { is_possible_chain(walk.chain, mark, clues, known) }
+
+  (row, column) = (mark.row_line(), mark.column_line())
+  prove every walk: Walk {
+    if is_chain(answer, walk.chain, row, column) {
+      is_possible_chain(walk.chain, mark, clues, known)
+    }
+  } by {
+    chain_carries_over(answer, known.braces + known.open, walk.chain, row, column)
+    fewer_braces_do_no_harm(known.braces + walk.chain, answer, clues)
+  }
+}

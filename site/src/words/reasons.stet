@@ -1,14 +1,44 @@
 // Puts a hint's reasoning into words, with the chain that it relies on.
 import ../rules/counting { is_full }
+import ../rules/grounds { meets_count, room_left }
+import ../rules/groups { links_carry_over }
+import ../rules/knowledge { Knowledge, is_possible }
+import ../rules/links {
+  Walk, chain_carries_over, chain_links, is_chain, is_stiff, more_braces_hold_more,
+}
 import ../rules/hints { Hint }
 import ../rules/lattice { Line, Square, line_name }
-import ../rules/possible { is_possible_chain, possible_chain }
+import ../rules/possible { is_possible_chain, is_shortest_possible, possible_chain }
 import ./remark { Remark, Trail, capitalized, listed, named }
 
+part reasons_proof
+
+// The remark draws a chain of these links, from the square's row to its column.
+spec fn draws_chain(remark: Remark, links: [Square], square: Square) -> Bool {
+  remark.trail is some(trail)
+    and trail.square == square
+    and is_chain(links, trail.chain, square.row_line(), square.column_line())
+}
+
 pub fn explain(hint: Hint) -> Remark {
-  // A chain that a hint calls possible can be built.
-  claim if hint.reason is some(:only_way(mark) | :dead_end(mark)) and result.trail is some(trail) {
-    trail.square == mark and is_possible_chain(trail.chain, mark, hint.clues, hint.known)
+  spec known = hint.known
+  spec hinted = hint.squares[0]
+
+  claim if hint.reason is some(:line_full(line) | :line_short(line)) { result.lines == [line] }
+  claim if hint.reason is some(:redundant) { draws_chain(result, known.braces, hinted) }
+
+  // The chain that would hold a dewdrop needs the hinted ant, and no other that's not yet placed.
+  claim if hint.reason is some(:would_seize(mark)) {
+    draws_chain(result, known.braces + hint.clues.stiff + [hinted], mark)
+      and result.trail is some(trail)
+      and trail.chain.has(hinted)
+  }
+
+  // A hint about an acorn always draws a chain that can be built, and no shorter one can.
+  claim if hint.reason is some(:only_way(mark) | :dead_end(mark)) {
+    result.trail is some(trail)
+      and trail.square == mark
+      and is_shortest_possible(trail.chain, mark, hint.clues, known)
   }
 
   square = hint.squares[0]
@@ -49,11 +79,18 @@ fn redundant(hint: Hint, square: Square) -> Remark {
 }
 
 fn would_seize(hint: Hint, mark: Square) -> Remark {
+  proved require hint.reason is some(:would_seize(seized)) and seized == mark
+
   braces = hint.known.braces + hint.squares
   text = "An ant at {named(hint.squares)} would complete this chain, and hold the dewdrop at {mark.name()} stiff."
-  if Trail.through(braces, mark) is some(trail) { return Remark { text, trail } }
+  if Trail.through(braces, mark) is some(trail) {
+    proof chain_needs_the_ant(trail.chain, braces, hint, mark)
+    return Remark { text, trail }
+  }
 
-  trail = Trail.through(braces + hint.clues.stiff, mark) else panic("the solver found such a chain")
+  links = braces + hint.clues.stiff
+  trail = Trail.through(links, mark) else panic("the solver found such a chain")
+  proof chain_needs_the_ant(trail.chain, links, hint, mark)
   acorns = trail.chain.filter(link => hint.clues.stiff.has(link))
   promise = if acorns.size == 1 {
     "The acorn at {named(acorns)} counts as a link, since it has to end up stiff."
@@ -65,6 +102,16 @@ fn would_seize(hint: Hint, mark: Square) -> Remark {
 }
 
 fn only_way(hint: Hint, mark: Square) -> Remark {
+  proved require hint.reason is some(:only_way(held)) and held == mark
+  claim every walk: Walk {
+    if is_possible_chain(walk.chain, mark, hint.clues, hint.known) {
+      walk.chain.has(hint.squares[0])
+    }
+  } by {
+    others = (hint.known.braces + hint.known.open).filter(other => other != hint.squares[0])
+    chains_leave(mark, others, hint.known)
+  }
+
   Remark {
     text: "The acorn at {mark.name()} needs a chain. Every chain that's still possible, such as this one, has an ant at {named(hint.squares)}.",
     trail: possible_trail(hint, mark),
@@ -72,6 +119,27 @@ fn only_way(hint: Hint, mark: Square) -> Remark {
 }
 
 fn dead_end(hint: Hint, mark: Square) -> Remark {
+  proved require hint.reason is some(:dead_end(held)) and held == mark
+  spec hinted = hint.squares[0]
+
+  // It names just the lines that the ant would fill, and every chain needs another ant in them.
+  claim every line: Line {
+    result.lines.has(line)
+      == (hinted.is_in(line) and meets_count(hint.known.braces + [hinted], line, hint.clues))
+  }
+
+  claim every walk: Walk {
+    if is_possible_chain(walk.chain, mark, hint.clues, hint.known) {
+      any link in walk.chain {
+        link != hinted
+          and not hint.known.braces.has(link)
+          and any line in result.lines { link.is_in(line) }
+      }
+    }
+  } by {
+    chains_leave(mark, room_left(hinted, hint.clues, hint.known), hint.known)
+  }
+
   square = hint.squares[0]
   braces = hint.known.braces + [square]
   lines =

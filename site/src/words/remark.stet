@@ -1,6 +1,7 @@
 // Something that the page says about the bridge, with the parts of it that it points to.
 import ../rules/chains { chain_holding }
 import ../rules/lattice { Line, Square, line_name }
+import ../rules/links { is_chain, is_stiff, takes_at_least }
 
 // A chain that runs from a square's row to its column.
 pub data Trail { square: Square, chain: List<Square> }
@@ -8,6 +9,14 @@ pub data Trail { square: Square, chain: List<Square> }
 pub data Remark { text: Text, trail: Trail? = none, lines: List<Line> = [] }
 
 pub fn Trail.through(links: [Square], square: Square) -> Trail? {
+  claim (result is not none) == is_stiff(links, square)
+  claim if result is some(trail) {
+    (row, column) = (square.row_line(), square.column_line())
+    trail.square == square
+      and is_chain(links, trail.chain, row, column)
+      and takes_at_least(trail.chain.size, links, row, column)
+  }
+
   Trail { square, chain: try chain_holding(links, square) }
 }
 
