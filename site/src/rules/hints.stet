@@ -32,6 +32,8 @@ spec fn is_mistake(square: Square, sketch: Sketch, puzzle: Puzzle) -> Bool {
 pub fn find_hint(puzzle: Puzzle, sketch: Sketch) -> Hint? {
   // There's a hint for as long as the bridge is unfinished.
   claim result is not none or solves(sketch.braces, puzzle.clues)
+  claim never panics
+  claim terminates
 
   // It never asks for a piece that's there already, so following it always gets somewhere.
   claim if result is some(hint) {

@@ -1,7 +1,7 @@
 // The chains that could still be built to hold a stiff mark.
 import ./clues { Clues, is_redundant }
 import ./knowledge { Knowledge, is_possible }
-import ./lattice { Line, Square, count_in, different_in, part_counts_no_more, squares_in }
+import ./lattice { Line, Square, count_in, different_in, max_side, part_counts_no_more, squares_in }
 import ./links { Walk, chain_carries_over, is_chain, is_stiff, more_braces_hold_more }
 
 part possible_proof
@@ -57,10 +57,17 @@ pub fn possible_chain(mark: Square, clues: Clues, known: Knowledge) -> List<Squa
   var routes: List<(Line, List<Square>)> = [(mark.row_line(), [])]
   spec var size = 0
   while not routes.is_empty() {
+    decreases max_side * max_side - size
     invariant size >= 0 and misses_none(routes, size, mark, clues, known)
-    invariant every (_, chain) in routes { chain.size == size }
+    invariant every (_, chain) in routes { chain.size == size and chain.all_distinct(link => link) }
     invariant every (line, chain) in routes { is_chain(links, chain, mark.row_line(), line) }
 
+    proof pigeonhole_in_range(
+      routes[0].1,
+      link => max_side * link.row + link.column,
+      0,
+      max_side * max_side,
+    )
     proof no_chain_is_missed(routes, size, mark, clues, known)
     var longer = List<(Line, List<Square>)>()
     for at, (line, chain) in routes {
@@ -68,7 +75,9 @@ pub fn possible_chain(mark: Square, clues: Clues, known: Knowledge) -> List<Squa
         is_carried_on(end, done, longer, mark, clues, known)
       }
 
-      invariant every (_, next) in longer { next.size == size + 1 }
+      invariant every (_, next) in longer {
+        next.size == size + 1 and next.all_distinct(link => link)
+      }
 
       if not is_harmless(copy known.braces + chain, clues) { continue }
       if line == mark.column_line() { return chain }

@@ -24,6 +24,8 @@ pub fn explain(hint: Hint) -> Remark {
   spec known = hint.known
   spec hinted = hint.squares[0]
 
+  claim never panics
+  claim terminates
   claim if hint.reason is some(:line_full(line) | :line_short(line)) { result.lines == [line] }
   claim if hint.reason is some(:redundant) { draws_chain(result, known.braces, hinted) }
 
@@ -89,6 +91,7 @@ fn would_seize(hint: Hint, mark: Square) -> Remark {
   }
 
   links = braces + hint.clues.stiff
+  proof more_braces_hold_more(hint.known.braces + hint.clues.stiff + [hint.squares[0]], links, mark)
   trail = Trail.through(links, mark) else panic("the solver found such a chain")
   proof chain_needs_the_ant(trail.chain, links, hint, mark)
   acorns = trail.chain.filter(link => hint.clues.stiff.has(link))
