@@ -3,7 +3,7 @@ import ./clues { Clues, only_the_squares_matter, solves }
 import ./grounds { applies, is_well_founded, no_step_decides }
 import ./headway { is_standstill }
 import ./knowledge { Knowledge, Reason, Step, is_possible }
-import ./lattice { Square, count_in }
+import ./lattice { Square, count_in, different_in, new_squares_add_up }
 import ./sketch { Piece, Sketch, agree_but_for, is_spent }
 import ./solver { Puzzle, Tactic, next_step }
 
@@ -60,6 +60,18 @@ pub fn find_hint(puzzle: Puzzle, sketch: Sketch) -> Hint? {
   claim if result is some(hint) and hint.reason is some(reason) {
     is_well_founded(Step { reason, squares: hint.squares }, puzzle.clues, hint.known)
       and (hint.piece == :brace) == (reason is :line_short(_) | :only_way(_))
+  }
+
+  // A short line lacks as many ants as the hint has squares.
+  claim if result is some(hint) and hint.reason is some(:line_short(line)) {
+    any count in puzzle.clues.counts {
+      count.line == line
+        and count.braces == different_in(hint.known.braces, line) + hint.squares.size
+    }
+  } by {
+    if result is some(hint) and hint.reason is some(:line_short(line)) {
+      new_squares_add_up(hint.known.braces, hint.known.open, line)
+    }
   }
 
   // It takes a square to be empty only if the player can see that it is.

@@ -5,6 +5,7 @@ import ./lattice { Line, Square }
 // The braces that are certain, and the squares that are still undecided. The rest are empty.
 pub type Knowledge { pub readonly braces: List<Square>, pub readonly open: List<Square> }
   claim every square in @open { not @braces.has(square) }
+  claim @open.all_distinct(square => square)
 
 // Why a step is forced. A square here is a mark that the step relies on.
 pub type Reason =
@@ -55,6 +56,7 @@ pub fn Knowledge.new(clues: Clues) -> Knowledge {
 }
 
 pub fn Knowledge.partway(braces: [Square], open: [Square]) -> Knowledge {
+  proved require open.all_distinct(square => square)
   claim result.braces == braces
   claim every square: Square {
     result.open.has(square) == (open.has(square) and not braces.has(square))

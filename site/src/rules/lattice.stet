@@ -98,6 +98,14 @@ pub proof fn part_counts_no_more(part: [Square], whole: [Square], line: Line) {
   counting_along_agrees(squares_in(line), whole, line)
 }
 
+pub proof fn new_squares_add_up(earlier: [Square], new: [Square], line: Line) {
+  require new.all_distinct(square => square) and every square in new { not earlier.has(square) }
+  claim different_in(earlier + new, line)
+    == different_in(earlier, line) + new.filter(square => square.is_in(line)).size
+
+  if new.size > 0 { new_squares_add_up(earlier, new[..new.size - 1], line) }
+}
+
 pub fn all_but(squares: [Square], left_out: Square) -> List<Square> {
   claim every square: Square {
     result.has(square) == (squares.has(square) and square != left_out)
@@ -111,10 +119,21 @@ pub fn Lattice.has(self, square: Square) -> Bool { square.row < @rows and square
 // Every square, in reading order.
 pub fn Lattice.squares(self) -> List<Square> {
   claim every square: Square { result.has(square) == @has(square) }
+  claim result.all_distinct(square => square)
 
   var squares = List<Square>()
   for row in 0..@rows {
-    for column in 0..@columns { squares.push(Square { row, column }) }
+    invariant squares.all_distinct(square => square)
+      and every square in squares { square.row < row }
+
+    for column in 0..@columns {
+      invariant squares.all_distinct(square => square)
+      invariant every square in squares {
+        square.row < row or (square.row == row and square.column < column)
+      }
+
+      squares.push(Square { row, column })
+    }
   }
 
   squares
