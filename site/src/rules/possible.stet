@@ -7,7 +7,7 @@ import ./links { Walk, chain_carries_over, is_chain, is_stiff, more_braces_hold_
 part possible_proof
 
 // These braces may be too few, but they break none of the rules that more braces couldn't mend.
-spec fn does_no_harm(braces: [Square], clues: Clues) -> Bool {
+pub spec fn does_no_harm(braces: [Square], clues: Clues) -> Bool {
   (every brace in braces { clues.has_room_at(brace) and not is_redundant(braces, brace) })
     and (every count in clues.counts { different_in(braces, count.line) <= count.braces })
     and (every square in clues.floppy { not is_stiff(braces, square) })

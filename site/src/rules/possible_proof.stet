@@ -50,7 +50,7 @@ spec fn is_carried_on(
   }
 }
 
-proof fn fewer_braces_do_no_harm(part: [Square], whole: [Square], clues: Clues) {
+pub proof fn fewer_braces_do_no_harm(part: [Square], whole: [Square], clues: Clues) {
   require does_no_harm(whole, clues) and every brace in part { whole.has(brace) }
   claim does_no_harm(part, clues)
 

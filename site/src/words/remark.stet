@@ -33,6 +33,9 @@ pub fn Trail.route(self) -> Text {
 
 // Says whether a square is stiff, and why.
 pub fn about_square(braces: [Square], square: Square) -> Remark {
+  claim (result.trail is not none) == (is_stiff(braces, square) and not braces.has(square))
+  claim if result.trail is not none { result.trail == Trail.through(braces, square) }
+
   lines: List<Line> = [square.row_line(), square.column_line()]
   (name, ends) = (square.name(), lines.map(line_name).join(" to "))
   if braces.has(square) {

@@ -1,14 +1,36 @@
 // Tells the player how their bridge stands.
 import ../rules/chains { longest_chain }
-import ../rules/clues { Clues, Faults }
+import ../rules/clues { Clues, Faults, solves }
 import ../rules/groups { Groups }
 import ../rules/lattice { Square, all_but, count_in, line_name }
-import ../rules/links { is_stiff }
+import ../rules/links { is_stiff, more_braces_hold_more }
+import ../rules/possible { does_no_harm, fewer_braces_do_no_harm }
 import ../rules/sketch { is_spent }
 import ./remark { Remark, Trail, capitalized, listed, named }
 
 // The first fault that's worth mentioning at once, without waiting for a shake.
 pub fn warning(clues: Clues, braces: [Square], faults: Faults) -> Remark? {
+  spec is_current = faults == clues.faults(braces)
+
+  // A dewdrop that's held, a redundant ant or an overfull line always gets a warning.
+  claim if is_current and faults.misplaced.is_empty() and not does_no_harm(braces, clues) {
+    result is not none
+  }
+
+  // A player whose ants are all right is never told that something's wrong.
+  claim every answer: List<Square> {
+    if is_current and solves(answer, clues) and (every brace in braces { answer.has(brace) }) {
+      result is none
+    }
+  } by {
+    fewer_braces_do_no_harm(braces, answer, clues)
+    prove every mark in clues.stiff {
+      if (every brace in answer { braces.has(brace) }) { is_stiff(braces, mark) }
+    } by {
+      more_braces_hold_more(answer, braces, mark)
+    }
+  }
+
   if faults.seized.first() is some(mark) {
     return Remark {
       text: "This chain holds the dewdrop at {mark.name()} stiff, but it has to fold.",
