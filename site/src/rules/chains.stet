@@ -126,11 +126,7 @@ proof fn chain_has_to_get_out(
 
   if chain.last() is some(last) {
     (start, line) = (chain[..chain.size - 1], last.across(to))
-    if routes.get(line) is some(route) {
-      chain_takes_at_least(route.size, braces, start, from, line)
-      prove last.is_in(line) and last.across(line) == to
-      prove leads_out(line, routes.keys(), braces)
-    } else {
+    if not routes.has(line) {
       chain_has_to_get_out(routes, nearest, braces, start, from, line)
     }
   }

@@ -35,6 +35,7 @@ pub proof fn only_the_squares_matter(answer: [Square], braces: [Square], clues: 
     and every square: Square { braces.has(square) == answer.has(square) }
   claim solves(braces, clues)
 
+  // Each rule in turn.
   prove every brace in braces { not is_redundant(braces, brace) } by {
     more_braces_hold_more(
       braces.filter(other => other != brace),

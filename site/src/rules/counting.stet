@@ -2,7 +2,7 @@
 import ./clues { Clues, Count, solves }
 import ./grounds { is_well_founded, meets_count, room_left, settles_none }
 import ./knowledge { Knowledge, Step, is_forced, is_possible }
-import ./lattice { Line, Square, count_in, squares_in }
+import ./lattice { Line, Square, count_in, part_counts_no_more }
 
 pub fn find_full_line(clues: Clues, known: Knowledge, among: [Square]) -> Step? {
   proved require every square in among { known.open.has(square) }
@@ -25,7 +25,7 @@ pub fn find_full_line(clues: Clues, known: Knowledge, among: [Square]) -> Step? 
           every square in squares { not answer.has(square) }
         }
       } by {
-        same_count_same_squares(known.braces, answer, count.line)
+        part_counts_no_more(known.braces, answer, count.line)
       }
 
       return Step { reason: :line_full(count.line), squares }
@@ -57,7 +57,7 @@ pub fn find_short_line(clues: Clues, known: Knowledge, among: [Square]) -> Step?
           every square in squares { answer.has(square) }
         }
       } by {
-        same_count_same_squares(answer, candidates, count.line)
+        part_counts_no_more(answer, candidates, count.line)
       }
 
       return Step { reason: :line_short(count.line), squares }
@@ -96,13 +96,4 @@ pub fn is_full(clues: Clues, braces: [Square], line: Line) -> Bool {
   }
 
   clues.counts.has(Count { line, braces: count_in(braces, line) })
-}
-
-// If a part has as many squares in a line as the whole does, then they're the same squares.
-proof fn same_count_same_squares(part: [Square], whole: [Square], line: Line) {
-  require every square in part { whole.has(square) }
-  require count_in(part, line) == count_in(whole, line)
-  claim every square in whole {
-    if square.is_in(line) { part.has(square) }
-  }
 }

@@ -32,7 +32,6 @@ pub proof fn standstill_is_past(
   claim every square in step.squares { not more.open.has(square) } by {
     if more.open.has(square) {
       reason_lasts(step.reason, square, less, more, answer, clues)
-      prove settles_none(step.reason, more.open, clues, more)
       prove settles_none(:line_full(square.row_line()), more.open, clues, more)
       prove settles_none(:line_full(square.column_line()), more.open, clues, more)
     }
@@ -107,5 +106,4 @@ proof fn line_still_fills(
 
   part_counts_no_more(before, now, line)
   part_counts_no_more(now, answer, line)
-  part_counts_no_more(before + [square], now + [square], line)
 }

@@ -66,6 +66,10 @@ pub fn Knowledge.partway(braces: [Square], open: [Square]) -> Knowledge {
 }
 
 pub fn Knowledge.learn(edit self, step: Step) {
+  claim every square: Square {
+    @open.has(square) == ((old @open).has(square) and not step.squares.has(square))
+  }
+
   @open.retain(square => not step.squares.has(square))
   if step.places_braces() { @braces.extend(step.squares) }
 }

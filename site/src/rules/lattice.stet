@@ -76,11 +76,6 @@ proof fn counting_along_agrees(along: [Square], squares: [Square], line: Line) {
   if squares.last() is some(last) {
     earlier = squares[..squares.size - 1]
     counting_along_agrees(along, earlier, line)
-    if along.find(last) is some(at) {
-      count_differs_at(along, at, square => squares.has(square), square => earlier.has(square))
-    } else {
-      count_same(along, square => squares.has(square), square => earlier.has(square))
-    }
   }
 }
 
@@ -126,14 +121,7 @@ pub fn Lattice.squares(self) -> List<Square> {
     invariant squares.all_distinct(square => square)
       and every square in squares { square.row < row }
 
-    for column in 0..@columns {
-      invariant squares.all_distinct(square => square)
-      invariant every square in squares {
-        square.row < row or (square.row == row and square.column < column)
-      }
-
-      squares.push(Square { row, column })
-    }
+    for column in 0..@columns { squares.push(Square { row, column }) }
   }
 
   squares

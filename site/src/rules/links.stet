@@ -72,9 +72,6 @@ pub proof fn chain_takes_at_least(
 ) {
   require takes_at_least(size, braces, from, to) and is_chain(braces, chain, from, to)
   claim chain.size >= size
-
-  spec walk = Walk { chain }
-  prove is_chain(braces, walk.chain, from, to)
 }
 
 // Each line has a label, and no brace has one label for its row and another for its column.

@@ -58,6 +58,8 @@ pub fn possible_chain(mark: Square, clues: Clues, known: Knowledge) -> List<Squa
   spec var size = 0
   while not routes.is_empty() {
     decreases max_side * max_side - size
+
+    // Each round has every harmless chain of one size.
     invariant size >= 0 and misses_none(routes, size, mark, clues, known)
     invariant every (_, chain) in routes { chain.size == size and chain.all_distinct(link => link) }
     invariant every (line, chain) in routes { is_chain(links, chain, mark.row_line(), line) }
@@ -71,6 +73,7 @@ pub fn possible_chain(mark: Square, clues: Clues, known: Knowledge) -> List<Squa
     proof no_chain_is_missed(routes, size, mark, clues, known)
     var longer = List<(Line, List<Square>)>()
     for at, (line, chain) in routes {
+      // Each chain so far has gone into the next round in every way that it can.
       invariant every (end, done) in routes[..at] {
         is_carried_on(end, done, longer, mark, clues, known)
       }

@@ -65,10 +65,6 @@ pub proof fn fewer_braces_do_no_harm(part: [Square], whole: [Square], clues: Clu
   prove every count in clues.counts { different_in(part, count.line) <= count.braces } by {
     part_counts_no_more(part, whole, count.line)
   }
-
-  prove every mark in clues.floppy { not is_stiff(part, mark) } by {
-    more_braces_hold_more(part, whole, mark)
-  }
 }
 
 // A route is still one without its last link.
@@ -95,8 +91,6 @@ proof fn route_is_not_missed(
   claim if chain.size < size { to != mark.column_line() }
   claim if chain.size >= size { not routes.is_empty() }
 
-  spec walk = Walk { chain }
-  prove is_route(walk.chain, to, mark, clues, known)
   if chain.size > size {
     route_steps_back(chain, to, mark, clues, known)
     route_is_not_missed(
@@ -133,8 +127,6 @@ proof fn next_round_misses_none(
     if is_route(walk.chain, to, mark, clues, known) and walk.chain.size == size + 1 {
       (start, last) = (walk.chain[..size], walk.chain[size])
       route_steps_back(walk.chain, to, mark, clues, known)
-      route_is_not_missed(start, last.across(to), routes, size, mark, clues, known)
-      prove is_carried_on(last.across(to), start, longer, mark, clues, known)
       prove not start.has(last) and start + [last] == walk.chain
     }
   }

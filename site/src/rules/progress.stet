@@ -13,7 +13,15 @@ pub type Progress { sketches: Map<Text, Sketch> = Map(), solved: List<Text> = []
 
 pub Progress is Json
 
-pub fn Progress.new() -> Progress { Progress {} }
+pub fn Progress.new() -> Progress {
+  claim every crossing: Crossing {
+    not result.has_solved(crossing) and saved_for(result, crossing) == Sketch {}
+  }
+
+  claim every level: Level { result.solved_in(level) == 0 }
+
+  Progress {}
+}
 
 spec fn saved_for(progress: Progress, crossing: Crossing) -> Sketch {
   progress.sketches.get(crossing.name()) else Sketch {}
@@ -67,8 +75,6 @@ pub fn Progress.record(edit self, crossing: Crossing, sketch: Sketch, is_solved:
       saved_for(self, other) == saved_for(old self, other)
         and @has_solved(other) == (old self).has_solved(other)
     }
-  } by {
-    names_read_back(crossing, other)
   }
 
   // A bridge counts once, however often it's solved.
