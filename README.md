@@ -25,31 +25,57 @@ The brief leaves these open, so they were decided here.
 - Some lines have no count.
 - The page faintly crosses off the rest of a line that has its count. Crosses are only notes, and aren't needed to finish.
 - A finished bridge takes no more pieces until it's cleared or a move is undone. It stays ticked either way.
-- A hint deals with the player's mistakes first. If no single step shows a mistake up, the hint just names the square, and has no chain. Such a hint shows only while that piece is on that square.
+- A hint deals with the player's mistakes first, and gives a reason if a single step shows one of them up. If none does, the hint just names the square, and has no chain. Such a hint shows only while that piece is on that square.
 - A hint stays while you follow it by hand, and is then for just the ants or crosses that are still to be placed. It goes at a move on any other square.
+- A bridge's name always opens the same clues, since shared links and saved games rely on that. Each bridge keeps its own pieces.
 
 ## What's proved
 
-For every bridge of up to 8 by 8 squares, and any braces at all:
+These hold for every bridge of up to 8 by 8 squares, and any pieces at all. They're about the functions that the page calls. That it passes them the right bridge, and draws what they return, is only tested.
 
-- Two lines are put in the same group exactly when a chain connects them, so a square is found stiff exactly when it is. A chain that's found is a real one, and one is found whenever there is one.
-- The test for a finished bridge passes exactly when all the rules are met.
+**Chains and counts**
+
+- Two lines are put in the same group exactly when a chain connects them, so a square is found stiff exactly when it is.
+- A chain that's found is a real one and a shortest one, and one is found whenever there is one. A finished bridge's "longest chain" is the most ants that it takes to hold any one of its stiff squares.
+- The braces that are counted in a line are the different squares of that row or column that have one.
+- The test for a finished bridge passes exactly when all the rules are met, and lists exactly the faults that there are.
+- A dewdrop that's held, a redundant ant or an overfull line always gets a warning. A bridge whose ants are all right never does. Which fault a warning names is only tested.
+
+**Puzzles**
+
 - Each of the solver's steps is true of every answer that fits the clues and what's known so far. So no puzzle has a second answer.
-- Every puzzle's answer meets its clues and has no redundant brace. That holds because it's checked each time that a puzzle is made.
-- A hint never tells you to brace or cross off a square against the answer, whatever mistakes are on your bridge.
-- A chain that a hint calls possible holds its acorn, and can be built, as the rules above put it.
-- A hint that's still showing is for just the squares that don't yet have its piece, and no other square has changed since it was given. If it calls a piece a mistake, that piece is on the bridge.
+- However much of a puzzle you've rightly worked out, and in whatever order, a single step takes you further, until no square is left.
 
-The definitions that these rest on are in site/src/rules/links.stet and possible.stet, and in `solves` in clues.stet. The proofs and the code share one function that counts a line's braces, which is only tested.
+**Hints**
+
+- An unfinished bridge always has a hint. Finding it and putting it into words always end, without a panic. How long that takes isn't proved.
+- A hint never tells you to brace or cross off a square against the answer, whatever mistakes are on your bridge, and never asks for a piece that's there already.
+- If you've made mistakes, it's about one of them. It has no reason only when no single step shows up any of them.
+- Its reason is true of what's known. That's your right ants, and that a square is empty if it's marked, rightly crossed off or in a full line. When it's given, a line that it calls short lacks as many ants as the hint has squares.
+- A hint about a count lights that line, and any other with a reason draws a chain. A redundant ant's chain is made of your right ants. A dewdrop's is made of those, acorns and the hinted ant, and needs that ant.
+- An acorn's chain is a shortest one that can be built, as the rules above put it. Every chain that can be built has the ant that the hint asks for, or needs another in a line that the hint says would be filled.
+- A hint that's still showing is for just the squares that don't yet have its piece, and no other square has changed since it was given. If it calls a piece a mistake, that piece is on the bridge.
+- Moves on a hint's own squares don't dismiss it until it has been carried out, or the piece that it calls a mistake has been taken off.
+
+**Saving**
+
+- A bridge opens with the saved ant or cross of every square that has room for one, and with nothing else. What the page saved comes back in the same order.
+- Saving one bridge changes no other's pieces or tick. A bridge gets its tick only when it's saved as solved, counts once, and never loses it.
+- A bridge's name reads back as that bridge, so no two share a name.
+
+The saving proofs stop at the value that's handed to the browser's storage. The definitions that all of these rest on are in site/src/rules: links.stet for chains, `solves` in clues.stet for the rules, grounds.stet for a hint's reasons, and possible.stet for chains that can be built. Separate claims say what the helpers mean that they share with the code, such as `count_in`. Slow models in the tests check the rules and the possible chains a second way.
+
+## What's checked as it runs
+
+- That a puzzle's answer meets its clues and has no redundant brace, and that the solver decides every square. The setter isn't proved, so that's checked each time that a puzzle is made, and there's no other way to make one.
 
 ## What's only tested
 
-- That the setter succeeds. A test sets all 2,997 numbered bridges. For 40 small ones, another tries every set of braces against rules that are written separately.
-- That there's always a hint until the bridge is finished, that it stays while you follow it by hand, and that its words and its chain fit its reasoning, whatever you put on its squares.
-- That a possible chain is always found, and that none is shorter. A test tries every shorter chain, on the lessons and 100 bridges of each level, with and without mistakes.
+- That the setter succeeds, and that every bridge keeps its clues. A test sets all 2,997 numbered bridges and the six lessons, and compares their clues with saved fingerprints. It runs as native code, and three bridges are pinned in the page's JavaScript too. For 40 small ones, another test tries every set of braces against rules that are written separately.
+- The wording of hints, warnings and reports, including the number in a hint that you've partly followed.
 - That each lesson takes its own idea to solve, and none from a later lesson. Lesson 4 would have more answers if ants could be redundant.
 - That a shake stretches no ant, keeps stiff squares square, and visibly folds every floppy one.
-- All that the page draws and does: the bridge, the diagram, the messages, the keys, Undo, saving and two tabs at once.
+- All that the page draws and does: the bridge, the diagram, the messages, the keys, Undo, and writing to storage and reading it back. One test plays long games in two tabs at once, beside a plain model.
 
 ## The code
 
@@ -57,12 +83,12 @@ All of it is in site/src.
 
 | Where | What it has |
 |-|-|
-| rules/ | Chains, groups, clues, the solver, the setter, hints and their possible chains, with no page in them |
+| rules/ | Chains, groups, clues, the solver, the setter, hints and their possible chains, with no page in them. A file named *_proof has only lemmas, as does headway |
 | shapes/ | The lattice's geometry, its sway, and the diagram's layout |
 | words/ | The sentences for hints, warnings and reports |
 | journey, game, guide, shaking and commands | The page's state: which bridge is open, what's on it, what's being said, the shake, and the shortcuts |
 | views/ | The markup, with a style sheet beside each file that needs one |
 
-A bridge's name is its seed, so a change to the setter or the solver can change what a shared link or a saved game means. A test pins three answers to catch that.
+A bridge's name is its seed, so a change to the setter or the solver can change what a shared link or a saved game means. The fingerprints in rules/crossings.tests catch that. After such a change, also run `stet test --js site/src/rules/crossings.tests`, which checks them all as JavaScript.
 
 The page uses Stet's look, icons, tabs, dialog, toasts, tooltips, shortcuts and extra/undo. It leaves out extra/zoomable, since the largest bridge fits a phone, and a double click there would zoom instead of taking an ant off. It leaves out extra/tree_view for the diagram, since a player's braces can form loops, and that part draws an outline of rows.
