@@ -72,4 +72,6 @@ test "a finished bridge gives no hint, though it has a square that's not crossed
   expect tab.is_visible("The bridge holds!") and tab.count(css(".hinted")) == 0
   tab.press("h")
   expect tab.count(css(".hinted")) == 0
+  tab.click("Undo")
+  expect tab.count(css(".hinted")) == 0
 }

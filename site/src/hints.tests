@@ -183,3 +183,19 @@ test "a second press of Hint puts it away" {
   tab.click("Hint")
   expect squares_with(tab, ".hinted") == "" and braces(tab) == ""
 }
+
+test "a hint that has gone doesn't come back when the move is taken back" {
+  tab = open_bridge("lesson-3")
+  tab.click("Hint")
+  click_squares(tab, "B2")
+  tab.click(each(square("B2"), "Undo", "Clear"))
+  expect tab.is_visible("Leave it floppy") and squares_with(tab, ".hinted") == ""
+}
+
+test "a bridge that's cleared to be played again starts without the last game's hint" {
+  tab = open_bridge("lesson-3")
+  tab.click("Hint")
+  click_squares(tab, "A1 C1 B2 A3")
+  tab.click("Clear")
+  expect tab.is_visible("Leave it floppy") and squares_with(tab, ".hinted") == ""
+}

@@ -47,6 +47,14 @@ test "a shake reports what's still wrong, until an ant is moved" {
   expect tab.is_visible("Dead ends") and squares_with(tab, ".at-fault") == ""
 }
 
+test "an ant that's put back gets its warning, and not the report of an earlier shake" {
+  tab = open_bridge("lesson-1")
+  click_squares(tab, "C2")
+  tab.click("Shake")
+  click_squares(tab, "C2 C2")
+  expect coach(tab) == ["Column C has 1 bracing ant, but its count is 0."]
+}
+
 test "a shake lists every kind of fault" {
   tab = open_bridge("lesson-3")
   click_squares(tab, "A1 A2 B2 A3 B3 C3")
