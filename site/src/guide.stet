@@ -54,6 +54,19 @@ pub fn report_shake() {
   @shaken = if game.sketch.braces.is_empty() { none } else { game.sketch.braces }
 }
 
+// Without these two, a hint or a report would come back whenever the pieces were as they had been.
+task forget_a_hint_that_has_gone {
+  run while @asked is not none and @hint is none
+
+  @asked = none
+}
+
+task forget_an_outdated_shake {
+  run while @shaken is not none and not @is_reporting
+
+  @shaken = none
+}
+
 task start_afresh_on_another_bridge {
   restart on journey.crossing
 
