@@ -56,3 +56,15 @@ test "another bridge opens at rest, and isn't given the last one's report" {
   click_squares(tab, "A1")
   expect folded(tab, "B2 C3") == "" and tab.is_visible("No idle ants")
 }
+
+test "the still picture folds an acorn that the report says can fold" {
+  tab = open_blank_tab()
+  tab.set_reduced_motion(true)
+  tab.visit("/?bridge=ravine-1")
+  click_squares(tab, "A1 C2 E3")
+  tab.click("Shake")
+  expect tab.is_visible("The acorns at C3 and B5 should stay stiff, but can fold.")
+
+  // Each corner is at least three degrees from a right angle.
+  expect skew(tab, each("C3", "B5", "G1", "A2")) > 0.052
+}
