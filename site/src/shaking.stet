@@ -3,16 +3,20 @@ import ./game
 import ./journey
 import ./guide
 import ./shapes/pose { Pose }
-import ./shapes/sway { peak_seconds, shake_seconds, swayed }
+import ./shapes/sway { still_pose, shake_seconds, swayed }
 
-// How far into a shake the bridge is.
-var seconds: F64? = none
+// One still picture of the folded bridge stands in for the swaying, for someone who asks for less
+// motion.
+type Motion = at_rest | swaying(seconds: F64) | still_picture
+
+var motion = Motion.at_rest
 
 pub live is_still = not sway.running
 
-pub live pose = match @seconds {
-  some(seconds) => swayed(game.clues.lattice, game.groups, seconds)
-  none => Pose(game.clues.lattice)
+pub live pose = match @motion {
+  :at_rest => Pose(game.clues.lattice)
+  :swaying(seconds) => swayed(game.clues.lattice, game.groups, seconds)
+  :still_picture => still_pose(game.clues.lattice, game.groups)
 }
 
 pub fn shake() {
@@ -24,19 +28,18 @@ action sway() {
   skip if running
 
   if Window.matches_media("(prefers-reduced-motion: reduce)") {
-    // One still picture of the folded bridge stands in for the swaying.
-    @seconds = peak_seconds
+    @motion = :still_picture
     await sleep(3s)
   } else {
     start = await Window.next_frame()
     loop {
       elapsed = (await Window.next_frame() - start) / 1000.0
       if elapsed >= shake_seconds { break }
-      @seconds = elapsed
+      @motion = :swaying(elapsed)
     }
   }
 
-  @seconds = none
+  @motion = :at_rest
 }
 
 task test_a_finished_bridge {
@@ -52,5 +55,5 @@ task settle_on_another_bridge {
   restart on journey.crossing
 
   sway.stop()
-  @seconds = none
+  @motion = :at_rest
 }

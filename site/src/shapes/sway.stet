@@ -11,9 +11,6 @@ const beat_seconds = 0.9
 const widest_tilt = 0.19
 const deepest_drop = 9.0
 
-// The moment at which the shake is strongest, and no two groups are at the same angle.
-pub const peak_seconds = shake_seconds / 2.0
-
 pub fn swayed(lattice: Lattice, groups: Groups, seconds: F64) -> Pose {
   lines = lattice.lines()
   leaders = lines.filter(line => groups.labels[line] == line)
@@ -30,4 +27,9 @@ pub fn swayed(lattice: Lattice, groups: Groups, seconds: F64) -> Pose {
   lean = 0.7 * lines[lattice.rows..].sum(line => tilts[line]) / F64(lattice.columns)
   for edit tilt in tilts { tilt -= lean }
   Pose(lattice, tilts: tilts, drop: deepest_drop * strength * beat.sin())
+}
+
+// One still picture of the folded bridge.
+pub fn still_pose(lattice: Lattice, groups: Groups) -> Pose {
+  swayed(lattice, groups, shake_seconds / 2.0)
 }

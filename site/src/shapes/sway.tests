@@ -16,19 +16,20 @@ test "no ant is stretched, stiff squares stay square, and floppy ones are seen t
   braces: List<Square>,
 ) {
   groups = Groups(braces.filter(brace => lattice.has(brace)))
+  still = still_pose(lattice, groups)
   poses = List.filled_by(37, tenth => swayed(lattice, groups, F64(tenth) / 10.0))
   for square in lattice.squares() {
-    for pose in poses {
+    for pose in poses + [still] {
       corner = pose.joint(square.row + 1, square.column + 1)
       expect (distance(corner, pose.joint(square.row, square.column + 1)) - span).abs() < 1e-9
       expect (distance(corner, pose.joint(square.row + 1, square.column)) - span).abs() < 1e-9
     }
 
     if groups.holds(square) {
-      expect poses.all(pose => skew(pose, square) < 1e-9)
+      expect (poses + [still]).all(pose => skew(pose, square) < 1e-9)
     } else {
       expect poses.any(pose => skew(pose, square) > 8.0)
-      expect skew(swayed(lattice, groups, peak_seconds), square) > 0.5
+      expect skew(still, square) > 8.0
     }
   }
 }
@@ -47,7 +48,7 @@ fn numbers_in(transform: Str) -> List<F64> {
 }
 
 test "a square's drawing is stretched between its own joints" {
-  pose = swayed(small, Groups([]), peak_seconds)
+  pose = swayed(small, Groups([]), shake_seconds / 2.0)
   square = each(small.squares())
   [a, b, c, d, e, f] = numbers_in(pose.onto_square(square)) else panic("a matrix has six numbers")
   for (down, across) in [(0, 0), (0, 1), (1, 0), (1, 1)] {
@@ -58,7 +59,7 @@ test "a square's drawing is stretched between its own joints" {
 }
 
 test "each ant of the lattice holds on to a joint at both ends" {
-  pose = swayed(small, Groups([]), peak_seconds)
+  pose = swayed(small, Groups([]), shake_seconds / 2.0)
   joints = Lattice { rows: 3, columns: 4 }.squares().map(at => pose.joint(at.row, at.column))
   for strut in pose.struts() {
     [x, y, degrees] = numbers_in(strut) else panic("a strut has a place and an angle")

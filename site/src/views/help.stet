@@ -5,7 +5,7 @@ import widgets/shortcuts
 import ../commands { commands }
 import ../rules/groups { Groups }
 import ../rules/lattice { Lattice, Square }
-import ../shapes/sway { peak_seconds, swayed }
+import ../shapes/sway { still_pose }
 import ./figures { Acorn, Brace, Dewdrop, Struts }
 
 const top_left = Square { row: 0, column: 0 }
@@ -58,7 +58,7 @@ pub view Help(on.close) {
 view Example(braces: [Square], children: view()) {
   lattice = Lattice { rows: 2, columns: 2 }
   groups = Groups(braces)
-  pose = swayed(lattice, groups, peak_seconds)
+  pose = still_pose(lattice, groups)
 
   <figure>
     <svg viewBox="-135 -130 270 260" aria-hidden="true">
