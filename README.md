@@ -74,7 +74,7 @@ The saving proofs stop at the value that's handed to the browser's storage. The 
 - That the setter succeeds, and that every bridge keeps its clues. A test sets all 2,997 numbered bridges and the six lessons, and compares their clues with saved fingerprints. It runs as native code, and three bridges are pinned in the page's JavaScript too. For 40 small ones, another test tries every set of braces against rules that are written separately.
 - The wording of hints, warnings and reports, including the number in a hint that you've partly followed.
 - That each lesson takes its own idea to solve, and none from a later lesson. Lesson 4 would have more answers if ants could be redundant.
-- That a shake stretches no ant, keeps stiff squares square, and visibly folds every floppy one.
+- That a shake stretches no ant, keeps stiff squares square, and visibly folds every floppy one. That goes for the still picture too, which stands in for it if you've asked for less motion.
 - All that the page draws and does: the bridge, the diagram, the messages, the keys, Undo, and writing to storage and reading it back. One test plays long games in two tabs at once, beside a plain model.
 
 ## The code
