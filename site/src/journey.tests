@@ -98,6 +98,16 @@ test "two tabs share a bridge, and neither undoes the other's moves or is moved 
   expect (braces(first), braces(second)) == ("A2 B2 D2", "C2")
 }
 
+test "a bridge that was cleared can be got back, though another tab has played another" {
+  (first, second) = (open_bridge("lesson-3"), open_bridge("lesson-2"))
+  click_squares(first, "A1 C1")
+  first.click("Clear")
+  click_squares(second, "B1")
+  expect first.is_enabled("Undo")
+  first.click("Undo")
+  expect (braces(first), braces(second)) == ("A1 C1", "B1")
+}
+
 test "saved pieces that don't fit the bridge are dropped" {
   tab = open_bridge("lesson-2")
   squares = `[{"row":1,"column":1},{"row":7,"column":7},{"row":0,"column":0},{"row":0,"column":0}]`
