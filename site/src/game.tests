@@ -50,7 +50,9 @@ fn Model.save(edit self, seat: Seat, board: Board) {
   lesson = Int(@players[seat].lesson)
   @boards[lesson] = board
   if @is_finished(seat) { @ticks[lesson] = true }
-  @players[1 - seat].undos.clear()
+
+  // A tab loses its moves only when undoing them could take away the other's.
+  if @players[0].lesson == @players[1].lesson { @players[1 - seat].undos.clear() }
 }
 
 fn Model.make_move(edit self, seat: Seat, board: Board) {
