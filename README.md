@@ -28,6 +28,7 @@ The brief leaves these open, so they were decided here.
 - A hint deals with the player's mistakes first, and gives a reason if a single step shows one of them up. If none does, the hint just names the square, and has no chain. Such a hint shows only while that piece is on that square.
 - A hint stays while you follow it by hand, and is then for just the ants or crosses that are still to be placed. It goes at a move on any other square. Once it has gone, it stays gone, even if that move is undone. So does a shake's report, which goes when an ant is moved.
 - A bridge's name always opens the same clues, since shared links and saved games rely on that. Each bridge keeps its own pieces.
+- Undo goes back as far as when the bridge was opened, or when another tab last changed it.
 
 ## What's proved
 

@@ -8,9 +8,12 @@ import ./rules/lattice { Square }
 import ./rules/progress { Progress }
 import ./rules/sketch { Piece, Sketch }
 
-live saved = storage.slot("ant-bridge-progress", Progress(), on.outside_change: @history.clear())
+live saved = storage.slot("ant-bridge-progress", Progress())
 
 var history = History<Sketch>.new()
+
+// The pieces as this tab's latest move left them, which is where its history ends.
+var left = Sketch {}
 
 // What a press on a square puts there.
 pub var tool = Piece.brace
@@ -62,7 +65,15 @@ fn save(changed: Sketch) {
   crossing = journey.crossing
   is_answer = @clues.faults(changed.braces).is_empty()
   if is_answer { @finishes += 1 }
+  @left = changed
   @saved.change(it => it.record(crossing, changed, is_answer))
+}
+
+// Undo would otherwise take away what another tab has done to this bridge.
+task forget_moves_that_are_overtaken {
+  restart on @sketch, @left
+
+  if @sketch != @left { @history.clear() }
 }
 
 task forget_moves_on_another_bridge {
