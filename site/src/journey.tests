@@ -1,5 +1,5 @@
 import test_tabs { css, open_tab, role }
-import ./playing { braces, click_squares, crosses, open_bridge, squares_with }
+import ./playing { braces, click_squares, crosses, open_bridge, square, squares_with }
 
 with test_tabs
 
@@ -96,6 +96,17 @@ test "two tabs share a bridge, and neither undoes the other's moves or is moved 
   click_squares(second, "C2")
   click_squares(first, "D2")
   expect (braces(first), braces(second)) == ("A2 B2 D2", "C2")
+}
+
+test "a tab that has missed another's move doesn't save over it" {
+  tab = open_bridge("lesson-3")
+  click_squares(tab, "A1")
+  squares = `[{"row":0,"column":0},{"row":0,"column":2}]`
+  progress = `{"sketches":{"lesson-3":{"braces":` + squares + `}}}`
+  tab.store(:local, "ant-bridge-progress", progress, is_heard: false)
+  (target, expected) = each((square("B2"), "A1 C1 B2"), ("Undo", "C1"), ("Clear", "C1"))
+  tab.click(target)
+  expect braces(tab) == expected and tab.is_disabled("Undo")
 }
 
 test "a bridge that was cleared can be got back, though another tab has played another" {
