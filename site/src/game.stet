@@ -62,11 +62,9 @@ fn make_move(change: fn(edit Sketch)) {
 }
 
 fn save(changed: Sketch) {
-  crossing = journey.crossing
-  is_answer = @clues.faults(changed.braces).is_empty()
-  if is_answer { @finishes += 1 }
+  (crossing, its_clues, before) = (journey.crossing, @clues, @sketch)
   @left = changed
-  @saved.change(it => it.record(crossing, changed, is_answer))
+  if @saved.change(it => it.record(crossing, its_clues, before, changed)) { @finishes += 1 }
 }
 
 // Undo would otherwise take away what another tab has done to this bridge.

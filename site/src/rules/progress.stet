@@ -1,6 +1,6 @@
 // What the browser keeps between visits. Bridges go by their names, such as "gully-12".
 import json { Json }
-import ./clues { Clues }
+import ./clues { Clues, solves }
 import ./crossings { Crossing, Level, first_crossing, names_read_back }
 import ./lattice { Square }
 import ./sketch { Sketch, is_tidy }
@@ -66,10 +66,29 @@ pub fn Progress.sketch_of(self, crossing: Crossing, clues: Clues) -> Sketch {
   sketch
 }
 
-// A bridge that has once been solved stays so, even if it's cleared to be played again.
-pub fn Progress.record(edit self, crossing: Crossing, sketch: Sketch, is_solved: Bool) {
-  claim saved_for(self, crossing) == sketch
-  claim @has_solved(crossing) == (is_solved or (old self).has_solved(crossing))
+// Saves a move that took a tab's pieces from `before` to `after`, and returns whether the bridge is
+// now finished. One that has once been solved stays so, even if it's cleared to be played again.
+pub fn Progress.record(
+  edit self,
+  crossing: Crossing,
+  clues: Clues,
+  before: Sketch,
+  after: Sketch,
+) -> Bool {
+  spec was_saved = saved_for(old self, crossing)
+
+  // A move changes just its own squares, whatever another tab has saved in the meantime.
+  claim every square: Square {
+    is_moved = before.piece_at(square) != after.piece_at(square)
+    if clues.has_room_at(square) {
+      saved_for(self, crossing).piece_at(square)
+        == if is_moved { after.piece_at(square) } else { was_saved.piece_at(square) }
+    }
+  }
+
+  claim if was_saved == before and fits(before, clues) { saved_for(self, crossing) == after }
+  claim result == solves(saved_for(self, crossing).braces, clues)
+  claim @has_solved(crossing) == (result or (old self).has_solved(crossing))
   claim every other: Crossing {
     if other != crossing {
       saved_for(self, other) == saved_for(old self, other)
@@ -79,15 +98,17 @@ pub fn Progress.record(edit self, crossing: Crossing, sketch: Sketch, is_solved:
 
   // A bridge counts once, however often it's solved.
   claim every level: Level {
-    is_new = is_solved and not (old self).has_solved(crossing) and level == crossing.level
+    is_new = result and not (old self).has_solved(crossing) and level == crossing.level
     @solved_in(level) == (old self).solved_in(level) + if is_new { 1 } else { 0 }
   } by {
     names_read_back(crossing, crossing)
   }
 
   name = crossing.name()
-  @sketches[name] = sketch
+  is_solved = clues.faults(after.braces).is_empty()
+  @sketches[name] = after
   if is_solved and not @solved.has(name) { @solved.push(name) }
+  is_solved
 }
 
 pub fn Progress.has_solved(self, crossing: Crossing) -> Bool { @solved.has(crossing.name()) }
