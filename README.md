@@ -61,7 +61,8 @@ These hold for every bridge of up to 8 by 8 squares, and any pieces at all. They
 **Saving**
 
 - A bridge opens with the saved ant or cross of every square that has room for one, and with nothing else. What the page saved comes back in the same order.
-- Saving one bridge changes no other's pieces or tick. A bridge gets its tick only when it's saved as solved, counts once, and never loses it.
+- Saving a move changes just the squares that it was made on, even if another tab has saved others in the meantime.
+- Saving one bridge changes no other's pieces or tick. A bridge gets its tick exactly when the ants that are saved meet all the rules, counts once, and never loses it.
 - A bridge's name reads back as that bridge, so no two share a name.
 
 The saving proofs stop at the value that's handed to the browser's storage. The definitions that all of these rest on are in site/src/rules: links.stet for chains, `solves` in clues.stet for the rules, grounds.stet for a hint's reasons, and possible.stet for chains that can be built. Separate claims say what the helpers mean that they share with the code, such as `count_in`. Slow models in the tests check the rules and the possible chains a second way.

@@ -104,9 +104,10 @@ pub fn Progress.record(
     names_read_back(crossing, crossing)
   }
 
-  name = crossing.name()
-  is_solved = clues.faults(after.braces).is_empty()
-  @sketches[name] = after
+  var sketch = @sketch_of(crossing, clues)
+  sketch.repeat_move(before, after)
+  (name, is_solved) = (crossing.name(), clues.faults(sketch.braces).is_empty())
+  @sketches[name] = sketch
   if is_solved and not @solved.has(name) { @solved.push(name) }
   is_solved
 }

@@ -87,6 +87,34 @@ pub fn Sketch.toggle(edit self, square: Square, piece: Piece) {
   @put(square, if @piece_at(square) == piece { none } else { piece })
 }
 
+// Makes the move that led from `before` to `after`, and leaves every other square alone.
+pub fn Sketch.repeat_move(edit self, before: Sketch, after: Sketch) {
+  claim every square: Square {
+    is_moved = before.piece_at(square) != after.piece_at(square)
+    @piece_at(square) == if is_moved { after.piece_at(square) } else { (old self).piece_at(square) }
+  }
+
+  // Undo puts the pieces back in the order that they were placed in.
+  claim if old self == before { self == after }
+
+  if self == before {
+    self = after
+    return
+  }
+
+  moved = (before.braces + before.crosses + after.braces + after.crosses).filter(
+    square => before.piece_at(square) != after.piece_at(square)
+  )
+  for at, square in moved {
+    invariant every other: Square {
+      @piece_at(other)
+        == if moved[..at].has(other) { after.piece_at(other) } else { (old self).piece_at(other) }
+    }
+
+    @put(square, after.piece_at(square))
+  }
+}
+
 pub fn Sketch.without(self, squares: [Square]) -> Sketch {
   Sketch {
     braces: @braces.filter(brace => not squares.has(brace)),
