@@ -12,6 +12,20 @@ test "the first visit opens the first lesson, and the arrows step through the br
   expect tab.is_visible("Count the braces")
 }
 
+test "Back returns to the bridge that a visit began on, even after a reload" {
+  tab = open_tab("/")
+  tab.click("Following bridge")
+  tab.reload()
+  tab.back()
+  expect tab.title() == "Lesson 1 · Bracing the Ant Bridge"
+}
+
+test "a returning player's address opens their bridge for a friend" {
+  tab = open_bridge("gully-12")
+  tab.visit("/")
+  expect open_tab(tab.address(), browser: "friend").title() == "Gully 12 · Bracing the Ant Bridge"
+}
+
 test "each level's tab goes back to where it was left, and so does a later visit" {
   tab = open_bridge("gully-12")
   expect tab.count(css(".square")) == 30
