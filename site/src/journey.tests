@@ -1,3 +1,4 @@
+import random
 import test_tabs { css, open_tab, role }
 import ./playing { braces, click_squares, crosses, open_bridge, square, squares_with }
 
@@ -24,6 +25,33 @@ test "a returning player's address opens their bridge for a friend" {
   tab = open_bridge("gully-12")
   tab.visit("/")
   expect open_tab(tab.address(), browser: "friend").title() == "Gully 12 · Bracing the Ant Bridge"
+}
+
+test "however a tab gets about, its address names its bridge, and Back retraces its steps" {
+  (start, seed) = (each("/", "/?bridge=sea-1", "/?bridge=lesson-3"), each(0..3))
+  other = open_bridge("lesson-3")
+  tab = open_tab(start)
+  var rng = random.new(seed), lessons: List<Int> = [3]
+  for _ in 0..12 {
+    lesson = lessons[lessons.size - 1]
+    match rng.below(5) {
+      0 | 1 => {
+        is_onward = lesson == 1 or (lesson < 6 and rng.below(2) == 0)
+        tab.click(if is_onward { "Following bridge" } else { "Previous bridge" })
+        lessons.push(if is_onward { lesson + 1 } else { lesson - 1 })
+      }
+      2 => if lessons.size > 1 {
+        tab.back()
+        lessons.truncate(lessons.size - 1)
+      }
+      3 => other.visit("/?bridge=lesson-{1 + rng.below(6)}")
+      else => tab.reload()
+    }
+
+    expected = lessons[lessons.size - 1]
+    expect tab.title() == "Lesson {expected} · Bracing the Ant Bridge"
+    expect tab.address() == "/?bridge=lesson-{expected}"
+  }
 }
 
 test "each level's tab goes back to where it was left, and so does a later visit" {
