@@ -2,7 +2,7 @@
 
 A logic puzzle in a web page. Ants have linked legs into a lattice that folds like a trellis, and you work out which squares need a diagonal ant to brace them. There are six lessons, and then 999 bridges in each of three levels.
 
-Press a square to place an ant. To cross one off, right-click it or choose Cross. Point at a square to see the chain that holds it, both on the bridge and in the diagram of locked groups. **Shake** sways the bridge so that just its floppy squares fold, and **Hint** explains the next step. The `?` key lists the shortcuts. Your pieces are saved in the browser, and an address such as `?bridge=gully-12` always opens the same puzzle.
+Press a square to place an ant. To cross one off, right-click it or choose Cross. Point at a square to see the chain that holds it, both on the bridge and in the diagram of locked groups. **Shake** sways the bridge so that just its floppy squares fold, and **Hint** explains the next step. The `?` key lists the shortcuts. Your pieces are saved in the browser, and an address such as `?bridge=gully-12` always opens the same puzzle. One that names no bridge opens the one you were last on, and is changed to name it.
 
 It's written in Stet, whose pages are experimental. This one has been tried only in Chromium. You need Node 22.15 or later.
 

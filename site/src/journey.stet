@@ -10,7 +10,8 @@ live bookmarks = storage.slot("ant-bridge-bookmarks", Bookmarks {}, shows_notice
 // This is read just once, so that another tab's bookmarks don't move this one.
 var resumed = @bookmarks.value.latest()
 
-pub live crossing = Crossing.parse(router.query("bridge") else "") else @resumed
+live linked = Crossing.parse(router.query("bridge") else "")
+pub live crossing = @linked else @resumed
 
 pub fn open(other: Crossing) {
   if other != @crossing { router.push("?bridge={other.name()}") }
@@ -27,8 +28,13 @@ task keep_bookmark {
   @bookmarks.change(it => it.visit(visited))
 }
 
-task own_up_to_a_bad_link {
-  if router.query("bridge") is some(name) and Crossing.parse(name) is none {
+// An address that names no bridge would open another one later, or for someone else.
+task name_the_bridge_in_the_address {
+  run while @linked is none
+
+  if router.query("bridge") is not none {
     toasts.show("That link names no bridge, so here is {@crossing.title()}.", kind: :warning)
   }
+
+  router.replace("?bridge={@crossing.name()}")
 }

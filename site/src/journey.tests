@@ -83,7 +83,7 @@ test "a game that was saved by an earlier version still opens" {
   progress = `{"sketches":{"gully-12":` + sketch + `},"solved":["gully-12"]}`
   tab.store(:local, "ant-bridge-progress", progress)
   tab.store(:local, "ant-bridge-bookmarks", `{"names":["brook-7","gully-12"]}`)
-  tab.reload()
+  tab.visit("/")
   expect tab.title() == "Gully 12 · Bracing the Ant Bridge"
   expect (braces(tab), crosses(tab)) == ("C1", "D2") and tab.count(css("[aria-label=solved]")) == 1
 }
