@@ -18,6 +18,14 @@ test "the keys switch tools, undo, redo, ask for a hint and shake" {
   expect tab.is_visible("Not ready to cross")
 }
 
+test "a hint stays up while its key is held" {
+  tab = open_bridge("lesson-3")
+  tab.key_down("h")
+  tab.key_repeat("h")
+  tab.key_up("h")
+  expect tab.is_visible("Place the ants")
+}
+
 test "the help opens by its button or its key, and keeps keys from the bridge" {
   tab = open_tab("/")
   click_squares(tab, "A2")
