@@ -1,5 +1,5 @@
 import test_tabs { open_tab, role }
-import ./playing { braces, click_squares, crosses, open_bridge }
+import ./playing { braces, click_squares, crosses, open_bridge, square }
 
 with test_tabs
 
@@ -24,6 +24,32 @@ test "a hint stays up while its key is held" {
   tab.key_repeat("h")
   tab.key_up("h")
   expect tab.is_visible("Place the ants")
+}
+
+test "a key that's held does what one press does" {
+  (pressed, held) = (open_bridge("lesson-3"), open_tab("/?bridge=lesson-3", browser: "other"))
+  shortcuts = commands.filter(command => command.id is not :undo | :redo).map(it => copy it.keys)
+  (key, repeats) = (each(shortcuts + ["enter", "space", "x"]), each(1, 2))
+  pressed.press_in(square("A1"), key)
+  held.focus(square("A1"))
+  held.key_down(key)
+  for _ in 0..repeats { held.key_repeat(key) }
+  held.key_up(key)
+  expect held.screen() == pressed.screen()
+}
+
+test "Undo and Redo go on for as long as their keys are held" {
+  tab = open_bridge("lesson-3")
+  click_squares(tab, "A1 C1 B2")
+  tab.key_down("control")
+  tab.key_down("z")
+  tab.key_repeat("z")
+  tab.key_up("z")
+  expect braces(tab) == "A1"
+  tab.key_down("shift")
+  tab.key_down("z")
+  tab.key_repeat("z")
+  expect braces(tab) == "A1 C1 B2"
 }
 
 test "the help opens by its button or its key, and keeps keys from the bridge" {
