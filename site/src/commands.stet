@@ -22,6 +22,7 @@ pub fn show_help(is_shown: Bool) { @shows_help = is_shown }
 
 pub fn press_key(event: KeyEvent) {
   order = @listener.press(event, commands) else return
+  if event.repeat and order is not :undo | :redo { return }
   match order {
     :switch_tool => game.choose_tool(if game.tool == :brace { :cross } else { :brace })
     :hint => guide.toggle_hint()
