@@ -40,7 +40,7 @@ These hold for every bridge of up to 8 by 8 squares, and any pieces at all. They
 - A chain that's found is a real one and a shortest one, and one is found whenever there is one. A finished bridge's "longest chain" is the most ants that it takes to hold any one of its stiff squares.
 - The braces that are counted in a line are the different squares of that row or column that have one.
 - The test for a finished bridge passes exactly when all the rules are met, and lists exactly the faults that there are.
-- A dewdrop that's held, a redundant ant or an overfull line always gets a warning. A bridge whose ants are all right never does. Which fault a warning names is only tested.
+- A dewdrop that's held, a redundant ant or an overfull line always gets a warning. A bridge whose ants are all right never does. A chain that a warning draws is made of your ants, and holds a dewdrop or a redundant ant. One is drawn whenever there's such a fault. A line that it lights is overfull. Which fault comes first is only tested.
 
 **Puzzles**
 

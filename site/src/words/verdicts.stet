@@ -3,7 +3,7 @@ import ../rules/chains { longest_chain }
 import ../rules/clues { Clues, Faults, solves }
 import ../rules/groups { Groups }
 import ../rules/lattice { Square, all_but, count_in, line_name }
-import ../rules/links { is_stiff, more_braces_hold_more }
+import ../rules/links { is_chain, is_stiff, more_braces_hold_more }
 import ../rules/possible { does_no_harm, fewer_braces_do_no_harm }
 import ../rules/sketch { is_spent }
 import ./remark { Remark, Trail, capitalized, listed, named }
@@ -28,6 +28,25 @@ pub fn warning(clues: Clues, braces: [Square], faults: Faults) -> Remark? {
       if (every brace in answer { braces.has(brace) }) { is_stiff(braces, mark) }
     } by {
       more_braces_hold_more(answer, braces, mark)
+    }
+  }
+
+  // A chain that it draws is made of the player's ants, and holds a dewdrop or an ant to spare.
+  claim if is_current and result?.trail is some(trail) {
+    (row, column) = (trail.square.row_line(), trail.square.column_line())
+    (clues.floppy.has(trail.square) and is_chain(braces, trail.chain, row, column))
+      or (braces.has(trail.square)
+        and is_chain(all_but(braces, trail.square), trail.chain, row, column))
+  }
+
+  claim if is_current and not (faults.seized.is_empty() and faults.redundant.is_empty()) {
+    result?.trail is not none
+  }
+
+  // A line that it lights has too many ants.
+  claim if is_current and result is some(remark) {
+    every line in remark.lines {
+      any count in clues.counts { count.line == line and count_in(braces, line) > count.braces }
     }
   }
 
