@@ -175,6 +175,28 @@ test "the game can be played though nothing can be saved" {
   expect braces(tab) == "A2 B2"
 }
 
+test "moves and Undo build on each other when storage fills up partway through a game" {
+  tab = open_bridge("lesson-3")
+  click_squares(tab, "A1")
+  tab.set_storage_full(true)
+  click_squares(tab, "C1 B2 A1")
+  tab.click("Undo")
+  expect braces(tab) == "A1 C1 B2"
+  tab.set_storage_full(false)
+  click_squares(tab, "A3")
+  tab.reload()
+  expect tab.is_visible("The bridge holds!")
+}
+
+test "a save that can't be read is set aside, and the game starts afresh" {
+  tab = open_bridge("lesson-3")
+  damaged = `{"sketches":{"lesson-3":{"braces":[{"row":9,"column":0}]}},"solved":["lesson-2"]}`
+  tab.store(:local, "ant-bridge-progress", damaged)
+  tab.reload()
+  click_squares(tab, "A1 C1")
+  expect braces(tab) == "A1 C1" and tab.stored(:local, "ant-bridge-progress.unread") == damaged
+}
+
 test "a hint isn't put to another bridge's clues, though that bridge has the same pieces" {
   tab = open_bridge("lesson-6")
   click_squares(tab, "C1 C2")
