@@ -28,7 +28,8 @@ The brief leaves these open, so they were decided here.
 - A hint deals with the player's mistakes first, and gives a reason if a single step shows one of them up. If none does, the hint just names the square, and has no chain. Such a hint shows only while that piece is on that square.
 - A hint stays while you follow it by hand, and is then for just the ants or crosses that are still to be placed. It goes at a move on any other square. Once it has gone, it stays gone, even if that move is undone. So does a shake's report, which goes when an ant is moved.
 - A bridge's name always opens the same clues, since shared links and saved games rely on that. Each bridge keeps its own pieces.
-- Undo goes back as far as when the bridge was opened, or when another tab last changed it.
+- Undo goes back as far as when the bridge was opened, or when another tab last changed it. So Clear can't be undone after a reload, or a visit to another bridge.
+- If what's saved can't be read, the game starts afresh without saying so, and the old text is kept under `ant-bridge-progress.unread`.
 
 ## What's proved
 
@@ -56,11 +57,11 @@ These hold for every bridge of up to 8 by 8 squares, and any pieces at all. They
 - A hint about a count lights that line, and any other with a reason draws a chain. A redundant ant's chain is made of your right ants. A dewdrop's is made of those, acorns and the hinted ant, and needs that ant.
 - An acorn's chain is a shortest one that can be built, as the rules above put it. Every chain that can be built has the ant that the hint asks for, or needs another in a line that the hint says would be filled.
 - A hint that's still showing is for just the squares that don't yet have its piece, and no other square has changed since it was given. If it calls a piece a mistake, that piece is on the bridge.
-- Moves on a hint's own squares don't dismiss it until it has been carried out, or the piece that it calls a mistake has been taken off.
+- Moves on a hint's own squares don't dismiss it until it has been carried out, or the piece that it calls a mistake has been taken off. That it then stays gone is only tested.
 
 **Saving**
 
-- A bridge opens with the saved ant or cross of every square that has room for one, and with nothing else. What the page saved comes back in the same order.
+- A bridge opens with the saved ant or cross of every square that has room for one, and with nothing else. Pieces that all fit the bridge, one to a square, come back in the same order.
 - Saving a move changes just the squares that it was made on, even if another tab has saved others in the meantime.
 - Saving one bridge changes no other's pieces or tick. A bridge gets its tick exactly when the ants that are saved meet all the rules, counts once, and never loses it.
 - A bridge's name reads back as that bridge, so no two share a name.
@@ -77,7 +78,7 @@ The saving proofs stop at the value that's handed to the browser's storage. The 
 - The wording of hints, warnings and reports, including the number in a hint that you've partly followed.
 - That each lesson takes its own idea to solve, and none from a later lesson. Lesson 4 would have more answers if ants could be redundant.
 - That a shake stretches no ant, keeps stiff squares square, and visibly folds every floppy one. That goes for the still picture too, which stands in for it if you've asked for less motion.
-- All that the page draws and does: the bridge, the diagram, the messages, the keys, Undo, and writing to storage and reading it back. One test plays long games in two tabs at once, beside a plain model.
+- All that the page draws and does: the bridge, the diagram, the messages, the keys, Undo, the address, and writing to storage and reading it back. One test plays long games in two tabs at once, beside a plain model. Others take random steps to check when a hint or a report shows, and where Back leads.
 
 ## The code
 
