@@ -17,6 +17,7 @@ It's written in Stet, whose pages are experimental. This one has been tried only
 - A number counts the braces in its row or column. An acorn marks a stiff square, and a dewdrop a floppy one.
 - No brace in the answer is redundant, which means that its square wouldn't be stiff without it.
 - The clues force every brace, and a hint shows the chain that it relies on. One that rests on a count alone lights that line instead.
+- A hint reasons as if the other wrong pieces weren't there. It goes by your right ants and right crosses alone, so a line that it calls full or short may not look so until the other mistakes are off.
 - A chain that a hint calls possible is a shortest one that can be built. It uses no marked square and none that's rightly crossed off, and with its ants added to your right ones, no line is over its count, no dewdrop is stiff and no ant is redundant. For this, a wrong ant or a wrong cross counts as an empty square.
 
 The brief leaves these open, so they were decided here.
@@ -30,6 +31,26 @@ The brief leaves these open, so they were decided here.
 - A bridge's name always opens the same clues, since shared links and saved games rely on that. Each bridge keeps its own pieces.
 - Undo goes back as far as when the bridge was opened, or when another tab last changed it. So Clear can't be undone after a reload, or a visit to another bridge.
 - If what's saved can't be read, the game starts afresh without saying so, and the old text is kept under `ant-bridge-progress.unread`.
+
+### The Workshop
+
+- A draft has 2 to 8 rows and 2 to 8 columns, and starts as an empty 4 by 5 with every count shown. The maker places the answer's ants, marks squares that have no ant, and hides or shows each count.
+- A draft's clues are always true of its ants. A count is its line's number of ants, and a mark is an acorn while its square is stiff, and otherwise a dewdrop.
+- An ant replaces a mark. Resizing keeps what fits, from A1, and new lines show their counts. Clear keeps the size and shows every count.
+- The verdict is the first of these that applies: there are no ants, an ant is redundant, the hints' kinds of step leave some squares undecided, or the draft is ready. Undecided squares are ringed, even if the clues have only one answer.
+- **Finish the clues** is offered while squares are undecided. In one move, it adds marks or shows counts until the draft is ready. It keeps the ants and the maker's clues, and no single clue that it adds could be removed and leave the draft ready.
+- Only a ready draft can be played or shared. Its link holds just the clues, as in `?bridge=own-x2-xx1-ooooao`: the rows' counts, the columns' counts (`x` if hidden), and the squares row by row (`a` acorn, `d` dewdrop, `o` neither). One that's malformed, or that no ready draft could give, names no bridge.
+- Every homemade bridge that opens has exactly one answer, its maker's, and hints always lead to it. It plays like any other, but has no previous or next bridge, and counts in no level's total.
+- The draft is saved, and opening a bridge never changes it. Making a bridge never changes any bridge's saved pieces or tick, and homemade bridges with different clues never share them.
+- At 8 by 8, a verdict, a hint and opening a link each take under a second, and Finish the clues under three.
+
+The ticket leaves these open, so they were decided here.
+
+- The Workshop's address is `?workshop`. It isn't a bridge, so an address that names none still opens the bridge that you were last on.
+- Marking a square that has an ant does nothing.
+- Finish the clues would rather add marks than show a count that the maker hid.
+- The draft's Undo goes back as far as when the page was loaded, or when another tab last changed the draft. So it outlasts Play it.
+- A saved draft that can't be read starts afresh, and the old text is kept under `ant-bridge-draft.unread`.
 
 ## What's proved
 
