@@ -94,8 +94,30 @@ pub type Puzzle {
 pub fn Puzzle.solve(clues: Clues, tactics: [Tactic]) -> Puzzle? {
   claim if result is some(puzzle) { puzzle.clues == clues }
 
+  (known, steps) = work_out(clues, tactics)
+  if not known.open.is_empty() or not clues.faults(known.braces).is_empty() { return none }
+  Puzzle { clues, answer: known.braces, steps }
+}
+
+// Takes steps from an empty bridge until none is left, and returns what's then known.
+pub fn work_out(clues: Clues, tactics: [Tactic]) -> (Knowledge, List<Step>) {
+  claim every answer: List<Square> {
+    if solves(answer, clues) { is_possible(answer, clues, result.0) }
+  }
+
+  claim every square in result.0.open { clues.has_room_at(square) }
+  claim if tactics == Tactic.all { no_step_decides(result.0.open, clues, result.0) }
+
+  // Whoever else runs out of steps has decided all that this has.
+  claim every answer: List<Square> {
+    every other: Knowledge {
+      if is_standstill(other, answer, clues) { knows_as_much(other, result.0) }
+    }
+  }
+
   var known = Knowledge(clues), steps = List<Step>()
   while not known.open.is_empty() {
+    invariant every square in known.open { clues.has_room_at(square) }
     invariant every answer: List<Square> {
       if solves(answer, clues) { is_possible(answer, clues, known) }
     }
@@ -106,7 +128,7 @@ pub fn Puzzle.solve(clues: Clues, tactics: [Tactic]) -> Puzzle? {
       }
     }
 
-    step = try next_step(clues, known, known.open, tactics)
+    step = next_step(clues, known, known.open, tactics) else break
     prove every answer: List<Square> {
       every other: Knowledge {
         if is_standstill(other, answer, clues) {
@@ -121,6 +143,5 @@ pub fn Puzzle.solve(clues: Clues, tactics: [Tactic]) -> Puzzle? {
     steps.push(step)
   }
 
-  if not clues.faults(known.braces).is_empty() { return none }
-  Puzzle { clues, answer: known.braces, steps }
+  (known, steps)
 }

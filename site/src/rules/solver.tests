@@ -57,3 +57,8 @@ test "clues with two answers, or with none, make no puzzle" {
   expect steps_for("1 1\n1 . .\n1 . .") is none
   expect steps_for("2 2\n2 . .\n2 . .") is none
 }
+
+test "the steps stop at the squares that they can't decide" {
+  (known, _) = work_out(Clues.from_picture("1 1 1\n1 . . .\n1 . . .\n1 ~ ~ ."), Tactic.all)
+  expect (names(known.braces), names(known.open)) == ("C3", "A1 B1 A2 B2")
+}
