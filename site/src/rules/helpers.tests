@@ -1,4 +1,5 @@
 import ./clues { Clues }
+import ./draft { Draft, Length }
 import ./lattice { Line, Square, is_row, max_side }
 
 // Reads a list of names, such as "A1 C2".
@@ -7,6 +8,15 @@ pub fn squares(names: Str) -> List<Square> {
 }
 
 pub fn names(squares: [Square]) -> Text { squares.map(square => square.name()).join(" ") }
+
+// A draft with every count shown.
+pub fn drafted(rows: Length, columns: Length, ants: Str, marks: Str = "") -> Draft {
+  var draft = Draft()
+  draft.resize(rows, columns)
+  for ant in squares(ants) { draft.toggle_ant(ant) }
+  for mark in squares(marks) { draft.toggle_clue(:mark(mark)) }
+  draft
+}
 
 // Draws the clues as `Clues.from_picture` reads them. It shows all that a player sees of them, and
 // nothing of the order that they're stored in.

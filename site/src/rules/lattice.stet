@@ -127,7 +127,13 @@ pub fn Lattice.squares(self) -> List<Square> {
   squares
 }
 
+pub fn Lattice.has_line(self, line: Line) -> Bool {
+  if is_row(line) { line < @rows } else { line - max_side < @columns }
+}
+
 pub fn Lattice.lines(self) -> List<Line> {
+  claim every line: Line { result.has(line) == @has_line(line) }
+
   var lines = List<Line>()
   for row in 0..@rows { lines.push(row) }
   for column in 0..@columns { lines.push(max_side + column) }
