@@ -1,3 +1,4 @@
+import random
 import ./clues { Clues }
 import ./draft { Draft, Length }
 import ./lattice { Line, Square, is_row, max_side }
@@ -15,6 +16,27 @@ pub fn drafted(rows: Length, columns: Length, ants: Str, marks: Str = "") -> Dra
   draft.resize(rows, columns)
   for ant in squares(ants) { draft.toggle_ant(ant) }
   for mark in squares(marks) { draft.toggle_clue(:mark(mark)) }
+  draft
+}
+
+// A draft that has some ants and wastes none, with any number of marks and hidden counts.
+pub fn random_draft(rows: Length, columns: Length, seed: Int) -> Draft {
+  var rng = random.new(seed), draft = drafted(rows, columns, "")
+  var all = draft.lattice().squares()
+  rng.shuffle(edit all)
+  (most_ants, marked, hidden) = (rows + columns - 1 - rng.below(3), rng.below(4), rng.below(5))
+  for square in all {
+    if draft.ants.size < most_ants and not is_stiff_by_flooding(draft.ants, square) {
+      draft.toggle_ant(square)
+    } else if rng.below(8) < marked {
+      draft.toggle_clue(:mark(square))
+    }
+  }
+
+  for line in draft.lattice().lines() {
+    if rng.below(4) < hidden { draft.toggle_clue(:count(line)) }
+  }
+
   draft
 }
 
