@@ -28,3 +28,5 @@ svg text { text-anchor: middle; dominant-baseline: central }
 .group-3 { --group: #45c9c0 }
 .group-4 { --group: #f59bc4 }
 .group-5 { --group: #82aef5 }
+.group-6 { --group: #f7a45c }
+.group-7 { --group: #b4b9ad }

@@ -18,7 +18,7 @@ pub fn open(other: Crossing) {
 }
 
 pub fn open_level(level: Level) {
-  if level != @crossing.level { open(@bookmarks.value.place_in(level)) }
+  if @crossing.level() != level { open(@bookmarks.value.place_in(level)) }
 }
 
 task keep_bookmark {

@@ -13,8 +13,8 @@ pub fn click_squares(tab: BrowserTab, names: Str) {
 // Names the squares that pass a test, in reading order.
 fn names_where(passes: fn(Str) -> Bool) -> Text {
   var names = List<Text>()
-  for row in 1..=6 {
-    for column in "ABCDEFG".chars {
+  for row in 1..=8 {
+    for column in "ABCDEFGH".chars {
       if passes("{column}{row}") { names.push("{column}{row}") }
     }
   }
@@ -50,3 +50,12 @@ pub fn trail(tab: BrowserTab, rows: Int, columns: Int) -> Text {
 }
 
 pub fn coach(tab: BrowserTab) -> List<Text> { tab.texts(css(".coach p")) }
+
+pub fn has_tick(tab: BrowserTab) -> Bool { tab.count(css("[aria-label=solved]")) == 1 }
+
+pub fn follow_the_hints(tab: BrowserTab) {
+  while not tab.is_visible("The bridge holds!") {
+    tab.click("Hint")
+    tab.click(css(".coach button"))
+  }
+}

@@ -1,6 +1,7 @@
-// The bridges that there are to play. Each has a name, such as "gully-12", which is all that it
-// takes to set the same puzzle again.
+// The bridges that there are to play. Each has a name, such as "gully-12" or
+// "own-x2-xx1-ooooao", which is all that it takes to set the same puzzle again.
 import ./clues { Clues }
+import ./homemade { Homemade }
 import ./lattice { Lattice }
 import ./lessons { Lesson, lessons }
 import ./setter { Recipe, set_puzzle }
@@ -13,44 +14,79 @@ pub table Level | title: Str | crossings: Int {
   ravine        | "Ravine"   | 999
 }
 
-pub data Crossing { level: Level, number: Int } where 1 <= number <= level.crossings
+// One of a level's bridges.
+pub data Numbered { level: Level, number: Int } where 1 <= number <= level.crossings
 
-pub const first_crossing = Crossing { level: :lesson, number: 1 }
+pub type Crossing = numbered(Numbered) | homemade(Homemade)
 
-pub fn Crossing.numbered(level: Level, number: Int) -> Crossing? {
-  if 1 <= number <= level.crossings { Crossing { level, number } } else { none }
+pub const first_crossing = Crossing.numbered(Numbered { level: :lesson, number: 1 })
+
+pub fn Numbered.find(level: Level, number: Int) -> Numbered? {
+  if 1 <= number <= level.crossings { Numbered { level, number } } else { none }
 }
 
-pub fn Crossing.parse(name: Str) -> Crossing? {
+pub fn Numbered.parse(name: Str) -> Numbered? {
   (level, some(number)) = name.cut('-') else return none
-  Crossing.numbered(try Level.from_name(level), try number.to_int())
+  Numbered.find(try Level.from_name(level), try number.to_int())
 }
 
-pub fn Crossing.name(self) -> Text { "{@level.name}-{@number}" }
+// A homemade bridge has to be solved before its name is accepted. So to sort names into levels, use
+// `Numbered.parse`.
+pub fn Crossing.parse(name: Str) -> Crossing? {
+  if name.cut('-') is ("own", some(code)) { return :homemade(try Homemade.parse(code)) }
+  :numbered(try Numbered.parse(name))
+}
+
+pub fn Crossing.name(self) -> Text {
+  match self {
+    :numbered(bridge) => "{bridge.level.name}-{bridge.number}"
+    :homemade(bridge) => "own-{bridge.code}"
+  }
+}
 
 // A link opens the bridge that it was copied from, and no two bridges share a saved game.
 pub proof fn names_read_back(crossing: Crossing, other: Crossing) {
   claim Crossing.parse(crossing.name()) == crossing
+  claim Numbered.parse(crossing.name()) == crossing.as_numbered()
   claim if crossing.name() == other.name() { crossing == other }
 }
 
+pub fn Crossing.as_numbered(self) -> Numbered? {
+  if self is :numbered(bridge) { bridge } else { none }
+}
+
+pub fn Crossing.level(self) -> Level? { @as_numbered()?.level }
+
 pub fn Crossing.title(self) -> Text {
-  if @level == :lesson { "Lesson {@number}" } else { "{@level.title} {@number}" }
+  Numbered { level, number } = @as_numbered() else return "Homemade bridge"
+  if level == :lesson { "Lesson {number}" } else { "{level.title} {number}" }
 }
 
 pub fn Crossing.lesson(self) -> Lesson? {
-  if @level == :lesson { lessons[@number - 1] } else { none }
+  Numbered { level, number } = try @as_numbered()
+  if level == :lesson { lessons[number - 1] } else { none }
 }
 
-pub fn Crossing.previous(self) -> Crossing? { Crossing.numbered(@level, @number - 1) }
+pub fn Crossing.previous(self) -> Crossing? {
+  Numbered { level, number } = try @as_numbered()
+  :numbered(try Numbered.find(level, number - 1))
+}
 
 // The last bridge of one level leads to the first of the next.
 pub fn Crossing.next(self) -> Crossing? {
-  if @number < @level.crossings { return Crossing { level: @level, number: @number + 1 } }
-  Crossing { level: try Level.all.get(Int(@level) + 1), number: 1 }
+  Numbered { level, number } = try @as_numbered()
+  if number < level.crossings { return :numbered(Numbered { level, number: number + 1 }) }
+  :numbered(Numbered { level: try Level.all.get(Int(level) + 1), number: 1 })
 }
 
 pub fn Crossing.puzzle(self) -> Puzzle {
+  match self {
+    :numbered(bridge) => bridge.puzzle()
+    :homemade(bridge) => bridge.puzzle()
+  }
+}
+
+pub fn Numbered.puzzle(self) -> Puzzle {
   match @level {
     :lesson => Puzzle.solve(Clues.from_picture(lessons[@number - 1].picture), Tactic.all)
       else panic("a lesson's clues don't force its braces")

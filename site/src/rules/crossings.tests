@@ -11,7 +11,8 @@ fn answer_to(name: Str) -> Text {
   names(puzzle.clues.lattice.squares().filter(square => puzzle.answer.has(square)))
 }
 
-test "a bridge's name reads back" (crossing: Crossing) {
+test "a bridge's name reads back" (bridge: Numbered) {
+  crossing = Crossing.numbered(bridge)
   expect Crossing.parse(crossing.name()) == crossing
 }
 
@@ -22,8 +23,9 @@ test "a name that no bridge has is refused" {
 }
 
 test "the levels follow one another" {
-  expect Crossing { level: :lesson, number: 6 }.next() == Crossing { level: :brook, number: 1 }
-  expect Crossing { level: :ravine, number: 999 }.next() is none
+  expect Crossing.numbered(Numbered { level: :lesson, number: 6 }).next()
+    == Crossing.numbered(Numbered { level: :brook, number: 1 })
+  expect Crossing.numbered(Numbered { level: :ravine, number: 999 }).next() is none
   expect first_crossing.previous() is none
 }
 
@@ -99,7 +101,7 @@ test "the lessons keep their clues and their order" {
   expect fingerprint(hundred_bridges("lesson", 0)) == "1e7026e48b1a"
 }
 
-test "a picture leaves out no clue, so nor does a fingerprint" (crossing: Crossing) {
+test "a picture leaves out no clue, so nor does a fingerprint" (crossing: Numbered) {
   clues = crossing.puzzle().clues
   expect Clues.from_picture(picture(clues)) == clues
 }

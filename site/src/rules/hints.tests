@@ -1,8 +1,8 @@
-import ./crossings { Crossing }
+import ./crossings { Numbered }
 import ./helpers { names, squares }
 
 fn hint_for(lesson: Int, braces: Str, crosses: Str = "") -> (Text, Piece, Reason?) {
-  puzzle = Crossing { level: :lesson, number: lesson }.puzzle()
+  puzzle = Numbered { level: :lesson, number: lesson }.puzzle()
   sketch = Sketch { braces: squares(braces), crosses: squares(crosses) }
   hint = find_hint(puzzle, sketch) else panic("there's no hint")
   (names(hint.squares), hint.piece, hint.reason)
@@ -24,7 +24,7 @@ test "a wrong cross gets its reason, though an earlier line is short too" {
 }
 
 test "from any bridge at all, following the hints reaches the answer" (
-  crossing: Crossing,
+  crossing: Numbered,
   moves: List<(Square, Piece)>,
 ) {
   set_time_limit(2m)

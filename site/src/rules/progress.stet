@@ -1,7 +1,7 @@
 // What the browser keeps between visits. Bridges go by their names, such as "gully-12".
 import json { Json }
 import ./clues { Clues, solves }
-import ./crossings { Crossing, Level, first_crossing, names_read_back }
+import ./crossings { Crossing, Level, Numbered, first_crossing, names_read_back }
 import ./lattice { Square }
 import ./sketch { Sketch, is_tidy }
 
@@ -98,7 +98,7 @@ pub fn Progress.record(
 
   // A bridge counts once, however often it's solved.
   claim every level: Level {
-    is_new = result and not (old self).has_solved(crossing) and level == crossing.level
+    is_new = result and not (old self).has_solved(crossing) and crossing.level() == level
     @solved_in(level) == (old self).solved_in(level) + if is_new { 1 } else { 0 }
   } by {
     names_read_back(crossing, crossing)
@@ -115,23 +115,25 @@ pub fn Progress.record(
 pub fn Progress.has_solved(self, crossing: Crossing) -> Bool { @solved.has(crossing.name()) }
 
 pub fn Progress.solved_in(self, level: Level) -> Int {
-  @solved.count(name => Crossing.parse(name)?.level == level)
+  @solved.count(name => Numbered.parse(name)?.level == level)
 }
 
-// The bridge that was last opened in each level, with the latest at the end.
+// The bridge that was last opened in each level, and the last homemade one, with the latest at the
+// end.
 pub data Bookmarks { names: List<Text> = [] }
 Bookmarks is Json
 
 pub fn Bookmarks.visit(edit self, crossing: Crossing) {
-  claim @latest() == crossing and @place_in(crossing.level) == crossing by {
+  claim @latest() == crossing by { names_read_back(crossing, crossing) }
+  claim if crossing.level() is some(level) { @place_in(level) == crossing } by {
     names_read_back(crossing, crossing)
   }
 
   claim every name in old @names {
-    @names.has(name) or Crossing.parse(name)?.level == crossing.level
+    @names.has(name) or Numbered.parse(name)?.level == crossing.level()
   }
 
-  @names.retain(name => Crossing.parse(name)?.level != crossing.level)
+  @names.retain(name => Numbered.parse(name)?.level != crossing.level())
   @names.push(crossing.name())
 }
 
@@ -140,6 +142,6 @@ pub fn Bookmarks.latest(self) -> Crossing {
 }
 
 pub fn Bookmarks.place_in(self, level: Level) -> Crossing {
-  visited = @names.filter_map(name => Crossing.parse(name))
-  visited.first_where(crossing => crossing.level == level) else Crossing { level, number: 1 }
+  visited = @names.filter_map(name => Numbered.parse(name))
+  :numbered(visited.first_where(bridge => bridge.level == level) else Numbered { level, number: 1 })
 }

@@ -18,11 +18,11 @@ action copy_link() {
 }
 
 pub view Finish() {
-  level = journey.crossing.level
-
   <h2 class="success"><Icon name={icons.leaf}/>"The bridge holds!"</h2>
   <p>{praise(game.clues, game.sketch.braces)}</p>
-  <p class="muted">"{level.title}: {game.progress.solved_in(level)} solved"</p>
+  if journey.crossing.level() is some(level) {
+    <p class="muted">"{level.title}: {game.progress.solved_in(level)} solved"</p>
+  }
   <div class="row">
     if journey.crossing.next() is some(next) {
       <button class="primary" on.click={journey.open(next)}>

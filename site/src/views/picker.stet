@@ -12,28 +12,36 @@ pub view Picker() {
     <Tabs
       id="levels"
       aria-label="Level"
-      items={Level.all}
-      selected={crossing.level}
-      on.select={journey.open_level(value)}
+      items={Level.all.map(level => some(level))}
+      selected={crossing.level()}
+      on.select={journey.open_level(value else return)}
     >
-      view label(level) { {level.title} }
+      view label(level) { {level?.title else ""} }
     </Tabs>
     <div class="stepper">
-      <StepButton label="Previous bridge" to={crossing.previous()}>
-        <Icon name={icons.chevron_left}/>
-      </StepButton>
-      <strong class.success={game.progress.has_solved(crossing)}>
-        <span class="wide-only">"No. "</span>
-        "{crossing.number}"
-        if game.progress.has_solved(crossing) {
-          <span role="img" aria-label="solved"><Icon name={icons.check}/></span>
-        }
-      </strong>
-      <StepButton label="Following bridge" to={crossing.next()}>
-        <Icon name={icons.chevron_right}/>
-      </StepButton>
+      if crossing is :numbered(bridge) {
+        <StepButton label="Previous bridge" to={crossing.previous()}>
+          <Icon name={icons.chevron_left}/>
+        </StepButton>
+        <Nameplate><span class="wide-only">"No. "</span>"{bridge.number}"</Nameplate>
+        <StepButton label="Following bridge" to={crossing.next()}>
+          <Icon name={icons.chevron_right}/>
+        </StepButton>
+      } else {
+        <Nameplate>{crossing.title()}</Nameplate>
+      }
     </div>
   </nav>
+}
+
+// Says which bridge is open, and ticks it if it has been solved.
+view Nameplate(children: view()) {
+  live has_tick = game.progress.has_solved(journey.crossing)
+
+  <strong class.success={@has_tick}>
+    children()
+    if @has_tick { <span role="img" aria-label="solved"><Icon name={icons.check}/></span> }
+  </strong>
 }
 
 view StepButton(label: Str, to: Crossing?, children: view()) {

@@ -1,5 +1,5 @@
 import random
-import ../rules/crossings { Crossing, Level }
+import ../rules/crossings { Level, Numbered }
 import ../rules/helpers { count_by_hand, is_stiff_by_flooding, names, wastes_no_ant }
 import ../rules/hints { find_hint }
 import ../rules/sketch { Piece, Sketch }
@@ -48,7 +48,7 @@ fn check(hint: Hint, clues: Clues, sketch: Sketch) {
 test "every hint shows the line or the chain that it relies on" {
   level = each(Level.all)
   for number in 1..=min(level.crossings, 25) {
-    puzzle = Crossing { level, number }.puzzle()
+    puzzle = Numbered { level, number }.puzzle()
     var sketch = Sketch {}
     while find_hint(puzzle, sketch) is some(hint) {
       check(hint, puzzle.clues, sketch)
@@ -113,7 +113,7 @@ test "a chain that's called possible can be built, and no shorter one can" {
   set_time_limit(2m)
   level = each(Level.all)
   for number in 1..=min(level.crossings, 100) {
-    puzzle = Crossing { level, number }.puzzle()
+    puzzle = Numbered { level, number }.puzzle()
     for sketch in bridges_on_the_way(puzzle, number) {
       hint = find_hint(puzzle, sketch) else panic("there's no hint")
       some(:only_way(mark) | :dead_end(mark)) = hint.reason else continue
@@ -193,7 +193,7 @@ test "whatever is done on a hint's squares, what it goes on saying is true" {
   set_time_limit(2m)
   level = each(Level.all)
   for number in 1..=min(level.crossings, 25) {
-    puzzle = Crossing { level, number }.puzzle()
+    puzzle = Numbered { level, number }.puzzle()
     for before in bridges_on_the_way(puzzle, number) {
       given = find_hint(puzzle, before) else panic("there's no hint")
       expect given.remainder(before, before) == given

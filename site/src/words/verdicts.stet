@@ -122,7 +122,7 @@ pub fn praise(clues: Clues, braces: [Square]) -> Text {
   }
 
   longest = longest_chain(braces, squares)
-  "{braces.size} ants hold {held}. The longest chain is {longest.with_noun("ant", "ants")} long."
+  "{braces.size.with_noun("ant holds", "ants hold")} {held}. The longest chain is {longest.with_noun("ant", "ants")} long."
 }
 
 fn stiff_squares(clues: Clues, braces: [Square]) -> Int {
