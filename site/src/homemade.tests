@@ -82,3 +82,16 @@ test "a link that no ready draft could give names no bridge" {
   expect tab.is_visible("That link names no bridge, so here is Gully 12.")
   expect tab.address() == "/?bridge=gully-12" and tab.count(css(".square")) == 30
 }
+
+test "the largest fits a phone, and its hints finish it" {
+  set_time_limit(2m)
+  tab = open_bridge(
+    "own-412112xx-x2132x1x-ooaoaoooooooaaoaoooooooaoooooooooodoooooooooaaoaoaaoaaaoooaaaaaa"
+  )
+  tab.resize(375, 667)
+  expect tab.count(css(".square")) == 64 and not tab.overflows_horizontally(css("html"))
+  expect tab.bounding_boxes(css(".square, .count, .name"))
+    .all(box => box.x >= 0.0 and box.x + box.width <= 375.0)
+  follow_the_hints(tab)
+  expect braces(tab) == "B1 F1 G1 H1 D2 E3 F3 E4 A5 C6 D6 D7 H7 B8"
+}

@@ -1,8 +1,12 @@
 // The chains that could still be built to hold a stiff mark.
 import ./clues { Clues, is_redundant }
+import ./groups { Groups, links_carry_over }
 import ./knowledge { Knowledge, is_possible }
 import ./lattice { Line, Square, count_in, different_in, max_side, part_counts_no_more, squares_in }
-import ./links { Walk, chain_carries_over, is_chain, is_stiff, more_braces_hold_more }
+import ./links {
+  Walk, brace_links, chain_carries_over, is_chain, is_stiff, links_stay_in_group,
+  more_braces_hold_more,
+}
 
 part possible_proof
 
@@ -51,71 +55,92 @@ pub fn possible_chain(mark: Square, clues: Clues, known: Knowledge) -> List<Squa
     answer_has_a_chain(answer, mark, clues, known)
   }
 
-  // Whether a link does harm depends on the links before it. So unlike `find_chain`, this has to
-  // keep every route to a line, and not just the first.
+  // Whether a link does harm depends on the links before it. So unlike `find_chain`, this can't
+  // keep just the first route to a line. Each round tries routes that are one link longer.
   links = known.braces + known.open
-  var routes: List<(Line, List<Square>)> = [(mark.row_line(), [])]
-  spec var size = 0
-  while not routes.is_empty() {
-    decreases max_side * max_side - size
+  var kept = List<Route>(), routes: List<Route> = [Route { end: mark.row_line(), chain: [] }]
+  for size in 0..=max_side * max_side {
+    invariant every route in routes { route.chain.size == size and is_walk(route, mark, known) }
+    invariant every route in kept { route.chain.size < size }
+    invariant misses_none(kept, routes, mark, clues, known)
 
-    // Each round has every harmless chain of one size.
-    invariant size >= 0 and misses_none(routes, size, mark, clues, known)
-    invariant every (_, chain) in routes { chain.size == size and chain.all_distinct(link => link) }
-    invariant every (line, chain) in routes { is_chain(links, chain, mark.row_line(), line) }
-
-    proof pigeonhole_in_range(
-      routes[0].1,
-      link => max_side * link.row + link.column,
-      0,
-      max_side * max_side,
-    )
-    proof no_chain_is_missed(routes, size, mark, clues, known)
-    var longer = List<(Line, List<Square>)>()
-    for at, (line, chain) in routes {
-      // Each chain so far has gone into the next round in every way that it can.
-      invariant every (end, done) in routes[..at] {
-        is_carried_on(end, done, longer, mark, clues, known)
-      }
-
-      invariant every (_, next) in longer {
-        next.size == size + 1 and next.all_distinct(link => link)
-      }
-
-      if not is_harmless(copy known.braces + chain, clues) { continue }
-      if line == mark.column_line() { return chain }
-      longer.append(ways_on(line, chain, links))
+    proof no_chain_is_missed(kept, routes, size, mark, clues, known)
+    fresh = keep_the_useful(routes, edit kept, clues, known)
+    if fresh.first_where(route => route.end == mark.column_line()) is some(route) {
+      return route.chain
     }
 
-    proof next_round_misses_none(routes, longer, size, mark, clues, known)
-    spec size += 1
-    routes = longer
+    routes = ways_on(fresh, links)
   }
 
-  proof no_chain_is_missed(routes, size, mark, clues, known)
+  proof no_chain_is_missed(kept, routes, max_side * max_side + 1, mark, clues, known)
   none
 }
 
-// Each way to add a new link to a chain that has got to this line, and the line that it leads to.
-fn ways_on(line: Line, chain: [Square], links: [Square]) -> List<(Line, List<Square>)> {
-  claim every link in links {
-    if link.is_in(line) and not chain.has(link) {
-      is_among(result, chain + [link], link.across(line))
+// A chain from the mark's row, and the line that it has got to.
+data Route { end: Line, chain: List<Square> }
+
+// Keeps each route that does no harm, unless one that's kept already is no worse, and returns
+// those. An open bridge of 8 by 8 has far too many routes to follow them all.
+fn keep_the_useful(
+  routes: [Route],
+  edit kept: List<Route>,
+  clues: Clues,
+  known: Knowledge,
+) -> List<Route> {
+  claim kept == old kept + result
+  claim every route in result {
+    routes.has(route) and does_no_harm(known.braces + route.chain, clues)
+  }
+
+  claim every route in routes { is_dealt_with(route.chain, route.end, kept, clues, known) }
+
+  start = kept.size
+  for route in routes {
+    braces = copy known.braces + route.chain
+    groups = Groups(braces)
+    is_needless = kept.any(other => {
+      other.end == route.end
+        and other.chain.size <= route.chain.size
+        and other.chain.all(link => groups.holds(link))
+        and fills_no_more(copy known.braces + other.chain, braces, clues)
+    })
+
+    if not is_needless and is_harmless(braces, clues) { kept.push(route) }
+  }
+
+  kept[start..]
+}
+
+fn fills_no_more(braces: [Square], others: [Square], clues: Clues) -> Bool {
+  clues.counts.all(count => count_in(braces, count.line) <= count_in(others, count.line))
+}
+
+// Each way to add a link to one of the routes.
+fn ways_on(routes: [Route], links: [Square]) -> List<Route> {
+  claim every route in routes {
+    every link in links {
+      if link.is_in(route.end) {
+        is_among(result, route.chain + [link], link.across(route.end))
+      }
     }
   }
 
-  claim every (end, longer) in result {
-    any link in links {
-      link.is_in(line)
-        and not chain.has(link)
-        and end == link.across(line)
-        and longer == chain + [link]
+  claim every longer in result {
+    any route in routes {
+      any link in links {
+        link.is_in(route.end)
+          and longer.end == link.across(route.end)
+          and longer.chain == route.chain + [link]
+      }
     }
   }
 
-  squares_in(line)
-    .filter(link => links.has(link) and not chain.has(link))
-    .map(link => (link.across(line), chain + [link]))
+  routes.flat_map(route => {
+    squares_in(route.end)
+      .filter(link => links.has(link))
+      .map(link => Route { end: link.across(route.end), chain: route.chain + [link] })
+  })
 }
 
 fn is_harmless(braces: [Square], clues: Clues) -> Bool {

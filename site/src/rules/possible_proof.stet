@@ -1,53 +1,67 @@
-// Why the search for a possible chain misses none.
+// Why the search for a possible chain misses none. Whatever can be added to a route that it drops
+// can be added to one that it keeps.
 part of possible
 
-// The search builds just these: chains from the mark's row that do no harm and repeat no link.
+// The search has to account for these: chains from the mark's row that do no harm and repeat no
+// link.
 spec fn is_route(chain: [Square], to: Line, mark: Square, clues: Clues, known: Knowledge) -> Bool {
   is_chain(known.braces + known.open, chain, mark.row_line(), to)
     and chain.all_distinct(link => link)
     and does_no_harm(known.braces + chain, clues)
 }
 
-spec fn is_among(routes: [(Line, List<Square>)], chain: [Square], to: Line) -> Bool {
-  any route in routes { route.0 == to and route.1 == chain }
+spec fn is_walk(route: Route, mark: Square, known: Knowledge) -> Bool {
+  is_chain(known.braces + known.open, route.chain, mark.row_line(), route.end)
 }
 
-// Every route of this size is listed, and no shorter one reaches the mark's column.
-spec fn misses_none(
-  routes: [(Line, List<Square>)],
-  size: Int,
-  mark: Square,
-  clues: Clues,
-  known: Knowledge,
-) -> Bool {
-  every walk: Walk {
-    every to: Line {
-      if is_route(walk.chain, to, mark, clues, known) {
-        (walk.chain.size != size or is_among(routes, walk.chain, to))
-          and (walk.chain.size >= size or to != mark.column_line())
-      }
+spec fn is_among(routes: [Route], chain: [Square], to: Line) -> Bool {
+  any route in routes { route.end == to and route.chain == chain }
+}
+
+// The chain is no longer than the other, locks nothing that the other doesn't, and uses up no more
+// of any count.
+spec fn is_no_worse(chain: [Square], other: [Square], clues: Clues, known: Knowledge) -> Bool {
+  chain.size <= other.size
+    and (every link in chain { is_stiff(known.braces + other, link) })
+    and every count in clues.counts {
+      different_in(known.braces + chain, count.line)
+        <= different_in(known.braces + other, count.line)
     }
-  }
 }
 
-// Unless it does harm, the chain is unfinished, and each way to go on from it is in `longer`.
-spec fn is_carried_on(
-  line: Line,
+// Unless the chain does harm, one that's no worse has been kept.
+spec fn is_dealt_with(
   chain: [Square],
-  longer: [(Line, List<Square>)],
+  to: Line,
+  kept: [Route],
+  clues: Clues,
+  known: Knowledge,
+) -> Bool {
+  not does_no_harm(known.braces + chain, clues) or any route in kept {
+    route.end == to and is_no_worse(route.chain, chain, clues, known)
+  }
+}
+
+// The routes that are kept are harmless and unfinished. The empty chain, and each way to go on from
+// a route that's kept, has been dealt with or is still to be tried.
+spec fn misses_none(
+  kept: [Route],
+  routes: [Route],
   mark: Square,
   clues: Clues,
   known: Knowledge,
 ) -> Bool {
-  if does_no_harm(known.braces + chain, clues) {
-    line != mark.column_line() and every link in known.braces + known.open {
-      if link.is_in(line) and not chain.has(link) {
-        is_among(longer, chain + [link], link.across(line))
-      }
+  (is_among(routes, [], mark.row_line()) or is_dealt_with([], mark.row_line(), kept, clues, known))
+    and every route in kept {
+      route.end != mark.column_line()
+        and does_no_harm(known.braces + route.chain, clues)
+        and every link in known.braces + known.open {
+          (longer, to) = (route.chain + [link], link.across(route.end))
+          if link.is_in(route.end) {
+            is_among(routes, longer, to) or is_dealt_with(longer, to, kept, clues, known)
+          }
+        }
     }
-  } else {
-    true
-  }
 }
 
 pub proof fn fewer_braces_do_no_harm(part: [Square], whole: [Square], clues: Clues) {
@@ -75,59 +89,119 @@ proof fn route_steps_back(chain: [Square], to: Line, mark: Square, clues: Clues,
   fewer_braces_do_no_harm(known.braces + chain[..chain.size - 1], known.braces + chain, clues)
 }
 
-proof fn route_is_not_missed(
+// An ant on a floppy square makes no other ant redundant.
+proof fn floppy_square_wastes_none(braces: [Square], new: Square, brace: Square) {
+  require not is_stiff(braces, new) and braces.has(brace) and not is_redundant(braces, brace)
+  claim not is_redundant(braces + [new], brace)
+
+  // The new ant joins just two of the other ants' groups. If they were this ant's two, then this
+  // ant would have held the new one's square.
+  others = braces.filter(other => other != brace)
+  labels = Groups(others).labels
+  (row, column) = (labels[new.row_line()], labels[new.column_line()])
+  joined = labels.map(label => Int(if label == column { row } else { label }))
+  links_stay_in_group(
+    joined,
+    (braces + [new]).filter(other => other != brace),
+    brace.row_line(),
+    brace.column_line(),
+  )
+  whole = Groups(braces).labels
+  links_stay_in_group(whole, others, new.row_line(), brace.row_line())
+  links_stay_in_group(whole, others, new.row_line(), brace.column_line())
+  links_stay_in_group(whole, others, new.column_line(), brace.row_line())
+  links_stay_in_group(whole, others, new.column_line(), brace.column_line())
+}
+
+// A link that can be added to a chain can be added to one that's no worse, which then stays so.
+proof fn no_worse_goes_on(
   chain: [Square],
-  to: Line,
-  routes: [(Line, List<Square>)],
-  size: Int,
-  mark: Square,
+  other: [Square],
+  link: Square,
   clues: Clues,
   known: Knowledge,
 ) {
-  require size >= 0
-    and misses_none(routes, size, mark, clues, known)
-    and is_route(chain, to, mark, clues, known)
-  claim if chain.size == size { is_among(routes, chain, to) }
-  claim if chain.size < size { to != mark.column_line() }
-  claim if chain.size >= size { not routes.is_empty() }
+  require is_no_worse(chain, other, clues, known) and does_no_harm(known.braces + chain, clues)
+  require not other.has(link) and does_no_harm(known.braces + (other + [link]), clues)
+  claim does_no_harm(known.braces + (chain + [link]), clues)
+  claim is_no_worse(chain + [link], other + [link], clues, known)
 
-  if chain.size > size {
-    route_steps_back(chain, to, mark, clues, known)
-    route_is_not_missed(
-      chain[..chain.size - 1],
-      chain[chain.size - 1].across(to),
-      routes,
-      size,
-      mark,
-      clues,
-      known,
-    )
+  (ours, theirs) = (known.braces + chain, known.braces + other)
+  prove known.braces + (chain + [link]) == ours + [link]
+  prove known.braces + (other + [link]) == theirs + [link]
+  brace_links(theirs + [link], link)
+  prove every earlier in chain { is_stiff(theirs + [link], earlier) } by {
+    more_braces_hold_more(theirs, theirs + [link], earlier)
+  }
+
+  if known.braces.has(link) {
+    fewer_braces_do_no_harm(ours + [link], ours, clues)
+  } else {
+    prove (theirs + [link]).filter(brace => brace != link) == theirs
+    links_carry_over(ours, theirs, link)
+    prove not is_stiff(ours, link)
+    more_braces_hold_more((ours + [link]).filter(brace => brace != link), ours, link)
+    prove every brace in ours { not is_redundant(ours + [link], brace) } by {
+      floppy_square_wastes_none(ours, link, brace)
+    }
+
+    prove every mark in clues.floppy { not is_stiff(ours + [link], mark) } by {
+      links_carry_over(ours + [link], theirs + [link], mark)
+    }
   }
 }
 
-proof fn next_round_misses_none(
-  routes: [(Line, List<Square>)],
-  longer: [(Line, List<Square>)],
+proof fn no_worse_passes_on(
+  first: [Square],
+  second: [Square],
+  third: [Square],
+  clues: Clues,
+  known: Knowledge,
+) {
+  require is_no_worse(first, second, clues, known) and is_no_worse(second, third, clues, known)
+  claim is_no_worse(first, third, clues, known)
+
+  prove every link in first { is_stiff(known.braces + third, link) } by {
+    links_carry_over(known.braces + second, known.braces + third, link)
+  }
+}
+
+proof fn route_is_not_missed(
+  chain: [Square],
+  to: Line,
+  kept: [Route],
+  routes: [Route],
   size: Int,
   mark: Square,
   clues: Clues,
   known: Knowledge,
 ) {
-  require size >= 0 and misses_none(routes, size, mark, clues, known)
-  require every (line, chain) in routes { is_carried_on(line, chain, longer, mark, clues, known) }
-  claim misses_none(longer, size + 1, mark, clues, known)
+  require misses_none(kept, routes, mark, clues, known) and is_route(chain, to, mark, clues, known)
+  require chain.size < size and every route in routes { route.chain.size == size }
+  claim is_dealt_with(chain, to, kept, clues, known)
 
-  prove every walk: Walk {
-    every to: Line {
-      if is_route(walk.chain, to, mark, clues, known) and walk.chain.size == size + 1 {
-        is_among(longer, walk.chain, to)
+  if chain.last() is some(last) {
+    (start, line) = (chain[..chain.size - 1], last.across(to))
+    route_steps_back(chain, to, mark, clues, known)
+    route_is_not_missed(start, line, kept, routes, size, mark, clues, known)
+    prove not start.has(last) and start + [last] == chain
+    prove every route in kept {
+      if route.end == line and is_no_worse(route.chain, start, clues, known) {
+        is_dealt_with(chain, to, kept, clues, known)
       }
-    }
-  } by {
-    if is_route(walk.chain, to, mark, clues, known) and walk.chain.size == size + 1 {
-      (start, last) = (walk.chain[..size], walk.chain[size])
-      route_steps_back(walk.chain, to, mark, clues, known)
-      prove not start.has(last) and start + [last] == walk.chain
+    } by {
+      if route.end == line and is_no_worse(route.chain, start, clues, known) {
+        longer = route.chain + [last]
+        no_worse_goes_on(route.chain, start, last, clues, known)
+        prove is_dealt_with(longer, to, kept, clues, known)
+        prove every best in kept {
+          if is_no_worse(best.chain, longer, clues, known) {
+            is_no_worse(best.chain, chain, clues, known)
+          }
+        } by {
+          no_worse_passes_on(best.chain, longer, chain, clues, known)
+        }
+      }
     }
   }
 }
@@ -176,21 +250,26 @@ proof fn chain_passes_both_lines(
 
 // If no route has been missed, then nor has a possible chain that repeats a link.
 proof fn no_chain_is_missed(
-  routes: [(Line, List<Square>)],
+  kept: [Route],
+  routes: [Route],
   size: Int,
   mark: Square,
   clues: Clues,
   known: Knowledge,
 ) {
-  require size >= 0 and misses_none(routes, size, mark, clues, known)
+  require misses_none(kept, routes, mark, clues, known)
+  require every route in routes { route.chain.size == size }
   claim every walk: Walk {
     if is_possible_chain(walk.chain, mark, clues, known) {
-      walk.chain.size >= size and not routes.is_empty()
+      walk.chain.size >= size and size <= max_side * max_side
     }
   } by {
     route = straightened(known.braces + known.open, walk.chain, mark.row_line(), mark.column_line())
+    pigeonhole_in_range(route, link => max_side * link.row + link.column, 0, max_side * max_side)
     fewer_braces_do_no_harm(known.braces + route, known.braces + walk.chain, clues)
-    route_is_not_missed(route, mark.column_line(), routes, size, mark, clues, known)
+    if route.size < size {
+      route_is_not_missed(route, mark.column_line(), kept, routes, size, mark, clues, known)
+    }
   }
 }
 

@@ -1,7 +1,9 @@
 import random
 import ../rules/crossings { Level, Numbered }
-import ../rules/helpers { count_by_hand, is_stiff_by_flooding, names, wastes_no_ant }
+import ../rules/helpers { count_by_hand, is_stiff_by_flooding, names, random_draft, wastes_no_ant }
 import ../rules/hints { find_hint }
+import ../rules/homemade { Homemade }
+import ../rules/readiness { finish_clues }
 import ../rules/sketch { Piece, Sketch }
 import ../rules/solver { Puzzle }
 import ../rules/clues { Clues }
@@ -207,5 +209,19 @@ test "whatever is done on a hint's squares, what it goes on saying is true" {
         }
       }
     }
+  }
+}
+
+test "a homemade bridge's hints are true too, at any size" {
+  (rows, columns) = each((2, 2), (2, 8), (7, 3), (8, 8))
+  seed = each(0..10)
+  homemade = Homemade.from_draft(finish_clues(random_draft(rows, columns, seed)))
+  puzzle = homemade?.puzzle() else panic("the draft isn't ready")
+  for sketch in bridges_on_the_way(puzzle, seed) {
+    hint = find_hint(puzzle, sketch) else panic("there's no hint")
+
+    // A hint reasons as if the wrong pieces weren't there.
+    seen = if hint.reason is none { sketch } else { right_pieces(puzzle, sketch) }
+    check_is_true(hint, puzzle, seen)
   }
 }
