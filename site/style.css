@@ -14,6 +14,7 @@
   --strut: light-dark(#63432c, #b39c78);
   --brace: light-dark(#cf3f10, #ff8248);
   --chain: light-dark(#1857d6, #7cc4ff);
+  --doubt: light-dark(#8a3ffc, #c9a6ff);
   --fault: light-dark(#c8163c, #f0456b);
 }
 

@@ -5,6 +5,7 @@ import site
 import widgets/tabs
 import widgets/toasts { ToastList }
 import widgets/tooltips { Tooltips }
+import ./board
 import ./commands
 import ./journey
 import ./views/bridge { Bridge }
@@ -19,8 +20,10 @@ import ./views/toolbar { Toolbar }
 const config = site.Config { base: "./" }
 
 view Page() {
+  live title = if board.is_draft { "Workshop" } else { journey.crossing.title() }
+
   <div class="page" on.keydown={commands.press_key(event)}>
-    <title>"{journey.crossing.title()} · Bracing the Ant Bridge"</title>
+    <title>"{@title} · Bracing the Ant Bridge"</title>
     <AntStencil/>
     <header class="masthead">
       <h1>"Bracing the Ant Bridge"</h1>
@@ -31,10 +34,16 @@ view Page() {
     </header>
     <main>
       <tabs.Panel id="levels" class="board">
-        <div class="stage"><Bridge key={journey.crossing.name()}/></div>
+        <div class="stage">
+          <Bridge key={if board.is_draft { "draft" } else { journey.crossing.name() }}/>
+        </div>
         <Toolbar/>
       </tabs.Panel>
-      <aside><Coach/><LockedGroups/><Tally/></aside>
+      <aside>
+        <Coach/>
+        <LockedGroups/>
+        if not board.is_draft { <Tally/> }
+      </aside>
     </main>
     if commands.shows_help { <Help on.close={commands.show_help(false)}/> }
     <ToastList/>

@@ -1,6 +1,6 @@
 // The keyboard's shortcuts. The keys that act on one square are in views/square.stet.
 import widgets/shortcuts { Command, Listener }
-import ./game
+import ./board
 import ./guide
 import ./shaking
 
@@ -24,11 +24,11 @@ pub fn press_key(event: KeyEvent) {
   order = @listener.press(event, commands) else return
   if event.repeat and order is not :undo | :redo { return }
   match order {
-    :switch_tool => game.choose_tool(if game.tool == :brace { :cross } else { :brace })
+    :switch_tool => board.switch_tool()
     :hint => guide.toggle_hint()
     :shake => shaking.shake()
-    :undo => game.undo()
-    :redo => game.redo()
+    :undo => board.undo()
+    :redo => board.redo()
     :help => show_help(true)
   }
 }

@@ -2,7 +2,6 @@
 import storage
 import extra/undo { History }
 import ./journey
-import ./rules/groups { Groups }
 import ./rules/hints { Hint }
 import ./rules/lattice { Square }
 import ./rules/progress { Progress }
@@ -25,7 +24,6 @@ pub live progress = @saved.value
 pub live puzzle = journey.crossing.puzzle()
 pub live clues = @puzzle.clues
 pub live sketch = @progress.sketch_of(journey.crossing, @clues)
-pub live groups = Groups(@sketch.braces)
 pub live faults = @clues.faults(@sketch.braces)
 pub live is_solved = @faults.is_empty()
 pub live can_undo = @history.can_undo()
@@ -74,8 +72,8 @@ task forget_moves_that_are_overtaken {
   if @sketch != @left { @history.clear() }
 }
 
-task forget_moves_on_another_bridge {
-  restart on journey.crossing
+task forget_moves_on_leaving_the_bridge {
+  restart on journey.place
 
   @history.clear()
 }

@@ -1,4 +1,5 @@
 // What the page is telling the player, and so what it lights up on the bridge and in the diagram.
+import ./board
 import ./game
 import ./journey
 import ./rules/hints { Hint, find_hint }
@@ -17,11 +18,11 @@ var asked: (Hint, Sketch)? = none
 // The braces that were there at the latest shake.
 var shaken: List<Square>? = none
 
-pub live is_reporting = @shaken == game.sketch.braces
-pub live warning = verdicts.warning(game.clues, game.sketch.braces, game.faults)
+pub live is_reporting = @shaken == board.sketch.braces
+pub live warning = verdicts.warning(board.clues, board.sketch.braces, board.faults)
 pub live hint = standing_hint()
 pub live hint_remark = @hint.map(hint => explain(hint))
-pub live inspection = @inspected.map(square => about_square(game.sketch.braces, square))
+pub live inspection = @inspected.map(square => about_square(board.sketch.braces, square))
 pub live spotlight = most_pressing_remark()
 pub live lit_chain = @spotlight?.trail?.chain else []
 pub live lit_lines = @spotlight?.lines else []
@@ -36,11 +37,11 @@ fn most_pressing_remark() -> Remark? {
 
 fn standing_hint() -> Hint? {
   (given, before) = try @asked
-  if game.is_solved { none } else { given.remainder(before, game.sketch) }
+  if board.is_draft or game.is_solved { none } else { given.remainder(before, game.sketch) }
 }
 
 pub fn toggle_hint() {
-  @asked = if @hint is none {
+  @asked = if @hint is none and not board.is_draft {
     find_hint(game.puzzle, game.sketch).map(hint => (hint, game.sketch))
   } else {
     none
@@ -51,7 +52,7 @@ pub fn report_shake() {
   @asked = none
 
   // There's nothing to report of a bridge with no braces, and a lesson's advice is more use.
-  @shaken = if game.sketch.braces.is_empty() { none } else { game.sketch.braces }
+  @shaken = if board.sketch.braces.is_empty() { none } else { board.sketch.braces }
 }
 
 // Without these two, a hint or a report would come back whenever the pieces were as they had been.
@@ -67,8 +68,8 @@ task forget_an_outdated_shake {
   @shaken = none
 }
 
-task start_afresh_on_another_bridge {
-  restart on journey.crossing
+task start_afresh_elsewhere {
+  restart on journey.place
 
   @inspected = none
   @asked = none

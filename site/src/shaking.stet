@@ -1,4 +1,5 @@
 // The shake, as it plays out.
+import ./board
 import ./game
 import ./journey
 import ./guide
@@ -14,9 +15,9 @@ var motion = Motion.at_rest
 pub live is_still = not sway.running
 
 pub live pose = match @motion {
-  :at_rest => Pose(game.clues.lattice)
-  :swaying(seconds) => swayed(game.clues.lattice, game.groups, seconds)
-  :still_picture => still_pose(game.clues.lattice, game.groups)
+  :at_rest => Pose(board.clues.lattice)
+  :swaying(seconds) => swayed(board.clues.lattice, board.groups, seconds)
+  :still_picture => still_pose(board.clues.lattice, board.groups)
 }
 
 pub fn shake() {
@@ -51,8 +52,8 @@ task test_a_finished_bridge {
   }
 }
 
-task settle_on_another_bridge {
-  restart on journey.crossing
+task settle_elsewhere {
+  restart on journey.place
 
   sway.stop()
   @motion = :at_rest

@@ -1,5 +1,5 @@
 // The bridge: its squares, the ants that it's made of, and the counts and names round its edge.
-import ../game
+import ../board
 import ../guide
 import ../rules/clues { Count }
 import ../rules/lattice { Square, count_in, line_name }
@@ -14,26 +14,26 @@ import ./trail { TrailLine }
 
 pub view Bridge() {
   var tab_stop = Square { row: 0, column: 0 }
-  live lattice = game.clues.lattice
+  live lattice = board.clues.lattice
   live pose = shaking.pose
   live width = span * (F64(max(@lattice.columns, 4)) + 1.6)
   live height = span * (F64(max(@lattice.rows, 3)) + 2.1)
 
   <svg
     class="bridge"
-    class.solved={game.is_solved}
+    class.solved={board.is_solved}
     viewBox="{-@width / 2.0 - 8.0} {-@height / 2.0} {@width} {@height}"
     role="group"
     aria-label="The bridge"
   >
     <Backdrop width={span * F64(@lattice.columns)} height={span * F64(@lattice.rows)}/>
-    for count in game.clues.counts {
+    for count in board.clues.counts {
       <CountBadge count={count} at={@pose.before(count.line, 0.52)}/>
     }
     <Parade
       reach={span * F64(@lattice.columns) / 2.0 + reach + 40.0}
       y={-span * F64(@lattice.rows) / 2.0 - 5.0}
-      is_marching={game.is_solved and shaking.is_still}
+      is_marching={board.is_solved and shaking.is_still}
     />
     <Trees pose={@pose}/>
     for square in @lattice.squares() key square.name() {
@@ -56,7 +56,7 @@ pub view Bridge() {
 }
 
 view CountBadge(count: Count, at: Point) {
-  live placed = count_in(game.sketch.braces, count.line)
+  live placed = count_in(board.sketch.braces, count.line)
 
   <g
     class="count"

@@ -1,5 +1,6 @@
 // The panel that says what to do, or what has just happened.
 import icons { Icon }
+import ../board
 import ../game
 import ../guide
 import ../journey
@@ -7,10 +8,13 @@ import ../rules/hints { Hint }
 import ../words/remark { Remark }
 import ../words/verdicts { shake_report }
 import ./finish { Finish }
+import ./verdict { Verdict }
 
 pub view Coach() {
   <section class="coach" aria-live="polite" tabindex="-1">
-    if game.is_solved {
+    if board.is_draft {
+      <Verdict/>
+    } else if game.is_solved {
       <Finish/>
     } else if (guide.hint, guide.hint_remark) is (some(hint), some(remark)) {
       <HintNote hint={hint} remark={remark}/>
@@ -45,7 +49,7 @@ view HintNote(hint: Hint, remark: Remark) {
   </button>
 }
 
-view Reasoning(remark: Remark) {
+pub view Reasoning(remark: Remark) {
   <p>{remark.text}</p>
   if remark.trail is some(trail) { <p class="route">{trail.route()}</p> }
 }

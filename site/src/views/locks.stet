@@ -1,5 +1,5 @@
 // The diagram of locked groups, in which each brace is a strand from its row to its column.
-import ../game
+import ../board
 import ../guide
 import ../rules/lattice { Square, is_row, line_name }
 import ../shapes/diagram { Diagram, lay_out }
@@ -10,7 +10,7 @@ import ./chip { Chip }
 const depth = 92
 
 pub view LockedGroups() {
-  live diagram = lay_out(game.clues.lattice, game.sketch.braces)
+  live diagram = lay_out(board.clues.lattice, board.sketch.braces)
   live width = max(@diagram.width, 330.0) + 12.0
 
   <section class="locks">
@@ -31,13 +31,13 @@ pub view LockedGroups() {
             rx="18"
           />
         }
-        for brace in game.sketch.braces key brace.name() {
+        for brace in board.sketch.braces key brace.name() {
           <Strand brace={brace} diagram={@diagram}/>
         }
-        for link in guide.lit_chain if not game.sketch.braces.has(link) key link.name() {
+        for link in guide.lit_chain if not board.sketch.braces.has(link) key link.name() {
           <Strand brace={link} diagram={@diagram}/>
         }
-        for line in game.clues.lattice.lines() {
+        for line in board.clues.lattice.lines() {
           <g
             class="slides"
             style.translate="{@diagram.places[line]}px {if is_row(line) { 0 } else { depth }}px"
@@ -64,8 +64,8 @@ view Strand(brace: Square, diagram: Diagram) {
   <path
     class="strand slides"
     class.lit={guide.lit_chain.has(brace)}
-    class.unbuilt={not game.sketch.braces.has(brace)}
-    class.redundant={game.faults.redundant.has(brace)}
+    class.unbuilt={not board.sketch.braces.has(brace)}
+    class.redundant={board.faults.redundant.has(brace)}
     data-brace={brace.name()}
     d="M0,0C0,{depth / 2} 1,{depth / 2} 1,{depth}"
     style.translate="{top}px"

@@ -1,5 +1,5 @@
 // One square of the bridge, with whatever is in it.
-import ../game
+import ../board
 import ../guide
 import ../rules/lattice { Square }
 import ../rules/sketch { is_spent }
@@ -8,7 +8,7 @@ import ./figures { Acorn, Brace, Cross, Dewdrop }
 // Moves the focus, unless that would take it off the bridge.
 fn step_from(square: Square, down: Int, across: Int) {
   (row, column) = (square.row + down, square.column + across)
-  if 0 <= row < game.clues.lattice.rows and 0 <= column < game.clues.lattice.columns {
+  if 0 <= row < board.clues.lattice.rows and 0 <= column < board.clues.lattice.columns {
     Window.focus("square-{row}-{column}")
   }
 }
@@ -20,8 +20,8 @@ fn press_key(square: Square, event: KeyEvent) {
     "ArrowDown" => step_from(square, 1, 0)
     "ArrowLeft" => step_from(square, 0, -1)
     "ArrowRight" => step_from(square, 0, 1)
-    "Enter" | " " => if not event.repeat { game.toggle(square, game.tool) }
-    "x" | "X" => if not event.repeat { game.toggle(square, :cross) }
+    "Enter" | " " => if not event.repeat { board.press(square) }
+    "x" | "X" => if not event.repeat { board.note_as_empty(square) }
     else => return
   }
 
@@ -30,14 +30,15 @@ fn press_key(square: Square, event: KeyEvent) {
 
 // The Tab key stops at just one square, and the arrow keys go on from there.
 pub view SquareButton(square: Square, transform: Str, edit tab_stop: Square) {
-  live piece = game.sketch.piece_at(square)
-  live is_stiff = game.groups.holds(square)
-  live has_acorn = game.clues.stiff.has(square)
-  live has_dewdrop = game.clues.floppy.has(square)
-  live is_at_fault = game.faults.redundant.has(square)
-    or game.faults.seized.has(square)
-    or (guide.is_reporting and game.faults.folding.has(square))
+  live piece = board.sketch.piece_at(square)
+  live is_stiff = board.groups.holds(square)
+  live has_acorn = board.clues.stiff.has(square)
+  live has_dewdrop = board.clues.floppy.has(square)
+  live is_at_fault = board.faults.redundant.has(square)
+    or board.faults.seized.has(square)
+    or (guide.is_reporting and board.faults.folding.has(square))
   live is_hinted = guide.hint?.squares.has(square) else false
+  live is_undecided = board.undecided.has(square)
   live has_ghost = guide.lit_chain.has(square) or (@is_hinted and guide.hint?.piece == :brace)
   live content = match @piece {
     some(:brace) => "bracing ant"
@@ -47,18 +48,21 @@ pub view SquareButton(square: Square, transform: Str, edit tab_stop: Square) {
     none => "empty"
   }
 
+  live doubt = if @is_undecided { ", can't be worked out yet" } else { "" }
+
   <g
     id="square-{square.row}-{square.column}"
-    class="square group-{game.groups.labels[square.row_line()]}"
+    class="square group-{board.groups.labels[square.row_line()]}"
     class.stiff={@is_stiff}
     class.lit={guide.hint_remark?.lines.any(line => square.is_in(line)) else false}
     class.hinted={@is_hinted}
     class.marked={@has_acorn or @has_dewdrop}
     class.at-fault={@is_at_fault}
+    class.undecided={@is_undecided}
     data-square={square.name()}
     transform={transform}
     role="button"
-    aria-label="{square.name()}, {@content}, {if @is_stiff { "stiff" } else { "floppy" }}"
+    aria-label="{square.name()}, {@content}, {if @is_stiff { "stiff" } else { "floppy" }}{@doubt}"
     tabindex={if @tab_stop == square { 0 } else { -1 }}
     on.focus={
       @tab_stop = square
@@ -68,8 +72,8 @@ pub view SquareButton(square: Square, transform: Str, edit tab_stop: Square) {
     on.pointerenter={guide.inspect(square)}
     on.pointerleave={if not event.touch { guide.inspect(none) }}
     on.keydown={press_key(square, event)}
-    on.click={game.toggle(square, game.tool)}
-    on.contextmenu.prevent={game.toggle(square, :cross)}
+    on.click={board.press(square)}
+    on.contextmenu.prevent={board.note_as_empty(square)}
   >
     <rect class="pane" x="-50" y="-50" width="100" height="100"/>
     <rect class="ring" x="-37" y="-37" width="74" height="74" rx="16"/>
@@ -79,7 +83,9 @@ pub view SquareButton(square: Square, transform: Str, edit tab_stop: Square) {
       none if @has_acorn => <Acorn/>
       none if @has_dewdrop => <Dewdrop/>
       none if @has_ghost => <Brace is_ghost={true}/>
-      none => if is_spent(game.clues, game.sketch.braces, square) { <Cross is_faint={true}/> }
+      none => if not board.is_draft and is_spent(board.clues, board.sketch.braces, square) {
+        <Cross is_faint={true}/>
+      }
     }
     if @is_hinted and guide.hint?.piece == :cross {
       <path class="ruled-out" d="M-26,-26 26,26M26,-26 -26,26"/>

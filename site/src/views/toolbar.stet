@@ -1,44 +1,57 @@
 // The buttons under the bridge.
 import icons { Icon }
+import ../board
 import ../game
 import ../guide
 import ../shaking
-import ./figures { Brace, Cross }
+import ../workshop
+import ./figures { Acorn, Brace, Cross }
 
 pub view Toolbar() {
   <div class="toolbar">
     <div class="segmented" role="group" aria-label="What a press places">
-      <button aria-pressed={game.tool == :brace} on.click={game.choose_tool(:brace)}>
-        <svg viewBox="-40 -40 80 80" aria-hidden="true"><Brace/></svg>
-        "Ant"
-      </button>
-      <button aria-pressed={game.tool == :cross} on.click={game.choose_tool(:cross)}>
-        <svg viewBox="-20 -20 40 40" aria-hidden="true"><Cross/></svg>
-        "Cross"
-      </button>
+      if board.is_draft {
+        <AntButton aria-pressed={workshop.tool == :ant} on.click={workshop.choose_tool(:ant)}/>
+        <button aria-pressed={workshop.tool == :mark} on.click={workshop.choose_tool(:mark)}>
+          <svg viewBox="-32 -32 64 64" aria-hidden="true"><Acorn/></svg>
+          "Mark"
+        </button>
+      } else {
+        <AntButton aria-pressed={game.tool == :brace} on.click={game.choose_tool(:brace)}/>
+        <button aria-pressed={game.tool == :cross} on.click={game.choose_tool(:cross)}>
+          <svg viewBox="-20 -20 40 40" aria-hidden="true"><Cross/></svg>
+          "Cross"
+        </button>
+      }
     </div>
     <div class="history">
-      <IconButton label="Undo" disabled={not game.can_undo} on.click={game.undo()}>
+      <IconButton label="Undo" disabled={not board.can_undo} on.click={board.undo()}>
         <Icon name={icons.undo_2}/>
       </IconButton>
-      <IconButton label="Redo" disabled={not game.can_redo} on.click={game.redo()}>
+      <IconButton label="Redo" disabled={not board.can_redo} on.click={board.redo()}>
         <Icon name={icons.redo_2}/>
       </IconButton>
-      <IconButton label="Clear" disabled={game.sketch.is_empty()} on.click={game.clear()}>
+      <IconButton label="Clear" disabled={board.is_blank} on.click={board.clear()}>
         <Icon name={icons.eraser}/>
       </IconButton>
     </div>
-    <button
-      aria-pressed={guide.hint is not none}
-      disabled={game.is_solved}
-      on.click={guide.toggle_hint()}
-    >
-      <Icon name={icons.lightbulb}/>"Hint"
-    </button>
-    <button class.primary={not game.is_solved} on.click={shaking.shake()}>
+    if not board.is_draft {
+      <button
+        aria-pressed={guide.hint is not none}
+        disabled={game.is_solved}
+        on.click={guide.toggle_hint()}
+      >
+        <Icon name={icons.lightbulb}/>"Hint"
+      </button>
+    }
+    <button class.primary={not board.is_draft and not game.is_solved} on.click={shaking.shake()}>
       <Icon name={icons.wind}/>"Shake"
     </button>
   </div>
+}
+
+view AntButton(...button) {
+  <button ...><svg viewBox="-40 -40 80 80" aria-hidden="true"><Brace/></svg>"Ant"</button>
 }
 
 view IconButton(label: Str, children: view(), ...button) {
