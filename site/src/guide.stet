@@ -22,12 +22,18 @@ pub live is_reporting = @shaken == board.sketch.braces
 pub live warning = verdicts.warning(board.clues, board.sketch.braces, board.faults)
 pub live hint = standing_hint()
 pub live hint_remark = @hint.map(hint => explain(hint))
-pub live inspection = @inspected.map(square => about_square(board.sketch.braces, square))
+pub live inspection = inspect_the_square()
 pub live spotlight = most_pressing_remark()
 pub live lit_chain = @spotlight?.trail?.chain else []
 pub live lit_lines = @spotlight?.lines else []
 
 pub fn inspect(square: Square?) { @inspected = square }
+
+// A draft can shrink from under the pointer.
+fn inspect_the_square() -> Remark? {
+  square = try @inspected
+  if board.clues.lattice.has(square) { about_square(board.sketch.braces, square) } else { none }
+}
 
 // A square that's pointed at takes over from a warning only if it has a chain of its own to show.
 fn most_pressing_remark() -> Remark? {

@@ -1,7 +1,7 @@
 // The draft that's being made. It's saved apart from the games, so neither can change the other.
 import storage
 import extra/undo { History }
-import ./rules/draft { Clue, Draft }
+import ./rules/draft { Clue, Draft, Length }
 import ./rules/lattice { Square }
 import ./rules/readiness { judge }
 
@@ -30,6 +30,9 @@ pub fn toggle(square: Square, chosen: Tool) {
 }
 
 pub fn toggle_clue(clue: Clue) { make_move(it => it.toggle_clue(clue)) }
+
+pub fn set_rows(rows: Length) { make_move(it => it.resize(rows, it.columns)) }
+pub fn set_columns(columns: Length) { make_move(it => it.resize(it.rows, columns)) }
 
 pub fn clear() { make_move(it => it.clear()) }
 

@@ -1,10 +1,27 @@
 import test_tabs { BrowserTab, css, open_tab, role, wait }
-import ./playing { braces, click_squares, coach, open_bridge, square, squares_with }
+import ./playing { braces, click_squares, coach, open_bridge, square, squares_with, trail }
 
 with test_tabs
 
 fn heading(tab: BrowserTab) -> Text { tab.texts(css(".coach h2"))[0] }
 fn counts(tab: BrowserTab) -> Text { tab.texts(css(".count")).join("") }
+fn ringed(tab: BrowserTab) -> Text { squares_with(tab, ".undecided") }
+fn count_of(line: Str) -> Text { css("[aria-label^='Count of {line},']") }
+
+fn mark_squares(tab: BrowserTab, names: Str) {
+  for name in names.words() { tab.right_click(square(name)) }
+}
+
+fn three_by_three(ants: Str, marks: Str) -> BrowserTab {
+  tab = open_tab("/?workshop")
+  tab.type("Rows", "3")
+  tab.type("Columns", "3")
+  click_squares(tab, ants)
+  mark_squares(tab, marks)
+  tab
+}
+
+fn first_draft() -> BrowserTab { three_by_three("A1 B1 A2 C3", "B2") }
 
 test "the Workshop is beside the levels, has its own address, and starts empty" {
   tab = open_bridge("gully-12")
@@ -25,6 +42,87 @@ test "the Workshop isn't the bridge that you were last on, and each level's tab 
   (level, name) = each(("Gully", "gully-12"), ("Brook", "brook-1"))
   tab.click(role(:tab, level))
   expect tab.address() == "/?bridge={name}"
+}
+
+test "the verdict rings just the squares that can't be worked out" {
+  tab = three_by_three("A1 B1 A2 C3", "")
+  expect counts(tab) == "211211" and heading(tab) == "9 squares can't be worked out yet."
+  tab.click("Mark")
+  click_squares(tab, "C1")
+  expect squares_with(tab, " .dewdrop") == "C1" and ringed(tab) == "A2 C2 A3 C3"
+  expect tab.attribute(square("C2"), "aria-label") == "C2, empty, floppy, can't be worked out yet"
+  click_squares(tab, "C1 B2")
+  expect (squares_with(tab, " .acorn"), squares_with(tab, " .dewdrop")) == ("B2", "")
+  expect ringed(tab) == "" and heading(tab) == "Ready to share."
+}
+
+test "the clues follow the ants, and a redundant ant is named and has its chain drawn" {
+  tab = first_draft()
+  click_squares(tab, "B1")
+  expect squares_with(tab, " .dewdrop") == "B2" and counts(tab) == "111201"
+  expect ringed(tab) == "A1 C1 A2 C2 A3 C3"
+  tab.click("Undo")
+  expect squares_with(tab, " .acorn") == "B2"
+  click_squares(tab, "B2")
+  expect braces(tab) == "A1 B1 A2 B2 C3" and ringed(tab) == ""
+  expect coach(tab)[0].starts_with("The ant at B2 is redundant.")
+  expect trail(tab, 3, 3) == "B2 A2 A1 B1"
+  click_squares(tab, "B2")
+  expect squares_with(tab, " .acorn") == ""
+}
+
+test "a count can be hidden and shown, and Clear shows them all and keeps the size" {
+  tab = first_draft()
+  tab.click(count_of("row 1"))
+  expect counts(tab) == "11211" and heading(tab) == "Ready to share."
+  tab.click(count_of("row 1"))
+  tab.click(count_of("row 3"))
+  expect heading(tab) == "6 squares can't be worked out yet." and ringed(tab) == "A1 B1 C1 A3 B3 C3"
+  tab.click("Clear")
+  expect counts(tab) == "000000" and squares_with(tab, ".marked") == "" and braces(tab) == ""
+  tab.click("Undo")
+  expect counts(tab) == "21211" and tab.attribute(count_of("row 3"), "aria-checked") == "false"
+}
+
+test "resizing keeps what fits, can be undone, and is saved" {
+  tab = first_draft()
+  tab.type("Rows", "2")
+  expect braces(tab) == "A1 B1 A2" and heading(tab) == "Ready to share."
+  tab.click("Undo")
+  expect braces(tab) == "A1 B1 A2 C3" and tab.value("Rows") == "3"
+  tab.type("Rows", "2")
+  tab.type("Rows", "3")
+  tab.reload()
+  expect tab.address() == "/?workshop" and counts(tab) == "210210"
+  expect (braces(tab), squares_with(tab, " .acorn")) == ("A1 B1 A2", "B2")
+}
+
+test "the arrow keys reach every count, and Enter hides it" {
+  tab = first_draft()
+  tab.focus(square("A1"))
+  for key in "left left up enter down down down space right up up up up right right enter".words() {
+    tab.press(key)
+  }
+
+  expect counts(tab) == "121" and tab.is_focused(count_of("column C"))
+  expect tab.attribute(count_of("row 1"), "tabindex") == "0"
+}
+
+test "a square that has been cut off is no longer the Tab key's stop, or talked about" {
+  tab = first_draft()
+  tab.type("Rows", "4")
+  tab.hover(square("A4"))
+  tab.focus(square("A4"))
+  expect tab.has_text(css(".caption"), "A4 is floppy")
+  tab.press("ctrl+z")
+  expect squares_with(tab, "[tabindex='0']") == "A1" and not tab.has_text(css(".caption"), "A4")
+}
+
+test "Undo's key works straight after a size is chosen" {
+  tab = first_draft()
+  tab.type("Rows", "2")
+  tab.press_in("Rows", "ctrl+z")
+  expect braces(tab) == "A1 B1 A2 C3"
 }
 
 test "the draft has a shake and locked groups, and its verdict stays up" {

@@ -6,6 +6,7 @@ import ../rules/lattice { Square, count_in, line_name }
 import ../shaking
 import ../shapes/pose { Point, span }
 import ./chip { Chip }
+import ./count_switch { CountSwitch }
 import ./figures { Struts }
 import ./parade { Parade }
 import ./scenery { Backdrop, Trees, reach }
@@ -19,6 +20,13 @@ pub view Bridge() {
   live width = span * (F64(max(@lattice.columns, 4)) + 1.6)
   live height = span * (F64(max(@lattice.rows, 3)) + 2.1)
 
+  // A draft can shrink, and the Tab key has to have somewhere to stop.
+  task keep_the_tab_stop_on_the_bridge {
+    run while not @lattice.has(@tab_stop)
+
+    @tab_stop = Square { row: 0, column: 0 }
+  }
+
   <svg
     class="bridge"
     class.solved={board.is_solved}
@@ -27,8 +35,12 @@ pub view Bridge() {
     aria-label="The bridge"
   >
     <Backdrop width={span * F64(@lattice.columns)} height={span * F64(@lattice.rows)}/>
-    for count in board.clues.counts {
-      <CountBadge count={count} at={@pose.before(count.line, 0.52)}/>
+    if board.is_draft {
+      for line in @lattice.lines() { <CountSwitch line={line} at={@pose.before(line, 0.52)}/> }
+    } else {
+      for count in board.clues.counts {
+        <CountBadge count={count} at={@pose.before(count.line, 0.52)}/>
+      }
     }
     <Parade
       reach={span * F64(@lattice.columns) / 2.0 + reach + 40.0}

@@ -5,27 +5,38 @@ import ../rules/lattice { Square }
 import ../rules/sketch { is_spent }
 import ./figures { Acorn, Brace, Cross, Dewdrop }
 
-// Moves the focus, unless that would take it off the bridge.
-fn step_from(square: Square, down: Int, across: Int) {
-  (row, column) = (square.row + down, square.column + across)
-  if 0 <= row < board.clues.lattice.rows and 0 <= column < board.clues.lattice.columns {
+// Moves the focus, unless that would take it off the bridge. A draft's counts can have it too, and
+// are in row -1 and column -1.
+fn step_to(row: Int, column: Int) {
+  lattice = board.clues.lattice
+  is_count = board.is_draft and min(row, column) == -1 and max(row, column) >= 0
+  if (min(row, column) >= 0 or is_count) and row < lattice.rows and column < lattice.columns {
     Window.focus("square-{row}-{column}")
   }
 }
 
-fn press_key(square: Square, event: KeyEvent) {
+// The keys that do the same on a square and on a draft's count.
+pub fn answer_key(row: Int, column: Int, event: KeyEvent, press: fn()) {
   if event.ctrl or event.meta or event.alt { return }
   match event.key {
-    "ArrowUp" => step_from(square, -1, 0)
-    "ArrowDown" => step_from(square, 1, 0)
-    "ArrowLeft" => step_from(square, 0, -1)
-    "ArrowRight" => step_from(square, 0, 1)
-    "Enter" | " " => if not event.repeat { board.press(square) }
-    "x" | "X" => if not event.repeat { board.note_as_empty(square) }
+    "ArrowUp" => step_to(row - 1, column)
+    "ArrowDown" => step_to(row + 1, column)
+    "ArrowLeft" => step_to(row, column - 1)
+    "ArrowRight" => step_to(row, column + 1)
+    "Enter" | " " => if not event.repeat { press() }
     else => return
   }
 
   event.prevent_default()
+}
+
+fn press_key(square: Square, event: KeyEvent) {
+  if event.key is "x" | "X" and not (event.ctrl or event.meta or event.alt) {
+    if not event.repeat { board.note_as_empty(square) }
+    event.prevent_default()
+  } else {
+    answer_key(square.row, square.column, event, () => board.press(square))
+  }
 }
 
 // The Tab key stops at just one square, and the arrow keys go on from there.

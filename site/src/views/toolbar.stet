@@ -3,6 +3,8 @@ import icons { Icon }
 import ../board
 import ../game
 import ../guide
+import ../rules/draft { Length, min_side }
+import ../rules/lattice { max_side }
 import ../shaking
 import ../workshop
 import ./figures { Acorn, Brace, Cross }
@@ -35,7 +37,14 @@ pub view Toolbar() {
         <Icon name={icons.eraser}/>
       </IconButton>
     </div>
-    if not board.is_draft {
+    if board.is_draft {
+      <LengthField label="Rows" length={workshop.draft.rows} on.choose={workshop.set_rows(value)}/>
+      <LengthField
+        label="Columns"
+        length={workshop.draft.columns}
+        on.choose={workshop.set_columns(value)}
+      />
+    } else {
       <button
         aria-pressed={guide.hint is not none}
         disabled={game.is_solved}
@@ -52,6 +61,15 @@ pub view Toolbar() {
 
 view AntButton(...button) {
   <button ...><svg viewBox="-40 -40 80 80" aria-hidden="true"><Brace/></svg>"Ant"</button>
+}
+
+view LengthField(label: Str, length: Length, on.choose: Length) {
+  <label>
+    {label}
+    <select value={length} on.change={on.choose(value)}>
+      for choice in min_side..=max_side { <option value={choice}>"{choice}"</option> }
+    </select>
+  </label>
 }
 
 view IconButton(label: Str, children: view(), ...button) {
