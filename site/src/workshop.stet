@@ -2,8 +2,9 @@
 import storage
 import extra/undo { History }
 import ./rules/draft { Clue, Draft, Length }
+import ./rules/homemade { Homemade }
 import ./rules/lattice { Square }
-import ./rules/readiness { judge }
+import ./rules/readiness { finish_clues, judge }
 
 pub type Tool = ant | mark
 
@@ -17,6 +18,7 @@ pub var tool = Tool.ant
 
 pub live draft = @saved.value
 pub live verdict = judge(@draft)
+pub live homemade = Homemade.from_draft(@draft)
 pub live can_undo = @history.can_undo()
 pub live can_redo = @history.can_redo()
 
@@ -34,6 +36,7 @@ pub fn toggle_clue(clue: Clue) { make_move(it => it.toggle_clue(clue)) }
 pub fn set_rows(rows: Length) { make_move(it => it.resize(rows, it.columns)) }
 pub fn set_columns(columns: Length) { make_move(it => it.resize(it.rows, columns)) }
 
+pub fn finish() { make_move(it => it = finish_clues(it)) }
 pub fn clear() { make_move(it => it.clear()) }
 
 pub fn undo() {

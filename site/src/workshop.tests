@@ -1,5 +1,8 @@
 import test_tabs { BrowserTab, css, open_tab, role, wait }
-import ./playing { braces, click_squares, coach, open_bridge, square, squares_with, trail }
+import ./playing {
+  braces, click_squares, coach, follow_the_hints, has_tick, open_bridge, square, squares_with,
+  trail,
+}
 
 with test_tabs
 
@@ -7,6 +10,15 @@ fn heading(tab: BrowserTab) -> Text { tab.texts(css(".coach h2"))[0] }
 fn counts(tab: BrowserTab) -> Text { tab.texts(css(".count")).join("") }
 fn ringed(tab: BrowserTab) -> Text { squares_with(tab, ".undecided") }
 fn count_of(line: Str) -> Text { css("[aria-label^='Count of {line},']") }
+
+fn offers(tab: BrowserTab) -> List<Text> { tab.texts(css(".coach button")) }
+
+// The name of the bridge in the link that's copied.
+fn link(tab: BrowserTab) -> Text {
+  tab.click("Copy link")
+  copied = tab.copied() else panic("nothing was copied")
+  copied.cut_text("/?bridge=").1 else panic("the link names no bridge")
+}
 
 fn mark_squares(tab: BrowserTab, names: Str) {
   for name in names.words() { tab.right_click(square(name)) }
@@ -29,7 +41,7 @@ test "the Workshop is beside the levels, has its own address, and starts empty" 
   expect tab.address() == "/?workshop" and tab.title() == "Workshop · Bracing the Ant Bridge"
   expect tab.count(css(".square")) == 20 and tab.count(square("E4")) == 1
   expect counts(tab) == "000000000" and heading(tab) == "Place an ant to begin."
-  expect tab.count(css(".square .cross")) == 0 and tab.is_disabled("Clear")
+  expect tab.count(css(".square .cross")) == 0 and tab.is_disabled("Clear") and offers(tab) == []
   tab.back()
   expect tab.title() == "Gully 12 · Bracing the Ant Bridge"
 }
@@ -47,6 +59,7 @@ test "the Workshop isn't the bridge that you were last on, and each level's tab 
 test "the verdict rings just the squares that can't be worked out" {
   tab = three_by_three("A1 B1 A2 C3", "")
   expect counts(tab) == "211211" and heading(tab) == "9 squares can't be worked out yet."
+  expect offers(tab) == ["Finish the clues"]
   tab.click("Mark")
   click_squares(tab, "C1")
   expect squares_with(tab, " .dewdrop") == "C1" and ringed(tab) == "A2 C2 A3 C3"
@@ -54,6 +67,7 @@ test "the verdict rings just the squares that can't be worked out" {
   click_squares(tab, "C1 B2")
   expect (squares_with(tab, " .acorn"), squares_with(tab, " .dewdrop")) == ("B2", "")
   expect ringed(tab) == "" and heading(tab) == "Ready to share."
+  expect offers(tab) == ["Play it", "Copy link"] and link(tab) == "own-211-211-ooooaoooo"
 }
 
 test "the clues follow the ants, and a redundant ant is named and has its chain drawn" {
@@ -66,7 +80,7 @@ test "the clues follow the ants, and a redundant ant is named and has its chain 
   click_squares(tab, "B2")
   expect braces(tab) == "A1 B1 A2 B2 C3" and ringed(tab) == ""
   expect coach(tab)[0].starts_with("The ant at B2 is redundant.")
-  expect trail(tab, 3, 3) == "B2 A2 A1 B1"
+  expect trail(tab, 3, 3) == "B2 A2 A1 B1" and offers(tab) == []
   click_squares(tab, "B2")
   expect squares_with(tab, " .acorn") == ""
 }
@@ -75,6 +89,7 @@ test "a count can be hidden and shown, and Clear shows them all and keeps the si
   tab = first_draft()
   tab.click(count_of("row 1"))
   expect counts(tab) == "11211" and heading(tab) == "Ready to share."
+  expect link(tab) == "own-x11-211-ooooaoooo"
   tab.click(count_of("row 1"))
   tab.click(count_of("row 3"))
   expect heading(tab) == "6 squares can't be worked out yet." and ringed(tab) == "A1 B1 C1 A3 B3 C3"
@@ -88,13 +103,60 @@ test "resizing keeps what fits, can be undone, and is saved" {
   tab = first_draft()
   tab.type("Rows", "2")
   expect braces(tab) == "A1 B1 A2" and heading(tab) == "Ready to share."
+  expect link(tab) == "own-21-210-ooooao"
   tab.click("Undo")
   expect braces(tab) == "A1 B1 A2 C3" and tab.value("Rows") == "3"
   tab.type("Rows", "2")
   tab.type("Rows", "3")
+  expect link(tab) == "own-210-210-ooooaoooo"
   tab.reload()
   expect tab.address() == "/?workshop" and counts(tab) == "210210"
   expect (braces(tab), squares_with(tab, " .acorn")) == ("A1 B1 A2", "B2")
+}
+
+test "Finish the clues adds one mark where that's enough, as one move" {
+  tab = three_by_three("B1 C1 A2 A3", "C2 C3")
+  expect squares_with(tab, " .dewdrop") == "C2 C3" and ringed(tab) == "A1 B1 A2 B2 A3 B3"
+  tab.click("Finish the clues")
+  expect heading(tab) == "Ready to share." and braces(tab) == "B1 C1 A2 A3"
+  expect counts(tab) == "211211" and squares_with(tab, " .acorn") == ""
+  expect squares_with(tab, " .dewdrop") is "A1 C2 C3" | "B2 C2 C3" | "C2 B3 C3"
+  tab.click("Undo")
+  expect squares_with(tab, ".marked") == "C2 C3"
+}
+
+test "a single square that can't be worked out is called one" {
+  tab = open_tab("/?workshop")
+  click_squares(tab, "A1")
+  tab.click(count_of("row 1"))
+  tab.click(count_of("column A"))
+  expect heading(tab) == "1 square can't be worked out yet." and ringed(tab) == "A1"
+}
+
+test "Play it opens the clues without the ants, and playing leaves the draft alone" {
+  tab = first_draft()
+  made = tab.stored(:local, "ant-bridge-draft")
+  tab.click("Play it")
+  expect tab.address() == "/?bridge=own-211-211-ooooaoooo" and tab.is_visible("Homemade bridge")
+  expect braces(tab) == "" and not has_tick(tab) and tab.is_disabled("Undo")
+  click_squares(tab, "A1")
+  tab.reload()
+  follow_the_hints(tab)
+  expect braces(tab) == "A1 B1 A2 C3" and has_tick(tab)
+  tab.click("Clear")
+  tab.click(role(:tab, "Workshop"))
+  expect braces(tab) == "A1 B1 A2 C3" and tab.stored(:local, "ant-bridge-draft") == made
+
+  // This is now the bridge that the visit began on.
+  tab.click("Play it")
+  expect braces(tab) == "" and has_tick(tab)
+}
+
+test "a friend's bridge doesn't take the draft's place, and the draft's link is for the draft" {
+  tab = first_draft()
+  tab.visit("/?bridge=own-x2-xx1-ooooao")
+  tab.click(role(:tab, "Workshop"))
+  expect link(tab) == "own-211-211-ooooaoooo"
 }
 
 test "the arrow keys reach every count, and Enter hides it" {

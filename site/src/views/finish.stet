@@ -4,14 +4,15 @@ import icons { Icon }
 import widgets/toasts
 import ../game
 import ../journey
+import ../rules/crossings { Crossing }
 import ../words/verdicts { praise }
 
-action copy_link() {
+action copy_link(crossing: Crossing) {
   skip if running
 
-  link = "{window.location.origin}{window.location.pathname}?bridge={journey.crossing.name()}"
+  link = "{window.location.origin}{window.location.pathname}?bridge={crossing.name()}"
   if await Clipboard.write(link) {
-    toasts.show("Copied a link to {journey.crossing.title()}.", kind: :success)
+    toasts.show("Copied a link to {crossing.title()}.", kind: :success)
   } else {
     toasts.show("This browser wouldn't copy the link. It's {link}", duration: 20s)
   }
@@ -29,6 +30,10 @@ pub view Finish() {
         "On to {next.title()}"<Icon name={icons.arrow_right}/>
       </button>
     }
-    <button class="ghost" on.click={copy_link()}><Icon name={icons.link}/>"Copy link"</button>
+    <CopyLink crossing={journey.crossing}/>
   </div>
+}
+
+pub view CopyLink(crossing: Crossing) {
+  <button class="ghost" on.click={copy_link(crossing)}><Icon name={icons.link}/>"Copy link"</button>
 }

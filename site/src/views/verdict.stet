@@ -2,9 +2,11 @@
 import icons { Icon }
 import ../board
 import ../guide
+import ../journey
 import ../words/verdicts { shake_report }
 import ../workshop
 import ./coach { Reasoning }
+import ./finish { CopyLink }
 
 pub view Verdict() {
   match workshop.verdict {
@@ -21,13 +23,22 @@ pub view Verdict() {
     :undecided(squares) => {
       <h2>"{squares.size.with_noun("square", "squares")} can't be worked out yet."</h2>
       <p>"A player needs more clues to decide what's ringed. Mark a square, or show a count."</p>
+      <button on.click={workshop.finish()}><Icon name={icons.sparkles}/>"Finish the clues"</button>
     }
     :ready => {
       <h2 class="success"><Icon name={icons.leaf}/>"Ready to share."</h2>
       <p>"These clues lead to your ants and no others, with no need to guess."</p>
     }
   }
+  if workshop.homemade is some(homemade) {
+    <div class="row">
+      <button class="primary" on.click={journey.open(:homemade(homemade))}>
+        "Play it"<Icon name={icons.arrow_right}/>
+      </button>
+      <CopyLink crossing={:homemade(homemade)}/>
+    </div>
+  }
   if guide.is_reporting {
-    <p class="muted">{shake_report(board.clues, board.sketch.braces, board.faults).join(" ")}</p>
+    <p class="report">{shake_report(board.clues, board.sketch.braces, board.faults).join(" ")}</p>
   }
 }
