@@ -40,6 +40,10 @@ aside :global(h2) { margin: 0 0 0.4rem; font-size: 1.2rem }
 
 .stage { flex: 1; min-height: 0; background: linear-gradient(var(--sky-high), var(--sky-low)) }
 
+@media (max-width: 62rem) {
+  h1 { font-size: 1.35rem }
+}
+
 @media (max-width: 56rem) {
   .page { height: auto; max-height: none; gap: 0.5rem; padding: 0.5rem 0.5rem 1.5rem }
   h1 { font-size: 1.25rem }

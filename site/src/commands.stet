@@ -7,7 +7,7 @@ import ./shaking
 pub type Order = switch_tool | hint | shake | undo | redo | help
 
 pub const commands: List<Command<Order>> = [
-  Command { id: :switch_tool, label: "Switch between ant and cross", keys: "t" },
+  Command { id: :switch_tool, label: "Switch between ant and cross or mark", keys: "t" },
   Command { id: :hint, label: "Hint", keys: "h" },
   Command { id: :shake, label: "Shake", keys: "s" },
   Command { id: :undo, label: "Undo", keys: "mod+z" },

@@ -1,4 +1,4 @@
-import test_tabs { BrowserTab, css, open_tab, role, wait }
+import test_tabs { BrowserTab, css, open_blank_tab, open_tab, role, wait }
 import ./playing {
   braces, click_squares, coach, follow_the_hints, has_tick, open_bridge, square, squares_with,
   trail,
@@ -244,4 +244,36 @@ test "a draft that can't be read is set aside, and starts afresh" {
   tab.reload()
   click_squares(tab, "E4")
   expect braces(tab) == "E4" and tab.stored(:local, "ant-bridge-draft.unread") == damaged
+}
+
+test "How to play explains the Workshop" {
+  tab = open_tab("/?workshop")
+  tab.click("How to play")
+  expect tab.is_visible("The Workshop") and tab.has_text(role(:dialog), "Finish the clues")
+}
+
+test "the largest draft can be made by touch on a phone, with its verdict in sight" {
+  tab = open_blank_tab()
+  tab.add_touch_screen()
+  tab.resize(375, 667)
+  tab.visit("/?workshop")
+  tab.type("Rows", "8")
+  tab.type("Columns", "8")
+  for target in [square("H8"), "Mark", square("A1"), count_of("row 8"), count_of("column H")] {
+    tab.tap(target)
+  }
+
+  expect (braces(tab), squares_with(tab, " .dewdrop"), ringed(tab)) == ("H8", "A1", "H8")
+  expect not tab.overflows_horizontally(css("html"))
+  expect tab.bounding_boxes(css(".square, .count, [role=tab], .toolbar > *, .coach h2"))
+    .all(box => box.x >= 0.0 and box.x + box.width <= 375.0 and box.y + box.height <= 667.0)
+  expect tab.bounding_boxes(css(".square, .count")).all(box => min(box.width, box.height) > 28.0)
+}
+
+test "the tabs stay put, so that a second press lands on the same one" {
+  tab = open_bridge("gully-12")
+  tab.resize(1280, 800)
+  at_first = tab.bounding_box(role(:tab, "Workshop"))
+  tab.click(role(:tab, "Workshop"))
+  expect tab.bounding_box(role(:tab, "Workshop")) == at_first
 }

@@ -50,6 +50,29 @@ pub view Help(on.close) {
       "Press a square to place an ant, and again to take it off. To note that a square is empty, right-click it or choose Cross. On a keyboard, the arrows move, Enter places, and X crosses."
     </p>
     <shortcuts.Sheet commands={commands}/>
+    <h3>"The Workshop"</h3>
+    <p>
+      "Set a bridge of your own, from 2 by 2 up to 8 by 8, and send it to a friend. Your draft is saved."
+    </p>
+    <ul>
+      <li><strong>"Place the answer's ants,"</strong>" and the counts follow."</li>
+      <li>
+        <strong>"Mark an empty square"</strong>
+        " with Mark, a right-click or X. It gets an acorn while it's stiff, and otherwise a dewdrop."
+      </li>
+      <li>
+        <strong>"Press a count"</strong>
+        " to hide or show it. On a keyboard, the arrows go on from the squares to the counts."
+      </li>
+      <li>
+        <strong>"Ringed squares"</strong>
+        " can't be worked out yet. Add clues yourself, or let Finish the clues add just enough."
+      </li>
+      <li>
+        <strong>"When it's ready,"</strong>
+        " play it or copy its link. The link has your clues, and not your ants."
+      </li>
+    </ul>
   </Dialog>
 }
 

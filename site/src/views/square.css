@@ -8,9 +8,10 @@
 
 .ring { fill: transparent; stroke-width: 4; pointer-events: none }
 .at-fault .ring { fill: color-mix(in oklab, var(--fault) 22%, transparent); stroke: var(--fault) }
-.undecided .ring { stroke: var(--doubt); stroke-width: 5; stroke-dasharray: 11 6 }
+.undecided .ring { stroke: var(--doubt); stroke-dasharray: 11 6 }
 .hinted .ring { stroke: var(--chain); stroke-width: 5 }
 .square:focus-visible .ring { stroke: var(--foreground) }
+.undecided:focus-visible .ring { stroke-width: 7 }
 
 .ruled-out { stroke: var(--chain); stroke-width: 4; stroke-linecap: round }
 

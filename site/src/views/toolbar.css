@@ -2,12 +2,12 @@
 .toolbar button { min-height: 2.5rem }
 .segmented svg { width: 1.4rem; height: 1.4rem }
 .history { display: flex; margin-inline-end: auto }
-label { display: flex; align-items: center; gap: 0.4rem; margin: 0 }
+.size, label { display: flex; align-items: center; gap: 0.5rem; margin: 0 }
 select { width: auto; min-height: 2.5rem }
 
 @media (max-width: 34rem) {
   .toolbar { justify-content: space-between; padding: 0.5rem }
   .history { margin-inline: 0 }
   .toolbar > button { flex: 1 1 40% }
-  .toolbar > label + button { flex-basis: auto }
+  .toolbar > .size + button { flex-basis: auto }
 }

@@ -38,12 +38,14 @@ pub view Toolbar() {
       </IconButton>
     </div>
     if board.is_draft {
-      <LengthField label="Rows" length={workshop.draft.rows} on.choose={workshop.set_rows(value)}/>
-      <LengthField
-        label="Columns"
-        length={workshop.draft.columns}
-        on.choose={workshop.set_columns(value)}
-      />
+      <div class="size">
+        <LengthField label="Rows" length={workshop.draft.rows} on.choose={workshop.set_rows(value)}/>
+        <LengthField
+          label="Columns"
+          length={workshop.draft.columns}
+          on.choose={workshop.set_columns(value)}
+        />
+      </div>
     } else {
       <button
         aria-pressed={guide.hint is not none}
