@@ -41,6 +41,7 @@ aside :global(h2) { margin: 0 0 0.4rem; font-size: 1.2rem }
 .stage { flex: 1; min-height: 0; background: linear-gradient(var(--sky-high), var(--sky-low)) }
 
 @media (max-width: 62rem) {
+  .masthead { column-gap: 0.5rem }
   h1 { font-size: 1.35rem }
 }
 
