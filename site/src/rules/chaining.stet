@@ -2,10 +2,10 @@
 import ./clues { Clues, is_redundant }
 import ./counting { room_after }
 import ./grounds { is_well_founded, settles_none }
-import ./groups { Groups, links_carry_over }
+import ./groups { Groups }
 import ./knowledge { Knowledge, Step, is_forced, is_possible }
 import ./lattice { Square, all_but }
-import ./links { is_stiff, more_braces_hold_more }
+import ./links { is_stiff, links_carry_over, more_braces_hold_more }
 
 // A square that's stiff already can't have a brace.
 pub fn find_redundant(clues: Clues, known: Knowledge, among: [Square]) -> Step? {

@@ -13,6 +13,9 @@ pub fn Clues.has_room_at(self, square: Square) -> Bool {
 }
 
 pub fn Clues.count_for(self, line: Line) -> Int? {
+  claim if result is some(braces) { @counts.has(Count { line, braces }) }
+  claim (result is none) == every count in @counts { count.line != line }
+
   @counts.first_where(count => count.line == line)?.braces
 }
 

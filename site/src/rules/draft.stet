@@ -72,6 +72,10 @@ pub fn Draft.clues(self) -> Clues {
       and result.floppy.has(square) == (@marks.has(square) and not is_stiff(@ants, square))
   }
 
+  // The marks are in reading order, as they are when they're read from a link.
+  claim result.stiff == @lattice().squares().filter(square => result.stiff.has(square))
+  claim result.floppy == @lattice().squares().filter(square => result.floppy.has(square))
+
   // The maker's ants are an answer, unless one of them is redundant.
   claim solves(@ants, result) == every ant in @ants { not is_redundant(@ants, ant) }
 

@@ -65,11 +65,3 @@ pub fn Groups.new(braces: [Square]) -> Groups {
 
   Groups { labels }
 }
-
-// If some braces hold each of the links, then they hold any square that those links would.
-pub proof fn links_carry_over(links: [Square], braces: [Square], square: Square) {
-  require every link in links { braces.has(link) or is_stiff(braces, link) }
-  claim if is_stiff(links, square) { is_stiff(braces, square) }
-
-  links_stay_in_group(Groups(braces).labels, links, square.row_line(), square.column_line())
-}

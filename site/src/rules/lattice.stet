@@ -57,7 +57,7 @@ pub spec fn different_in(squares: [Square], line: Line) -> Int {
 }
 
 pub fn count_in(squares: [Square], line: Line) -> Int {
-  claim result == different_in(squares, line)
+  claim result == different_in(squares, line) and 0 <= result <= max_side
   claim if squares.all_distinct(square => square) {
     result == squares.count(square => square.is_in(line))
   }
@@ -115,11 +115,15 @@ pub fn Lattice.has(self, square: Square) -> Bool { square.row < @rows and square
 pub fn Lattice.squares(self) -> List<Square> {
   claim every square: Square { result.has(square) == @has(square) }
   claim result.all_distinct(square => square)
+  claim result.size == @rows * @columns
+  claim every at, square in result { at == square.row * @columns + square.column }
 
   var squares = List<Square>()
   for row in 0..@rows {
     invariant squares.all_distinct(square => square)
       and every square in squares { square.row < row }
+    invariant squares.size == row * @columns
+    invariant every at, square in squares { at == square.row * @columns + square.column }
 
     for column in 0..@columns { squares.push(Square { row, column }) }
   }
@@ -133,6 +137,7 @@ pub fn Lattice.has_line(self, line: Line) -> Bool {
 
 pub fn Lattice.lines(self) -> List<Line> {
   claim every line: Line { result.has(line) == @has_line(line) }
+  claim result.all_distinct(line => line)
 
   var lines = List<Line>()
   for row in 0..@rows { lines.push(row) }

@@ -146,3 +146,57 @@ pub proof fn brace_links(braces: [Square], brace: Square) {
   chain_links(braces, [brace], brace.row_line(), brace.column_line())
   chain_links(braces, [brace], brace.column_line(), brace.row_line())
 }
+
+proof fn chain_runs_back(braces: [Square], chain: [Square], from: Line, to: Line) {
+  require is_chain(braces, chain, from, to)
+  claim is_linked(braces, to, from)
+
+  chain_links(braces, [], to, to)
+  if chain.last() is some(last) {
+    chain_runs_back(braces, chain[..chain.size - 1], from, last.across(to))
+    brace_links(braces, last)
+    links_join(braces, to, last.across(to), from)
+  }
+}
+
+// A stiff square links its row and its column, so whatever reaches one of them reaches the other.
+pub proof fn stiff_square_links(braces: [Square], square: Square, from: Line) {
+  require braces.has(square) or is_stiff(braces, square)
+  claim is_linked(braces, from, square.row_line()) == is_linked(braces, from, square.column_line())
+
+  (row, column) = (square.row_line(), square.column_line())
+  if braces.has(square) { brace_links(braces, square) }
+  prove every walk: Walk {
+    if is_chain(braces, walk.chain, row, column) { is_linked(braces, column, row) }
+  } by {
+    chain_runs_back(braces, walk.chain, row, column)
+  }
+
+  if is_linked(braces, from, row) { links_join(braces, from, row, column) }
+  if is_linked(braces, from, column) { links_join(braces, from, column, row) }
+}
+
+proof fn chain_is_held(links: [Square], braces: [Square], chain: [Square], from: Line, to: Line) {
+  require every link in links { braces.has(link) or is_stiff(braces, link) }
+  require is_chain(links, chain, from, to)
+  claim is_linked(braces, from, to)
+
+  chain_links(braces, [], to, to)
+  if chain.last() is some(last) {
+    chain_is_held(links, braces, chain[..chain.size - 1], from, last.across(to))
+    stiff_square_links(braces, last, from)
+  }
+}
+
+// If some braces hold each of the links, then they hold any square that those links would.
+pub proof fn links_carry_over(links: [Square], braces: [Square], square: Square) {
+  require every link in links { braces.has(link) or is_stiff(braces, link) }
+  claim if is_stiff(links, square) { is_stiff(braces, square) }
+
+  (row, column) = (square.row_line(), square.column_line())
+  prove every walk: Walk {
+    if is_chain(links, walk.chain, row, column) { is_linked(braces, row, column) }
+  } by {
+    chain_is_held(links, braces, walk.chain, row, column)
+  }
+}

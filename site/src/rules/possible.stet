@@ -1,11 +1,11 @@
 // The chains that could still be built to hold a stiff mark.
 import ./clues { Clues, is_redundant }
-import ./groups { Groups, links_carry_over }
+import ./groups { Groups }
 import ./knowledge { Knowledge, is_possible }
 import ./lattice { Line, Square, count_in, different_in, max_side, part_counts_no_more, squares_in }
 import ./links {
-  Walk, brace_links, chain_carries_over, is_chain, is_stiff, links_stay_in_group,
-  more_braces_hold_more,
+  Walk, brace_links, chain_carries_over, is_chain, is_stiff, links_carry_over, stiff_square_links,
+  chain_links, is_linked, more_braces_hold_more,
 }
 
 part possible_proof

@@ -89,28 +89,52 @@ proof fn route_steps_back(chain: [Square], to: Line, mark: Square, clues: Clues,
   fewer_braces_do_no_harm(known.braces + chain[..chain.size - 1], known.braces + chain, clues)
 }
 
+// A floppy square's row is on one side of a gap and its column on the other, and only a new ant
+// there would cross it. So a chain that ends on the side where it began can do without that ant.
+proof fn chain_crosses_back(
+  braces: [Square],
+  others: [Square],
+  new: Square,
+  chain: [Square],
+  from: Line,
+  to: Line,
+) {
+  require not is_stiff(braces, new) and every other in others { braces.has(other) }
+  require is_chain(others + [new], chain, from, to)
+
+  spec starts_by_the_row = is_linked(braces, new.row_line(), from)
+  claim if starts_by_the_row == is_linked(braces, new.row_line(), to) {
+    is_linked(others, from, to)
+  } else {
+    is_linked(others, from, if starts_by_the_row { new.row_line() } else { new.column_line() })
+  }
+
+  chain_links(others, [], from, from)
+  chain_links(braces, [], new.row_line(), new.row_line())
+  if chain.last() is some(last) {
+    chain_crosses_back(braces, others, new, chain[..chain.size - 1], from, last.across(to))
+    if last != new {
+      stiff_square_links(braces, last, new.row_line())
+      stiff_square_links(others, last, from)
+    }
+  }
+}
+
 // An ant on a floppy square makes no other ant redundant.
 proof fn floppy_square_wastes_none(braces: [Square], new: Square, brace: Square) {
   require not is_stiff(braces, new) and braces.has(brace) and not is_redundant(braces, brace)
   claim not is_redundant(braces + [new], brace)
 
-  // The new ant joins just two of the other ants' groups. If they were this ant's two, then this
-  // ant would have held the new one's square.
+  (row, column) = (brace.row_line(), brace.column_line())
   others = braces.filter(other => other != brace)
-  labels = Groups(others).labels
-  (row, column) = (labels[new.row_line()], labels[new.column_line()])
-  joined = labels.map(label => Int(if label == column { row } else { label }))
-  links_stay_in_group(
-    joined,
-    (braces + [new]).filter(other => other != brace),
-    brace.row_line(),
-    brace.column_line(),
-  )
-  whole = Groups(braces).labels
-  links_stay_in_group(whole, others, new.row_line(), brace.row_line())
-  links_stay_in_group(whole, others, new.row_line(), brace.column_line())
-  links_stay_in_group(whole, others, new.column_line(), brace.row_line())
-  links_stay_in_group(whole, others, new.column_line(), brace.column_line())
+  stiff_square_links(braces, brace, new.row_line())
+  prove every walk: Walk { not is_chain(others + [new], walk.chain, row, column) } by {
+    if is_chain(others + [new], walk.chain, row, column) {
+      chain_crosses_back(braces, others, new, walk.chain, row, column)
+    }
+  }
+
+  more_braces_hold_more((braces + [new]).filter(other => other != brace), others + [new], brace)
 }
 
 // A link that can be added to a chain can be added to one that's no worse, which then stays so.

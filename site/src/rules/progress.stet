@@ -138,7 +138,11 @@ pub fn Bookmarks.visit(edit self, crossing: Crossing) {
 }
 
 pub fn Bookmarks.latest(self) -> Crossing {
-  @names.filter_map(name => Crossing.parse(name)).last() else first_crossing
+  for name in reverse @names {
+    if Crossing.parse(name) is some(crossing) { return crossing }
+  }
+
+  first_crossing
 }
 
 pub fn Bookmarks.place_in(self, level: Level) -> Crossing {

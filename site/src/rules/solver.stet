@@ -1,6 +1,6 @@
 // Solves a puzzle as a person would, by one forced step after another and without guessing.
 import ./chaining { find_dead_end, find_only_way, find_redundant, find_seizure }
-import ./clues { Clues, solves }
+import ./clues { Clues, only_the_squares_matter, solves }
 import ./counting { find_full_line, find_short_line }
 import ./grounds { is_well_founded, no_step_decides, settles_none }
 import ./headway { is_standstill, knows_as_much, standstill_is_past }
@@ -94,7 +94,22 @@ pub type Puzzle {
 pub fn Puzzle.solve(clues: Clues, tactics: [Tactic]) -> Puzzle? {
   claim if result is some(puzzle) { puzzle.clues == clues }
 
+  // If the clues have an answer, it only gives up when the steps run out with a square still open.
+  claim every answer: List<Square> {
+    if result is none and tactics == Tactic.all and solves(answer, clues) {
+      any known: Knowledge {
+        is_standstill(known, answer, clues) and not known.open.is_empty()
+      }
+    }
+  }
+
   (known, steps) = work_out(clues, tactics)
+  prove every answer: List<Square> {
+    if known.open.is_empty() and solves(answer, clues) { solves(known.braces, clues) }
+  } by {
+    only_the_squares_matter(answer, known.braces, clues)
+  }
+
   if not known.open.is_empty() or not clues.faults(known.braces).is_empty() { return none }
   Puzzle { clues, answer: known.braces, steps }
 }

@@ -39,7 +39,11 @@ pub view Toolbar() {
     </div>
     if board.is_draft {
       <div class="size">
-        <LengthField label="Rows" length={workshop.draft.rows} on.choose={workshop.set_rows(value)}/>
+        <LengthField
+          label="Rows"
+          length={workshop.draft.rows}
+          on.choose={workshop.set_rows(value)}
+        />
         <LengthField
           label="Columns"
           length={workshop.draft.columns}

@@ -1,10 +1,10 @@
 // Puts a hint's reasoning into words, with the chain that it relies on.
 import ../rules/counting { is_full }
 import ../rules/grounds { meets_count, room_left }
-import ../rules/groups { links_carry_over }
 import ../rules/knowledge { Knowledge, is_possible }
 import ../rules/links {
-  Walk, chain_carries_over, chain_links, is_chain, is_stiff, more_braces_hold_more,
+  Walk, chain_carries_over, chain_links, is_chain, is_stiff, links_carry_over,
+  more_braces_hold_more,
 }
 import ../rules/hints { Hint }
 import ../rules/lattice { Line, Square, line_name }
