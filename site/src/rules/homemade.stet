@@ -27,7 +27,12 @@ pub fn Homemade.from_draft(draft: Draft) -> Homemade? {
       and every square: Square { puzzle.answer.has(square) == draft.ants.has(square) }
   }
 
-  if is_ready(draft) { Homemade.parse(write_code(draft.clues())) } else { none }
+  if not is_ready(draft) { return none }
+  code = write_code(draft.clues())
+  homemade = Homemade.parse(code)
+  prove read_code(code) == draft.clues()
+  prove solves(draft.ants, draft.clues())
+  homemade
 }
 
 pub fn Homemade.puzzle(self) -> Puzzle {
@@ -155,12 +160,9 @@ fn read_marks(lattice: Lattice, letters: Str) -> (List<Square>, List<Square>)? {
     }
 
     prove stiff == squares.filter(square => clues.stiff.has(square))
-    prove every square in clues.floppy { not clues.stiff.has(square) }
     prove every at in squares {
       (letters[at.row * lattice.columns + at.column] == 'd') == clues.floppy.has(at)
     }
-
-    prove floppy == squares.filter(square => clues.floppy.has(square))
   }
 
   (stiff, floppy)

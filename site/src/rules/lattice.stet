@@ -122,8 +122,6 @@ pub fn Lattice.squares(self) -> List<Square> {
   for row in 0..@rows {
     invariant squares.all_distinct(square => square)
       and every square in squares { square.row < row }
-    invariant squares.size == row * @columns
-    invariant every at, square in squares { at == square.row * @columns + square.column }
 
     for column in 0..@columns { squares.push(Square { row, column }) }
   }

@@ -151,7 +151,6 @@ proof fn chain_runs_back(braces: [Square], chain: [Square], from: Line, to: Line
   require is_chain(braces, chain, from, to)
   claim is_linked(braces, to, from)
 
-  chain_links(braces, [], to, to)
   if chain.last() is some(last) {
     chain_runs_back(braces, chain[..chain.size - 1], from, last.across(to))
     brace_links(braces, last)
@@ -172,6 +171,7 @@ pub proof fn stiff_square_links(braces: [Square], square: Square, from: Line) {
     chain_runs_back(braces, walk.chain, row, column)
   }
 
+  // Either way, the square's own chain is the last leg.
   if is_linked(braces, from, row) { links_join(braces, from, row, column) }
   if is_linked(braces, from, column) { links_join(braces, from, column, row) }
 }

@@ -133,8 +133,6 @@ proof fn floppy_square_wastes_none(braces: [Square], new: Square, brace: Square)
       chain_crosses_back(braces, others, new, walk.chain, row, column)
     }
   }
-
-  more_braces_hold_more((braces + [new]).filter(other => other != brace), others + [new], brace)
 }
 
 // A link that can be added to a chain can be added to one that's no worse, which then stays so.

@@ -103,8 +103,6 @@ pub fn finish_clues(draft: Draft) -> Draft {
 
   // The last round takes nothing back, so it tries each clue against the draft that's returned.
   loop {
-    invariant adds_only(lacking, draft, finished) and is_fit_to_share(finished)
-
     var is_pared = false
     for at, clue in lacking {
       invariant adds_only(lacking, draft, finished) and is_fit_to_share(finished)
@@ -150,13 +148,10 @@ proof fn every_clue_is_enough(draft: Draft) {
         draft.has_room_for(:mark(other)) == draft.gives(:mark(other))
       }
 
-      prove every other in candidates { draft.ants.has(other) }
       part_counts_no_more(candidates, draft.ants, row)
       part_counts_no_more(draft.ants, candidates, row)
-      prove draft.gives(:count(row))
       prove clues.counts.has(Count { line: row, braces: count_in(draft.ants, row) })
       prove applies(:line_short(row), square, clues, known)
-      prove settles_none(:line_short(row), known.open, clues, known)
     }
   }
 }

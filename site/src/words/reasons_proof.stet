@@ -44,7 +44,6 @@ proof fn chain_needs_the_ant(chain: [Square], links: [Square], hint: Hint, mark:
     column,
   )
   chain_carries_over(links, chain, chain, row, column)
-  chain_links(chain, chain, row, column)
   prove every answer: List<Square> {
     if is_possible(answer, hint.clues, hint.known) { chain.has(hint.squares[0]) }
   } by {
