@@ -1,6 +1,6 @@
 # Bracing the Ant Bridge
 
-A logic puzzle in a web page. Ants have linked legs into a lattice that folds like a trellis, and you work out which squares need a diagonal ant to brace them. There are six lessons, and then 999 bridges in each of three levels.
+A logic puzzle in a web page. Ants have linked legs into a lattice that folds like a trellis, and you work out which squares need a diagonal ant to brace them. There are six lessons, and then 999 bridges in each of three levels. In the Workshop, you can set a bridge of your own, up to 8 by 8, and send it to a friend.
 
 Press a square to place an ant. To cross one off, right-click it or choose Cross. Point at a square to see the chain that holds it, both on the bridge and in the diagram of locked groups. **Shake** sways the bridge so that just its floppy squares fold, and **Hint** explains the next step. The `?` key lists the shortcuts. Your pieces are saved in the browser, and an address such as `?bridge=gully-12` always opens the same puzzle. One that names no bridge opens the one you were last on, and is changed to name it.
 
@@ -80,26 +80,42 @@ These hold for every bridge of up to 8 by 8 squares, and any pieces at all. They
 - A hint that's still showing is for just the squares that don't yet have its piece, and no other square has changed since it was given. If it calls a piece a mistake, that piece is on the bridge.
 - Moves on a hint's own squares don't dismiss it until it has been carried out, or the piece that it calls a mistake has been taken off. That it then stays gone is only tested.
 
+**The Workshop**
+
+- A draft's clues are exactly the counts that are shown and the squares that are marked, and they're true of its ants. No mark is under an ant, and nothing is off the bridge.
+- Placing an ant, marking, hiding a count, resizing and Clear each change what the rules say, and nothing else.
+- The verdict is the first that applies. A draft is ready exactly when it has an ant, none is redundant, and right steps can't run out while a square is open. Its clues then have no answer but its ants.
+- The undecided squares are those that are left when right steps run out, and no other order of steps would leave a square that isn't among them.
+- Finish the clues makes any draft with undecided squares ready. It keeps the size, the ants and the maker's clues, and without any one clue that it adds, the draft wouldn't be ready.
+- A draft has a link exactly when it's ready. That link opens the draft's clues, and their one answer is the maker's ants.
+- Any link that opens a homemade bridge spells that bridge's clues, letter for letter, and its answer has an ant. All that's said above of puzzles and hints holds for it too.
+
+These say nothing of a call that panics or never ends.
+
 **Saving**
 
 - A bridge opens with the saved ant or cross of every square that has room for one, and with nothing else. Pieces that all fit the bridge, one to a square, come back in the same order.
 - Saving a move changes just the squares that it was made on, even if another tab has saved others in the meantime.
-- Saving one bridge changes no other's pieces or tick. A bridge gets its tick exactly when the ants that are saved meet all the rules, counts once, and never loses it.
-- A bridge's name reads back as that bridge, so no two share a name.
+- Saving one bridge changes no other's pieces or tick. A bridge gets its tick exactly when the ants that are saved meet all the rules, counts once, and never loses it. A homemade bridge counts in no level's total.
+- A bridge's name reads back as that bridge, so no two share a name. That includes homemade bridges.
 
-The saving proofs stop at the value that's handed to the browser's storage. The definitions that all of these rest on are in site/src/rules: links.stet for chains, `solves` in clues.stet for the rules, grounds.stet for a hint's reasons, and possible.stet for chains that can be built. Separate claims say what the helpers mean that they share with the code, such as `count_in`. Slow models in the tests check the rules and the possible chains a second way.
+The saving proofs stop at the value that's handed to the browser's storage. The definitions that all of these rest on are in site/src/rules: links.stet for chains, `solves` in clues.stet for the rules, grounds.stet for a hint's reasons, possible.stet for chains that can be built, and `is_fit_to_share` in readiness.stet for a ready draft. Separate claims say what the helpers mean that they share with the code, such as `count_in`. Slow models in the tests check the rules and the possible chains a second way.
 
 ## What's checked as it runs
 
-- That a puzzle's answer meets its clues and has no redundant brace, and that the solver decides every square. The setter isn't proved, so that's checked each time that a puzzle is made, and there's no other way to make one.
+- That a puzzle's answer meets its clues and has no redundant brace, and that the solver decides every square. The setter isn't proved, so that's checked each time that a puzzle is made, and there's no other way to make one. A homemade bridge's link gets the same check when it's opened.
 
 ## What's only tested
 
 - That the setter succeeds, and that every bridge keeps its clues. A test sets all 2,997 numbered bridges and the six lessons, and compares their clues with saved fingerprints. It runs as native code, and three bridges are pinned in the page's JavaScript too. For 40 small ones, another test tries every set of braces against rules that are written separately.
-- The wording of hints, warnings and reports, including the number in a hint that you've partly followed.
+- Which letters a link uses, and that every link that opens is one that a ready draft could give. One test tries every 2 by 2 link against every 2 by 2 draft.
+- That the Workshop never touches a saved game, and that playing never touches the draft. They're kept under different keys.
+- That the verdict names a redundant ant and draws its chain. It uses the warning that's proved above.
+- The time limits, which were measured by hand. On the slowest 8 by 8 bridges that were found, Finish the clues takes about 0.3 s in Chromium, and a verdict, a hint or opening a link takes less. One test would run out of time if a hint's search went back to following every route.
+- The wording of hints, warnings, verdicts and reports, including the number in a hint that you've partly followed.
 - That each lesson takes its own idea to solve, and none from a later lesson. Lesson 4 would have more answers if ants could be redundant.
 - That a shake stretches no ant, keeps stiff squares square, and visibly folds every floppy one. That goes for the still picture too, which stands in for it if you've asked for less motion.
-- All that the page draws and does: the bridge, the diagram, the messages, the keys, Undo, the address, and writing to storage and reading it back. One test plays long games in two tabs at once, beside a plain model. Others take random steps to check when a hint or a report shows, and where Back leads.
+- All that the page draws and does: the bridge, the diagram, the messages, the keys, Undo, the address, and writing to storage and reading it back. One test plays long games in two tabs at once, beside a plain model, and another makes drafts in the same way. Others take random steps to check when a hint or a report shows, and where Back leads.
 
 ## The code
 
@@ -107,12 +123,12 @@ All of it is in site/src.
 
 | Where | What it has |
 |-|-|
-| rules/ | Chains, groups, clues, the solver, the setter, hints and their possible chains, with no page in them. A file named *_proof has only lemmas, as does headway |
+| rules/ | Chains, groups, clues, the solver, the setter, hints and their possible chains, and drafts with their verdicts and links, with no page in them. A file named *_proof has only lemmas, as does headway |
 | shapes/ | The lattice's geometry, its sway, and the diagram's layout |
 | words/ | The sentences for hints, warnings and reports |
-| journey, game, guide, shaking and commands | The page's state: which bridge is open, what's on it, what's being said, the shake, and the shortcuts |
+| journey, game, workshop, board, guide, shaking and commands | The page's state: which bridge is open, what's on it, the draft, which of those two is on show, what's being said, the shake, and the shortcuts |
 | views/ | The markup, with a style sheet beside each file that needs one |
 
-A bridge's name is its seed, so a change to the setter or the solver can change what a shared link or a saved game means. The fingerprints in rules/crossings.tests catch that. After such a change, also run `stet test --js site/src/rules/crossings.tests`, which checks them all as JavaScript.
+A bridge's name is its seed, so a change to the setter or the solver can change what a shared link or a saved game means. The fingerprints in rules/crossings.tests catch that. After such a change, also run `stet test --js site/src/rules/crossings.tests`, which checks them all as JavaScript. A homemade link opens only if the solver can finish it, so taking a kind of step away would break links that people have shared.
 
-The page uses Stet's look, icons, tabs, dialog, toasts, tooltips, shortcuts and extra/undo. It leaves out extra/zoomable, since the largest bridge fits a phone, and a double click there would zoom instead of taking an ant off. It leaves out extra/tree_view for the diagram, since a player's braces can form loops, and that part draws an outline of rows.
+The page uses Stet's look, icons, tabs, dialog, toasts, tooltips, shortcuts and extra/undo. It leaves out extra/zoomable, since the largest bridge fits a phone, and a double click there would zoom instead of taking an ant off. It leaves out extra/tree_view for the diagram, since a player's braces can form loops, and that part draws an outline of rows. It leaves out widgets/list_keys, since the arrow keys here cross a grid and not a list, and the draft's size uses the browser's own select.
