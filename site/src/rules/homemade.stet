@@ -28,11 +28,7 @@ pub fn Homemade.from_draft(draft: Draft) -> Homemade? {
   }
 
   if not is_ready(draft) { return none }
-  code = write_code(draft.clues())
-  homemade = Homemade.parse(code)
-  prove read_code(code) == draft.clues()
-  prove solves(draft.ants, draft.clues())
-  homemade
+  Homemade.parse(write_code(draft.clues()))
 }
 
 pub fn Homemade.puzzle(self) -> Puzzle {
@@ -41,8 +37,21 @@ pub fn Homemade.puzzle(self) -> Puzzle {
   puzzle_in(@code) else panic("the code was checked when it was read")
 }
 
-fn puzzle_in(code: Str) -> Puzzle? {
-  puzzle = try Puzzle.solve(try read_code(code), Tactic.all)
+fn puzzle_in(code: Str) -> Puzzle? { solve_with_an_ant(try read_code(code)) }
+
+fn solve_with_an_ant(clues: Clues) -> Puzzle? {
+  claim if result is some(puzzle) { puzzle.clues == clues and not puzzle.answer.is_empty() }
+  claim every draft: Draft {
+    if draft.clues() == clues and is_fit_to_share(draft) { result is not none }
+  }
+
+  puzzle = try Puzzle.solve(clues, Tactic.all)
+  prove every draft: Draft {
+    if draft.clues() == clues and is_fit_to_share(draft) { puzzle.answer.has(draft.ants[0]) }
+  } by {
+    prove solves(draft.ants, puzzle.clues) and draft.ants.has(draft.ants[0])
+  }
+
   if puzzle.answer.is_empty() { none } else { puzzle }
 }
 
