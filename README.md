@@ -17,6 +17,13 @@ It's written in Stet, whose pages are experimental. This one has been tried only
 - A number counts the braces in its row or column. An acorn marks a stiff square, and a dewdrop a floppy one.
 - No brace in the answer is redundant, which means that its square wouldn't be stiff without it.
 - The clues force every brace, and a hint shows the chain that it relies on. One that rests on a count alone lights that line instead.
+- A hint never asks for a piece that's against the answer, or that's there already.
+- On a bridge with no mistake, a new hint about a mark has every open square that the mark settles in the same way as the next step, and no other. An open square has no piece, no mark and no faint cross. Each is settled by one step from the bridge as it stands, so one that follows only from the others waits for a later hint. There are three ways:
+  - An ant there would hold that dewdrop stiff. Acorns count as links only if the next step needs them to.
+  - That acorn can't be held without an ant there.
+  - An ant there would fill a line, and so leave no way to hold that acorn.
+- Such a hint rings all its squares, and names the mark, and the squares in reading order. Its button does them all as one move. A hint about a redundant ant, or about a mistake that a mark shows up, has just one square.
+- On a 375 by 667 phone, pressing Hint brings every square and the hint's first sentence into sight together.
 - A hint reasons as if the other wrong pieces weren't there. It goes by your right ants and right crosses alone, so a line that it calls full or short may not look so until the other mistakes are off.
 - A chain that a hint calls possible is a shortest one that can be built. It uses no marked square and none that's rightly crossed off, and with its ants added to your right ones, no line is over its count, no dewdrop is stiff and no ant is redundant. For this, a wrong ant or a wrong cross counts as an empty square.
 
@@ -27,6 +34,7 @@ The brief leaves these open, so they were decided here.
 - The page faintly crosses off the rest of a line that has its count. Crosses are only notes, and aren't needed to finish.
 - A finished bridge takes no more pieces until it's cleared or a move is undone. It stays ticked either way.
 - A hint deals with the player's mistakes first, and gives a reason if a single step shows one of them up. If none does, the hint just names the square, and has no chain. Such a hint shows only while that piece is on that square.
+- A mark's hint that has several squares names them all in its first sentence. If it rules them out, it then explains the first that's left, and draws the chain and lights the lines for just that one.
 - A hint stays while you follow it by hand, and is then for just the ants or crosses that are still to be placed. It goes at a move on any other square. Once it has gone, it stays gone, even if that move is undone. So does a shake's report, which goes when an ant is moved.
 - A bridge's name always opens the same clues, since shared links and saved games rely on that. Each bridge keeps its own pieces.
 - Undo goes back as far as when the bridge was opened, or when another tab last changed it. So Clear can't be undone after a reload, or a visit to another bridge.
