@@ -22,6 +22,10 @@ pub type Reason =
   // A brace would use up its row's or its column's count, and so cut off this stiff square.
   | dead_end(Square)
 
+pub fn Reason.is_about_a_mark(self) -> Bool {
+  self is :would_seize(_) | :only_way(_) | :dead_end(_)
+}
+
 pub data Step { reason: Reason, squares: List<Square> }
 
 pub fn Step.places_braces(self) -> Bool { @reason is :line_short(_) | :only_way(_) }
