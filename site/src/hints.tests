@@ -35,16 +35,15 @@ test "a hint about an acorn draws the chain that has yet to be built" {
   click_squares(tab, "A2 C2")
   tab.click("Hint")
   expect coach(tab)[0]
-    == "The acorn at B2 needs a chain. Every chain that's still possible, such as this one, has an ant at B1."
+    == "The acorn at B2 needs ants at A1 and B1. Every chain that could still hold it, such as this one, has an ant on each of them."
   expect trail(tab, 2, 3) == "B2 A2 A1 B1" and squares_with(tab, " .ghost-brace") == "A1 B1"
 }
 
 test "a hint about a dead end lights the lines that would fill" {
   tab = open_bridge("lesson-6")
   tab.click("Hint")
-  expect coach(tab)[0].starts_with(
-    "An ant at C1 would fill row 1 and column C. But every chain that could hold the acorn at B1"
-  )
+  expect coach(tab)[0]
+    .contains("one at C1 would fill row 1 and column C. But every chain that could hold the acorn,")
   expect trail(tab, 3, 3) == "B1 A1 A2 B2" and squares_with(tab, ".lit") == "A1 B1 C1 C2 C3"
 }
 
@@ -79,12 +78,12 @@ test "a dead end's chain passes through no line whose count is 1" {
   tab = open_bridge("ravine-1")
   tab.click("Hint")
   expect coach(tab) == [
-    "An ant at A3 would fill row 3 and column A. But every chain that could hold the acorn at C3, such as this one, needs a new ant somewhere else in row 3 or column A.",
+    "The acorn at C3 rules out A3, D3, C4, C5 and C6. An ant on any of them would fill a line, and leave no way to hold it. For example, one at A3 would fill row 3 and column A. But every chain that could hold the acorn, such as this one, needs a new ant somewhere else in row 3 or column A.",
     "row 3 → column E → row 2 → column C",
   ]
   expect trail(tab, 6, 7) == "C3 E3 E2 C2" and lit_strands(tab) == "C2 E2 E3"
-  tab.click("Cross it off")
-  expect crosses(tab) == "A3"
+  tab.click("Cross them off")
+  expect crosses(tab) == "A3 D3 C4 C5 C6"
 }
 
 test "a hint says when it counts an acorn as a link" {

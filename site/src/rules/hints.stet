@@ -4,6 +4,7 @@ import ./grounds { applies, is_well_founded, no_step_decides }
 import ./headway { is_standstill }
 import ./knowledge { Knowledge, Reason, Step, is_possible }
 import ./lattice { Square, count_in, different_in, new_squares_add_up }
+import ./settling { widened }
 import ./sketch { Piece, Sketch, agree_but_for, is_spent }
 import ./solver { Puzzle, Tactic, next_step }
 
@@ -22,7 +23,7 @@ pub type Hint {
   claim if @reason is some(reason) {
     (every square in @squares {
       @known.open.has(square) and applies(reason, square, @clues, @known)
-    }) and (reason is :line_full(_) | :line_short(_) or @squares.size == 1)
+    }) and (reason is not :redundant or @squares.size == 1)
   }
 
 spec fn is_mistake(square: Square, sketch: Sketch, puzzle: Puzzle) -> Bool {
@@ -119,7 +120,8 @@ pub fn find_hint(puzzle: Puzzle, sketch: Sketch) -> Hint? {
   known = rightly_known(puzzle, sketch, mistakes)
   wanted = known.open.filter(square => mistakes.is_empty() or mistakes.has(square))
   if next_step(puzzle.clues, known, wanted, Tactic.all) is some(step) {
-    return explained(step, puzzle.clues, known)
+    whole = if mistakes.is_empty() { widened(step, puzzle.clues, known) } else { step }
+    return explained(whole, puzzle.clues, known)
   }
 
   mistake = mistakes.first() else {

@@ -20,6 +20,7 @@ spec fn draws_chain(remark: Remark, links: [Square], square: Square) -> Bool {
     and is_chain(links, trail.chain, square.row_line(), square.column_line())
 }
 
+// If a mark rules out several squares, the chain and the lines are those of the first.
 pub fn explain(hint: Hint) -> Remark {
   spec known = hint.known
   spec hinted = hint.squares[0]
@@ -83,15 +84,21 @@ fn redundant(hint: Hint, square: Square) -> Remark {
 fn would_seize(hint: Hint, mark: Square) -> Remark {
   proved require hint.reason is some(:would_seize(seized)) and seized == mark
 
-  braces = hint.known.braces + hint.squares
-  text = "An ant at {named(hint.squares)} would complete this chain, and hold the dewdrop at {mark.name()} stiff."
+  square = hint.squares[0]
+  braces = hint.known.braces + [square]
+  text = if hint.squares.size == 1 {
+    "An ant at {square.name()} would complete this chain, and hold the dewdrop at {mark.name()} stiff."
+  } else {
+    "The dewdrop at {mark.name()} rules out {named(hint.squares)}. An ant on any of them would hold it stiff. For example, one at {square.name()} would complete this chain."
+  }
+
   if Trail.through(braces, mark) is some(trail) {
     proof chain_needs_the_ant(trail.chain, braces, hint, mark)
     return Remark { text, trail }
   }
 
   links = braces + hint.clues.stiff
-  proof more_braces_hold_more(hint.known.braces + hint.clues.stiff + [hint.squares[0]], links, mark)
+  proof more_braces_hold_more(hint.known.braces + hint.clues.stiff + [square], links, mark)
   trail = Trail.through(links, mark) else panic("the solver found such a chain")
   proof chain_needs_the_ant(trail.chain, links, hint, mark)
   acorns = trail.chain.filter(link => hint.clues.stiff.has(link))
@@ -115,10 +122,13 @@ fn only_way(hint: Hint, mark: Square) -> Remark {
     chains_leave(mark, others, hint.known)
   }
 
-  Remark {
-    text: "The acorn at {mark.name()} needs a chain. Every chain that's still possible, such as this one, has an ant at {named(hint.squares)}.",
-    trail: possible_trail(hint, mark),
+  text = if hint.squares.size == 1 {
+    "The acorn at {mark.name()} needs a chain. Every chain that's still possible, such as this one, has an ant at {named(hint.squares)}."
+  } else {
+    "The acorn at {mark.name()} needs ants at {named(hint.squares)}. Every chain that could still hold it, such as this one, has an ant on each of them."
   }
+
+  Remark { text, trail: possible_trail(hint, mark) }
 }
 
 fn dead_end(hint: Hint, mark: Square) -> Remark {
@@ -147,11 +157,14 @@ fn dead_end(hint: Hint, mark: Square) -> Remark {
   braces = hint.known.braces + [square]
   lines =
     [square.row_line(), square.column_line()].filter(line => is_full(hint.clues, braces, line))
-  Remark {
-    text: "An ant at {square.name()} would fill {listed(lines.map(line_name))}. But every chain that could hold the acorn at {mark.name()}, such as this one, needs a new ant somewhere else in {lines.map(line_name).join(" or ")}.",
-    trail: possible_trail(hint, mark),
-    lines,
+  (filled, either) = (listed(lines.map(line_name)), lines.map(line_name).join(" or "))
+  text = if hint.squares.size == 1 {
+    "An ant at {square.name()} would fill {filled}. But every chain that could hold the acorn at {mark.name()}, such as this one, needs a new ant somewhere else in {either}."
+  } else {
+    "The acorn at {mark.name()} rules out {named(hint.squares)}. An ant on any of them would fill a line, and leave no way to hold it. For example, one at {square.name()} would fill {filled}. But every chain that could hold the acorn, such as this one, needs a new ant somewhere else in {either}."
   }
+
+  Remark { text, trail: possible_trail(hint, mark), lines }
 }
 
 // There's always one for a hint's acorn, since the answer's own chain is possible.
