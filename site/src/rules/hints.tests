@@ -1,5 +1,8 @@
-import ./crossings { Numbered }
-import ./helpers { names, squares }
+import random
+import ./crossings { Level, Numbered }
+import ./helpers { count_by_hand, is_stiff_by_flooding, names, random_draft, squares }
+import ./homemade { Homemade }
+import ./readiness { finish_clues }
 
 fn hint_for(lesson: Int, braces: Str, crosses: Str = "") -> (Text, Piece, Reason?) {
   puzzle = Numbered { level: :lesson, number: lesson }.puzzle()
@@ -40,4 +43,76 @@ test "from any bridge at all, following the hints reaches the answer" (
   }
 
   expect puzzle.clues.faults(sketch.braces).is_empty()
+}
+
+fn is_in_a_full_line(square: Square, ants: [Square], clues: Clues) -> Bool {
+  clues.counts.any(
+    count => square.is_in(count.line) and count_by_hand(ants, count.line) == count.braces
+  )
+}
+
+// What a mark settles on a bridge with no mistake, worked out from the pieces that a player sees.
+fn settled_by_hand(reason: Reason, clues: Clues, sketch: Sketch) -> List<Square> {
+  ants = sketch.braces
+  open = clues.lattice.squares().filter(square => {
+    clues.has_room_at(square)
+      and sketch.piece_at(square) is none
+      and not is_in_a_full_line(square, ants, clues)
+  })
+
+  match reason {
+    :would_seize(mark) => {
+      // Acorns are tried as links only when no ant would hold any dewdrop without them.
+      is_plain = open.any(
+        square => clues.floppy.any(dewdrop => is_stiff_by_flooding(ants + [square], dewdrop))
+      )
+      links = if is_plain { ants } else { ants + clues.stiff }
+      open.filter(square => is_stiff_by_flooding(links + [square], mark))
+    }
+    :only_way(mark) => open.filter(
+      square => not is_stiff_by_flooding(ants + open.filter(other => other != square), mark)
+    )
+    :dead_end(mark) => open.filter(square => {
+      placed = ants + [square]
+      room = open.filter(other => not is_in_a_full_line(other, placed, clues))
+      not is_stiff_by_flooding(placed + room, mark)
+    })
+    else => panic("the reason rests on no mark")
+  }
+}
+
+// Plays the bridge to its end, by hints that are followed in part and by right pieces at random.
+fn check_the_marks_hints(puzzle: Puzzle, seed: Int) {
+  clues = puzzle.clues
+  room = clues.lattice.squares().filter(square => clues.has_room_at(square))
+  var rng = random.new(seed), sketch = Sketch {}
+  while find_hint(puzzle, sketch) is some(hint) {
+    step = next_step(clues, hint.known, hint.known.open, Tactic.all) else panic("there's no step")
+    expect hint.reason == step.reason and hint.squares.has(step.squares[0])
+    if step.reason is :line_full(_) | :line_short(_) | :redundant {
+      expect hint.squares == step.squares
+    } else {
+      expect names(hint.squares) == names(settled_by_hand(step.reason, clues, sketch))
+    }
+
+    (followed, guessed) = (1 + rng.below(hint.squares.size), rng.below(2))
+    for square in rng.sample(hint.squares, followed) + rng.sample(room, guessed) {
+      sketch.put(square, if puzzle.answer.has(square) { :brace } else { :cross })
+    }
+  }
+}
+
+test "a hint has every square that its mark settles in that way, and no other" {
+  set_time_limit(2m)
+  level = each(Level.all)
+  for number in 1..=min(level.crossings, 100) {
+    check_the_marks_hints(Numbered { level, number }.puzzle(), number)
+  }
+}
+
+test "so does a homemade bridge's, at any size" {
+  (rows, columns) = each((2, 2), (2, 8), (7, 3), (8, 8))
+  seed = each(0..10)
+  homemade = Homemade.from_draft(finish_clues(random_draft(rows, columns, seed)))
+  check_the_marks_hints(homemade?.puzzle() else panic("the draft isn't ready"), seed)
 }

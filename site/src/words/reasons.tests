@@ -36,7 +36,7 @@ fn check(hint: Hint, clues: Clues, sketch: Sketch) {
       expect unbuilt.filter(link => not clues.stiff.has(link)) == [square]
     }
     some(:only_way(mark)) => {
-      expect trail.square == mark and unbuilt.has(square)
+      expect trail.square == mark and hint.squares.all(hinted => unbuilt.has(hinted))
       expect unbuilt.all(link => clues.has_room_at(link) and not sketch.crosses.has(link))
     }
     some(:dead_end(mark)) => {
@@ -187,6 +187,10 @@ fn check_is_true(hint: Hint, puzzle: Puzzle, sketch: Sketch) {
     }
     some(:line_full(line)) =>
       expect clues.count_for(line) == count_by_hand(sketch.without(hint.squares).braces, line)
+    some(:only_way(_) | :dead_end(_)) => {
+      check(hint, clues, right)
+      expect can_be_built(explain(hint).trail?.chain else panic("there's no chain"), puzzle, sketch)
+    }
     some(_) => check(hint, clues, right)
   }
 }
