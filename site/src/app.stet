@@ -34,7 +34,7 @@ view Page() {
     </header>
     <main>
       <tabs.Panel id="levels" class="board">
-        <div class="stage">
+        <div id="stage" class="stage">
           <Bridge key={if board.is_draft { "draft" } else { journey.crossing.name() }}/>
         </div>
         <Toolbar/>

@@ -11,7 +11,7 @@ import ./finish { Finish }
 import ./verdict { Verdict }
 
 pub view Coach() {
-  <section class="coach" aria-live="polite" tabindex="-1">
+  <section id="coach" class="coach" aria-live="polite" tabindex="-1">
     if board.is_draft {
       <Verdict/>
     } else if game.is_solved {
@@ -37,6 +37,15 @@ pub view Coach() {
 }
 
 view HintNote(hint: Hint, remark: Remark) {
+  // On a phone the hint is below the bridge. Each of these scrolls only as far as it has to, so
+  // where they don't all fit, the later ones win.
+  task come_into_sight {
+    await next_draw()
+    Window.scroll_into_view("coach")
+    Window.scroll_into_view("stage")
+    Window.scroll_into_view("first-sentence")
+  }
+
   <h2><Icon name={icons.lightbulb}/>"Hint"</h2>
   <Reasoning remark={remark}/>
   <button on.click={game.follow(hint)}>
@@ -50,6 +59,8 @@ view HintNote(hint: Hint, remark: Remark) {
 }
 
 pub view Reasoning(remark: Remark) {
-  <p>{remark.text}</p>
+  first = remark.first_sentence()
+
+  <p><span id="first-sentence">{first}</span>{remark.text[first.size..]}</p>
   if remark.trail is some(trail) { <p class="route">{trail.route()}</p> }
 }

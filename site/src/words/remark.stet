@@ -8,6 +8,14 @@ pub data Trail { square: Square, chain: List<Square> }
 
 pub data Remark { text: Text, trail: Trail? = none, lines: List<Line> = [] }
 
+pub fn Remark.first_sentence(self) -> Str {
+  stop = @text.find_bytes(". ") else return @text
+  @text[..stop + 1]
+}
+
+expect Remark { text: "One. Two. Three." }.first_sentence() == "One."
+expect Remark { text: "Just one." }.first_sentence() == "Just one."
+
 pub fn Trail.through(links: [Square], square: Square) -> Trail? {
   claim (result is not none) == is_stiff(links, square)
   claim if result is some(trail) {
