@@ -64,3 +64,11 @@ pub spec fn is_well_founded(step: Step, clues: Clues, known: Knowledge) -> Bool 
       else => step.squares.size == 1
     }
 }
+
+// The step's mark settles this square too, and counts acorns as links only if the step has to.
+pub spec fn is_settled_alike(square: Square, step: Step, clues: Clues, known: Knowledge) -> Bool {
+  applies(step.reason, square, clues, known)
+    and if step.reason is :would_seize(mark) and is_stiff(known.braces + [step.squares[0]], mark) {
+      is_stiff(known.braces + [square], mark)
+    }
+}

@@ -1,6 +1,6 @@
 // Finds the player's next step, from wherever they have got to.
 import ./clues { Clues, only_the_squares_matter, solves }
-import ./grounds { applies, is_well_founded, no_step_decides }
+import ./grounds { applies, is_settled_alike, is_well_founded, no_step_decides }
 import ./headway { is_standstill }
 import ./knowledge { Knowledge, Reason, Step, is_possible }
 import ./lattice { Square, count_in, different_in, new_squares_add_up }
@@ -30,7 +30,16 @@ spec fn is_mistake(square: Square, sketch: Sketch, puzzle: Puzzle) -> Bool {
   sketch.piece_at(square) is some(piece) and (piece == :brace) != puzzle.answer.has(square)
 }
 
+// The square has no piece, no mark and no faint cross.
+spec fn is_open(square: Square, sketch: Sketch, clues: Clues) -> Bool {
+  clues.has_room_at(square)
+    and sketch.piece_at(square) is none
+    and not is_spent(clues, sketch.braces, square)
+}
+
 pub fn find_hint(puzzle: Puzzle, sketch: Sketch) -> Hint? {
+  spec has_mistake = any square: Square { is_mistake(square, sketch, puzzle) }
+
   // There's a hint for as long as the bridge is unfinished.
   claim result is not none or solves(sketch.braces, puzzle.clues)
   claim never panics
@@ -59,8 +68,36 @@ pub fn find_hint(puzzle: Puzzle, sketch: Sketch) -> Hint? {
 
   // Its reason is true of what's known, and is a reason for that piece and not for the other.
   claim if result is some(hint) and hint.reason is some(reason) {
-    is_well_founded(Step { reason, squares: hint.squares }, puzzle.clues, hint.known)
+    (every square in hint.squares { applies(reason, square, puzzle.clues, hint.known) })
       and (hint.piece == :brace) == (reason is :line_short(_) | :only_way(_))
+  }
+
+  // A hint about a mistake, a count or a redundant ant is a single one of the solver's steps.
+  claim if result is some(hint) and hint.reason is some(reason) {
+    if has_mistake or reason is :line_full(_) | :line_short(_) | :redundant {
+      is_well_founded(Step { reason, squares: hint.squares }, puzzle.clues, hint.known)
+    }
+  }
+
+  // With no mistake, it goes by the bridge as the player sees it.
+  claim if result is some(hint) and not has_mistake {
+    hint.known.braces == sketch.braces and every square: Square {
+      hint.known.open.has(square) == is_open(square, sketch, puzzle.clues)
+    }
+  }
+
+  // It then takes the solver's next step. If that rests on a mark, it has every open square that
+  // the mark settles in the same way, and no other.
+  claim if result is some(hint) and not has_mistake {
+    next_step(puzzle.clues, hint.known, hint.known.open, Tactic.all) is some(step)
+      and hint.reason == step.reason
+      and if step.reason is :would_seize(_) | :only_way(_) | :dead_end(_) {
+        every square: Square {
+          hint.squares.has(square)
+            == (is_open(square, sketch, puzzle.clues)
+              and is_settled_alike(square, step, puzzle.clues, hint.known))
+        }
+      }
   }
 
   // A short line lacks as many ants as the hint has squares.
@@ -90,7 +127,7 @@ pub fn find_hint(puzzle: Puzzle, sketch: Sketch) -> Hint? {
   }
 
   // A mistake comes before anything else.
-  claim if (any square: Square { is_mistake(square, sketch, puzzle) }) {
+  claim if has_mistake {
     result is some(hint) and any square in hint.squares { is_mistake(square, sketch, puzzle) }
   }
 
@@ -118,7 +155,20 @@ pub fn find_hint(puzzle: Puzzle, sketch: Sketch) -> Hint? {
     + sketch.crosses.filter(cross => puzzle.answer.has(cross) and not sketch.braces.has(cross))
   prove every square: Square { mistakes.has(square) == is_mistake(square, sketch, puzzle) }
   known = rightly_known(puzzle, sketch, mistakes)
+  prove mistakes.is_empty() == not has_mistake
+  prove if mistakes.is_empty() {
+    every brace in sketch.braces { puzzle.answer.has(brace) }
+  }
+
+  prove if mistakes.is_empty() { known.braces == sketch.braces }
+  prove if mistakes.is_empty() {
+    every square: Square {
+      known.open.has(square) == is_open(square, sketch, puzzle.clues)
+    }
+  }
+
   wanted = known.open.filter(square => mistakes.is_empty() or mistakes.has(square))
+  prove if mistakes.is_empty() { wanted == known.open }
   if next_step(puzzle.clues, known, wanted, Tactic.all) is some(step) {
     whole = if mistakes.is_empty() { widened(step, puzzle.clues, known) } else { step }
     return explained(whole, puzzle.clues, known)
@@ -177,7 +227,12 @@ pub fn Hint.remainder(self, before: Sketch, now: Sketch) -> Hint? {
 }
 
 fn explained(step: Step, clues: Clues, known: Knowledge) -> Hint {
-  proved require is_well_founded(step, clues, known) and not step.squares.is_empty()
+  proved require not step.squares.is_empty()
+  proved require step.reason is not :redundant or step.squares.size == 1
+  proved require every square in step.squares {
+    known.open.has(square) and applies(step.reason, square, clues, known)
+  }
+
   proved require any answer: List<Square> { is_possible(answer, clues, known) }
 
   Hint {

@@ -1,4 +1,5 @@
 // Puts a hint's reasoning into words, with the chain that it relies on.
+import ../rules/clues { Clues }
 import ../rules/counting { is_full }
 import ../rules/grounds { meets_count, room_left }
 import ../rules/knowledge { Knowledge, is_possible }
@@ -7,7 +8,7 @@ import ../rules/links {
   more_braces_hold_more,
 }
 import ../rules/hints { Hint }
-import ../rules/lattice { Line, Square, line_name }
+import ../rules/lattice { Line, Square, line_name, part_counts_no_more }
 import ../rules/possible { is_possible_chain, is_shortest_possible, possible_chain }
 import ./remark { Remark, Trail, capitalized, listed, named }
 
@@ -113,12 +114,12 @@ fn would_seize(hint: Hint, mark: Square) -> Remark {
 
 fn only_way(hint: Hint, mark: Square) -> Remark {
   proved require hint.reason is some(:only_way(held)) and held == mark
-  claim every walk: Walk {
-    if is_possible_chain(walk.chain, mark, hint.clues, hint.known) {
-      walk.chain.has(hint.squares[0])
+  claim every hinted in hint.squares {
+    every walk: Walk {
+      if is_possible_chain(walk.chain, mark, hint.clues, hint.known) { walk.chain.has(hinted) }
     }
   } by {
-    others = (hint.known.braces + hint.known.open).filter(other => other != hint.squares[0])
+    others = (hint.known.braces + hint.known.open).filter(other => other != hinted)
     chains_leave(mark, others, hint.known)
   }
 
@@ -151,6 +152,22 @@ fn dead_end(hint: Hint, mark: Square) -> Remark {
     }
   } by {
     chains_leave(mark, room_left(hinted, hint.clues, hint.known), hint.known)
+  }
+
+  // An ant on any of its squares would fill a line, and no chain that can be built uses one. So the
+  // chain that's drawn is still possible when some of them have been crossed off.
+  claim every ruled_out in hint.squares {
+    (any line: Line {
+      ruled_out.is_in(line) and meets_count(hint.known.braces + [ruled_out], line, hint.clues)
+    })
+      and every walk: Walk {
+        if is_possible_chain(walk.chain, mark, hint.clues, hint.known) {
+          not walk.chain.has(ruled_out)
+        }
+      }
+  } by {
+    dead_end_fills_a_line(ruled_out, mark, hint)
+    chains_avoid_a_dead_end(ruled_out, mark, hint.clues, hint.known)
   }
 
   square = hint.squares[0]

@@ -50,3 +50,37 @@ proof fn chain_needs_the_ant(chain: [Square], links: [Square], hint: Hint, mark:
     if not chain.has(hint.squares[0]) { links_carry_over(chain, answer, mark) }
   }
 }
+
+// An ant that fills no line leaves room for the answer's own chain.
+proof fn dead_end_fills_a_line(square: Square, mark: Square, hint: Hint) {
+  require hint.clues.stiff.has(mark)
+    and not is_stiff(room_left(square, hint.clues, hint.known), mark)
+
+  spec braces = hint.known.braces + [square]
+  spec fills_one = meets_count(braces, square.row_line(), hint.clues)
+    or meets_count(braces, square.column_line(), hint.clues)
+  claim fills_one
+
+  prove every answer: List<Square> {
+    if is_possible(answer, hint.clues, hint.known) { fills_one }
+  } by {
+    if not fills_one {
+      more_braces_hold_more(answer, room_left(square, hint.clues, hint.known), mark)
+    }
+  }
+}
+
+// A chain through the square would overfill a line, since it can't stay within the room that's
+// left.
+proof fn chains_avoid_a_dead_end(square: Square, mark: Square, clues: Clues, known: Knowledge) {
+  require not is_stiff(room_left(square, clues, known), mark)
+  claim every walk: Walk {
+    if is_possible_chain(walk.chain, mark, clues, known) { not walk.chain.has(square) }
+  } by {
+    chains_leave(mark, room_left(square, clues, known), known)
+    if walk.chain.has(square) {
+      part_counts_no_more(known.braces + [square], known.braces + walk.chain, square.row_line())
+      part_counts_no_more(known.braces + [square], known.braces + walk.chain, square.column_line())
+    }
+  }
+}
