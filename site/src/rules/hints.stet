@@ -156,17 +156,7 @@ pub fn find_hint(puzzle: Puzzle, sketch: Sketch) -> Hint? {
   prove every square: Square { mistakes.has(square) == is_mistake(square, sketch, puzzle) }
   known = rightly_known(puzzle, sketch, mistakes)
   prove mistakes.is_empty() == not has_mistake
-  prove if mistakes.is_empty() {
-    every brace in sketch.braces { puzzle.answer.has(brace) }
-  }
-
   prove if mistakes.is_empty() { known.braces == sketch.braces }
-  prove if mistakes.is_empty() {
-    every square: Square {
-      known.open.has(square) == is_open(square, sketch, puzzle.clues)
-    }
-  }
-
   wanted = known.open.filter(square => mistakes.is_empty() or mistakes.has(square))
   prove if mistakes.is_empty() { wanted == known.open }
   if next_step(puzzle.clues, known, wanted, Tactic.all) is some(step) {

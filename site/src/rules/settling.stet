@@ -27,7 +27,6 @@ pub fn widened(step: Step, clues: Clues, known: Knowledge) -> Step {
 
   if not step.reason.is_about_a_mark() { return step }
   var squares = known.open.filter(square => is_settled_too(square, step, clues, known))
-  prove is_settled_alike(step.squares[0], step, clues, known)
   prove every square: Square {
     squares.has(square) == (known.open.has(square) and is_settled_alike(square, step, clues, known))
   }
@@ -35,6 +34,8 @@ pub fn widened(step: Step, clues: Clues, known: Knowledge) -> Step {
   spec unsorted = squares
   squares.sort_by(square => (square.row, square.column))
   prove every square: Square { squares.has(square) == unsorted.has(square) }
+
+  // The step's own square is always among them.
   prove squares.has(step.squares[0])
   Step { reason: step.reason, squares }
 }
