@@ -35,6 +35,7 @@ The brief leaves these open, so they were decided here.
 - A finished bridge takes no more pieces until it's cleared or a move is undone. It stays ticked either way.
 - A hint deals with the player's mistakes first, and gives a reason if a single step shows one of them up. If none does, the hint just names the square, and has no chain. Such a hint shows only while that piece is on that square.
 - A mark's hint that has several squares names them all in its first sentence. If it rules them out, it then explains the first that's left, and draws the chain and lights the lines for just that one.
+- Hint scrolls the page no further than it has to, and only when the hint appears. It shows as much of the hint as fits with the whole bridge, so a long one's button may be below the screen. Where the bridge and the first sentence can't both fit, the sentence wins.
 - A hint stays while you follow it by hand, and is then for just the ants or crosses that are still to be placed. It goes at a move on any other square. Once it has gone, it stays gone, even if that move is undone. So does a shake's report, which goes when an ant is moved.
 - A bridge's name always opens the same clues, since shared links and saved games rely on that. Each bridge keeps its own pieces.
 - Undo goes back as far as when the bridge was opened, or when another tab last changed it. So Clear can't be undone after a reload, or a visit to another bridge.
@@ -82,9 +83,10 @@ These hold for every bridge of up to 8 by 8 squares, and any pieces at all. They
 - An unfinished bridge always has a hint. Finding it and putting it into words always end, without a panic. How long that takes isn't proved.
 - A hint never tells you to brace or cross off a square against the answer, whatever mistakes are on your bridge, and never asks for a piece that's there already.
 - If you've made mistakes, it's about one of them. It has no reason only when no single step shows up any of them.
-- Its reason is true of what's known. That's your right ants, and that a square is empty if it's marked, rightly crossed off or in a full line. When it's given, a line that it calls short lacks as many ants as the hint has squares.
-- A hint about a count lights that line, and any other with a reason draws a chain. A redundant ant's chain is made of your right ants. A dewdrop's is made of those, acorns and the hinted ant, and needs that ant.
-- An acorn's chain is a shortest one that can be built, as the rules above put it. Every chain that can be built has the ant that the hint asks for, or needs another in a line that the hint says would be filled.
+- With no mistake on the bridge, a hint has the reason of the solver's next step. If that's a mark, a new hint has exactly the open squares that the mark settles in the same way, each from the bridge as it stands. A dewdrop's counts acorns as links only if that step needs them. A hint about a mistake, a count or a redundant ant is a single step: one square, or all that's undecided in one line.
+- Its reason is true of each of its squares, given what's known. That's your right ants, and that a square is empty if it's marked, rightly crossed off or in a full line. When it's given, a line that it calls short lacks as many ants as the hint has squares.
+- A hint about a count lights that line, and any other with a reason draws a chain. A redundant ant's chain is made of your right ants. A dewdrop's is made of those, acorns and an ant on the hint's first square, and needs that ant.
+- An acorn's chain is a shortest one that can be built, as the rules above put it. If the hint asks for ants, every chain that can be built has them all. If it rules squares out, an ant on any of them would fill a line, no such chain uses one, and each needs another ant in a line that the hint says its first square would fill.
 - A hint that's still showing is for just the squares that don't yet have its piece, and no other square has changed since it was given. If it calls a piece a mistake, that piece is on the bridge.
 - Moves on a hint's own squares don't dismiss it until it has been carried out, or the piece that it calls a mistake has been taken off. That it then stays gone is only tested.
 
@@ -107,7 +109,7 @@ These say nothing of a call that panics or never ends.
 - Saving one bridge changes no other's pieces or tick. A bridge gets its tick exactly when the ants that are saved meet all the rules, counts once, and never loses it. A homemade bridge counts in no level's total.
 - A bridge's name reads back as that bridge, so no two share a name. That includes homemade bridges.
 
-The saving proofs stop at the value that's handed to the browser's storage. The definitions that all of these rest on are in site/src/rules: links.stet for chains, `solves` in clues.stet for the rules, grounds.stet for a hint's reasons, possible.stet for chains that can be built, and `is_fit_to_share` in readiness.stet for a ready draft. Separate claims say what the helpers mean that they share with the code, such as `count_in`. Slow models in the tests check the rules and the possible chains a second way.
+The saving proofs stop at the value that's handed to the browser's storage. The definitions that all of these rest on are in site/src/rules: links.stet for chains, `solves` in clues.stet for the rules, grounds.stet for a hint's reasons and for what a mark settles in the same way, possible.stet for chains that can be built, and `is_fit_to_share` in readiness.stet for a ready draft. Separate claims say what the helpers mean that they share with the code, such as `count_in`. Slow models in the tests check the rules and the possible chains a second way.
 
 ## What's checked as it runs
 
@@ -120,7 +122,8 @@ The saving proofs stop at the value that's handed to the browser's storage. The 
 - That the Workshop never touches a saved game, and that playing never touches the draft. They're kept under different keys.
 - That the verdict names a redundant ant and draws its chain. It uses the warning that's proved above.
 - The time limits, which were measured by hand. On the slowest 8 by 8 bridges that were found, Finish the clues takes about 0.3 s in Chromium, and a verdict, a hint or opening a link takes less. One test would run out of time if a hint's search went back to following every route.
-- The wording of hints, warnings, verdicts and reports, including the number in a hint that you've partly followed.
+- The wording of hints, warnings, verdicts and reports, including the number in a hint that you've partly followed, and that a hint's squares come in reading order. A plain model also checks which squares a mark's hint has, in games on the lessons, 300 numbered bridges and 40 homemade ones.
+- That the squares and a hint's first sentence are in sight together on a phone. That's measured in Chromium at 375 by 667.
 - That each lesson takes its own idea to solve, and none from a later lesson. Lesson 4 would have more answers if ants could be redundant.
 - That a shake stretches no ant, keeps stiff squares square, and visibly folds every floppy one. That goes for the still picture too, which stands in for it if you've asked for less motion.
 - All that the page draws and does: the bridge, the diagram, the messages, the keys, Undo, the address, and writing to storage and reading it back. One test plays long games in two tabs at once, beside a plain model, and another makes drafts in the same way. Others take random steps to check when a hint or a report shows, and where Back leads.
