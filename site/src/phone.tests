@@ -40,6 +40,17 @@ test "so does each hint for a small bridge and for the largest" {
   }
 }
 
+test "so does a hint that names 31 squares" {
+  tab = open_on_a_phone(
+    "own-xxxxxxxx-2xxxx1xx-aooooaoaoaaaooooooaaaooooooooaaooooaaoooooaoaoooooaaoooooooodooa",
+    375,
+    667,
+  )
+  tab.tap("Hint")
+  expect tab.count(css(".hinted")) == 31
+  expect is_in_sight(tab, ".square, #first-sentence", 375.0, 667.0)
+}
+
 test "where the bridge and the hint can't both fit, the first sentence shows" {
   tab = open_on_a_phone("ravine-1", 667, 375)
   tab.tap("Hint")
