@@ -26,9 +26,20 @@ pub fn widened(step: Step, clues: Clues, known: Knowledge) -> Step {
   claim every square in step.squares { result.squares.has(square) }
 
   if not step.reason.is_about_a_mark() { return step }
-  var squares = known.open.filter(square => is_settled_too(square, step, clues, known))
-  prove every square: Square {
-    squares.has(square) == (known.open.has(square) and is_settled_alike(square, step, clues, known))
+  var squares = List<Square>()
+  for at, square in known.open {
+    invariant every other: Square {
+      squares.has(other)
+        == (known.open[..at].has(other) and is_settled_alike(other, step, clues, known))
+    }
+
+    invariant every answer: List<Square> {
+      if is_possible(answer, clues, known) {
+        every other in squares { answer.has(other) == step.places_braces() }
+      }
+    }
+
+    if is_settled_too(square, step, clues, known) { squares.push(square) }
   }
 
   spec unsorted = squares
