@@ -63,7 +63,7 @@ The ticket leaves these open, so they were decided here.
 
 ## What's proved
 
-These hold for every bridge of up to 8 by 8 squares, and any pieces at all. They're about the functions that the page calls. That it passes them the right bridge, and draws what they return, is only tested.
+These hold for every bridge of up to 8 by 8 squares, and any pieces at all. They're about the functions that the page calls. That it passes them the right bridge, and draws what they return, is only tested. A proof doesn't rule out a panic or an endless search, unless it says so.
 
 **Chains and counts**
 
@@ -71,7 +71,8 @@ These hold for every bridge of up to 8 by 8 squares, and any pieces at all. They
 - A chain that's found is a real one and a shortest one, and one is found whenever there is one. A finished bridge's "longest chain" is the most ants that it takes to hold any one of its stiff squares.
 - The braces that are counted in a line are the different squares of that row or column that have one.
 - The test for a finished bridge passes exactly when all the rules are met, and lists exactly the faults that there are.
-- A dewdrop that's held, a redundant ant or an overfull line always gets a warning. A bridge whose ants are all right never does. A chain that a warning draws is made of your ants, and holds a dewdrop or a redundant ant. One is drawn whenever there's such a fault. A line that it lights is overfull. Which fault comes first is only tested.
+- A held dewdrop, a redundant ant or an overfull line always has a warning, and a bridge whose ants are all right never does. The page doesn't show it while a hint or a shake's report is up.
+- If there's a held dewdrop or a redundant ant, the warning draws a chain of your ants that holds one. A line that it lights is overfull. Which fault comes first is only tested.
 
 **Puzzles**
 
@@ -83,10 +84,13 @@ These hold for every bridge of up to 8 by 8 squares, and any pieces at all. They
 - An unfinished bridge always has a hint. Finding it and putting it into words always end, without a panic. How long that takes isn't proved.
 - A hint never tells you to brace or cross off a square against the answer, whatever mistakes are on your bridge, and never asks for a piece that's there already.
 - If you've made mistakes, it's about one of them. It has no reason only when no single step shows up any of them.
-- With no mistake on the bridge, a hint has the reason of the solver's next step. If that's a mark, a new hint has exactly the open squares that the mark settles in the same way, each from the bridge as it stands. A dewdrop's counts acorns as links only if that step needs them. A hint about a mistake, a count or a redundant ant is a single step: one square, or all that's undecided in one line.
-- Its reason is true of each of its squares, given what's known. That's your right ants, and that a square is empty if it's marked, rightly crossed off or in a full line. When it's given, a line that it calls short lacks as many ants as the hint has squares.
-- A hint about a count lights that line, and any other with a reason draws a chain. A redundant ant's chain is made of your right ants. A dewdrop's is made of those, acorns and an ant on the hint's first square, and needs that ant.
-- An acorn's chain is a shortest one that can be built, as the rules above put it. If the hint asks for ants, every chain that can be built has them all. If it rules squares out, an ant on any of them would fill a line, no such chain uses one, and each needs another ant in a line that the hint says its first square would fill.
+- With no mistake on the bridge, a hint takes the solver's next step. Which step that is, when there are several, is only tested.
+- If that step rests on a mark, a new hint has exactly the open squares that the mark settles in the same way, each from the bridge as it stands. For a dewdrop, a square that needs acorns as links is taken in only if the step needs them too.
+- A hint about a mistake, a count or a redundant ant is a single step: one square, or all that's undecided in one line.
+- A hint's reason is true of each of its squares. It relies only on the clues, your right ants and your right crosses. When a new hint says that a line needs more ants, it has one square for each.
+- A hint about a count lights that line, and any other with a reason draws a chain. A redundant ant's chain is made of your right ants. A dewdrop's goes through the hint's first square, and is otherwise made of your right ants and acorns. That it uses acorns only when it has to is only tested.
+- An acorn's chain is a shortest one that can be built, as the rules above put it. If the hint asks for ants, every chain that can be built has them all.
+- If an acorn rules squares out, an ant on any of them would fill a line, and no chain that can be built uses one. The hint lights the lines that its first square would fill, and every such chain needs a new ant somewhere else in them.
 - A hint that's still showing is for just the squares that don't yet have its piece, and no other square has changed since it was given. If it calls a piece a mistake, that piece is on the bridge.
 - Moves on a hint's own squares don't dismiss it until it has been carried out, or the piece that it calls a mistake has been taken off. That it then stays gone is only tested.
 
@@ -100,8 +104,6 @@ These hold for every bridge of up to 8 by 8 squares, and any pieces at all. They
 - A draft has a link exactly when it's ready. That link opens the draft's clues, and their one answer is the maker's ants.
 - Any link that opens a homemade bridge spells that bridge's clues, letter for letter, and its answer has an ant. All that's said above of puzzles and hints holds for it too.
 
-These say nothing of a call that panics or never ends.
-
 **Saving**
 
 - A bridge opens with the saved ant or cross of every square that has room for one, and with nothing else. Pieces that all fit the bridge, one to a square, come back in the same order.
@@ -109,7 +111,9 @@ These say nothing of a call that panics or never ends.
 - Saving one bridge changes no other's pieces or tick. A bridge gets its tick exactly when the ants that are saved meet all the rules, counts once, and never loses it. A homemade bridge counts in no level's total.
 - A bridge's name reads back as that bridge, so no two share a name. That includes homemade bridges.
 
-The saving proofs stop at the value that's handed to the browser's storage. The definitions that all of these rest on are in site/src/rules: links.stet for chains, `solves` in clues.stet for the rules, grounds.stet for a hint's reasons and for what a mark settles in the same way, possible.stet for chains that can be built, and `is_fit_to_share` in readiness.stet for a ready draft. Separate claims say what the helpers mean that they share with the code, such as `count_in`. Slow models in the tests check the rules and the possible chains a second way.
+The saving proofs stop at the value that's handed to the browser's storage. So pieces and ticks can still be lost if it's full, or if a save can't be read.
+
+The definitions that all of these rest on are in site/src/rules: links.stet for chains, `solves` in clues.stet for the rules, grounds.stet for a hint's reasons and for what a mark settles in the same way, possible.stet for chains that can be built, and `is_fit_to_share` in readiness.stet for a ready draft. Separate claims say what the helpers mean that they share with the code, such as `count_in`. Slow models in the tests check the rules and the possible chains a second way.
 
 ## What's checked as it runs
 
