@@ -1,6 +1,9 @@
 // A hint about a mark takes in all that the mark settles in the same way.
 import test_tabs { BrowserTab, css }
-import ./playing { braces, click_squares, coach, crosses, open_bridge, square, squares_with, trail }
+import ./playing {
+  braces, choice, click_squares, coach, crosses, lit_strands, open_bridge, square, squares_with,
+  trail,
+}
 
 with test_tabs
 
@@ -114,4 +117,35 @@ test "a hint about a mistake has just that square, even if the mark shows up ano
   tab = hint_on("ravine-1", ants: each("D3", "D3 C6"))
   expect coach(tab)[0].starts_with("An ant at D3 would fill row 3 and column D. ")
   expect ringed(tab) == "D3" and tab.texts(css(".coach button")) == ["Cross it off"]
+}
+
+test "a dewdrop's hint gives the chain and the acorns of whichever square is chosen" {
+  tab = hint_on("gully-11")
+  expect tab.is_checked(choice("F2")) and coach(tab)[1] == "row 1 → column C → row 2 → column F"
+  tab.click(choice("F4"))
+  expect coach(tab) == [
+    "The dewdrop at F1 rules out F2, F4 and F5. An ant on any of them would hold it stiff. For example, one at F4 would complete this chain. The acorns at C1, A2, C2 and A4 count as links, since they have to end up stiff.",
+    "row 1 → column C → row 2 → column A → row 4 → column F",
+  ]
+  expect trail(tab, 5, 6) == "F1 C1 C2 A2 A4 F4" and lit_strands(tab) == "C1 A2 C2 A4 F4"
+  expect ringed(tab) == "F2 F4 F5" and squares_with(tab, " .ghost-brace") == "F4"
+  expect (braces(tab), crosses(tab)) == ("", "") and tab.is_disabled("Undo")
+  tab.click(choice("F5"))
+  expect coach(tab)[1] == "row 1 → column C → row 2 → column A → row 5 → column F"
+  expect trail(tab, 5, 6) == "F1 C1 C2 A2 A5 F5"
+  tab.click("Cross them off")
+  expect crosses(tab) == "F2 F4 F5"
+  tab.click("Undo")
+  expect crosses(tab) == "" and tab.is_disabled("Undo")
+}
+
+test "an acorn's hint explains the chosen square until that's crossed off" {
+  tab = hint_on("ravine-1")
+  tab.click(choice("C4"))
+  expect coach(tab)[0].contains("For example, one at C4 would fill row 4 and column C.")
+  expect squares_with(tab, ".lit") == "C1 C2 C3 A4 B4 C4 D4 E4 F4 G4 C5 C6"
+  cross_off(tab, "D3")
+  expect coach(tab)[0].contains("one at C4 would fill") and tab.is_checked(choice("C4"))
+  cross_off(tab, "C4")
+  expect coach(tab)[0].contains("one at A3 would fill") and tab.is_checked(choice("A3"))
 }

@@ -1,9 +1,12 @@
 // Steps and questions that the page tests share.
-import test_tabs { BrowserTab, css, open_tab }
+import test_tabs { BrowserTab, css, open_tab, role }
 
 pub fn open_bridge(name: Str) -> BrowserTab { open_tab("/?bridge={name}") }
 
 pub fn square(name: Str) -> Text { css("[data-square={name}]") }
+
+// The control that has a hint explain this square.
+pub fn choice(name: Str) -> Text { role(:radio, name) }
 
 // Clicks each square of a list such as "A1 C2".
 pub fn click_squares(tab: BrowserTab, names: Str) {
