@@ -21,7 +21,7 @@ var shaken: List<Square>? = none
 pub live is_reporting = @shaken == board.sketch.braces
 pub live warning = verdicts.warning(board.clues, board.sketch.braces, board.faults)
 pub live hint = standing_hint()
-pub live hint_remark = @hint.map(hint => explain(hint))
+pub live hint_remark = @hint.map(hint => explain(hint, hint.squares[0]))
 pub live inspection = inspect_the_square()
 pub live spotlight = most_pressing_remark()
 pub live lit_chain = @spotlight?.trail?.chain else []

@@ -21,10 +21,10 @@ spec fn draws_chain(remark: Remark, links: [Square], square: Square) -> Bool {
     and is_chain(links, trail.chain, square.row_line(), square.column_line())
 }
 
-// If a mark rules out several squares, the chain and the lines are those of the first.
-pub fn explain(hint: Hint) -> Remark {
+// If a mark rules out several squares, the example, the chain and the lines are those of `hinted`.
+pub fn explain(hint: Hint, hinted: Square) -> Remark {
+  proved require hint.squares.has(hinted)
   spec known = hint.known
-  spec hinted = hint.squares[0]
 
   claim never panics
   claim terminates
@@ -43,6 +43,14 @@ pub fn explain(hint: Hint) -> Remark {
     result.trail is some(trail)
       and trail.square == mark
       and is_shortest_possible(trail.chain, mark, hint.clues, known)
+  }
+
+  // A dead end lights just the lines that the hinted ant would fill.
+  claim if hint.reason is some(:dead_end(_)) {
+    every line: Line {
+      result.lines.has(line)
+        == (hinted.is_in(line) and meets_count(known.braces + [hinted], line, hint.clues))
+    }
   }
 
   square = hint.squares[0]

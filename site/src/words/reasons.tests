@@ -19,21 +19,24 @@ fn is_unbroken(trail: Trail) -> Bool {
   line == trail.square.column_line()
 }
 
-fn check(hint: Hint, clues: Clues, sketch: Sketch) {
-  remark = explain(hint)
+fn check(hint: Hint, square: Square, clues: Clues, sketch: Sketch) {
+  remark = explain(hint, square)
+  expect remark.first_sentence() == explain(hint, hint.squares[0]).first_sentence()
   if hint.reason is some(:line_full(line) | :line_short(line)) {
     expect remark.lines == [line]
     return
   }
 
   trail = remark.trail else panic("a hint about chains shows none")
-  square = hint.squares[0]
   unbuilt = trail.chain.filter(link => not sketch.braces.has(link))
   expect is_unbroken(trail)
   match hint.reason {
     some(:would_seize(mark)) => {
       expect trail.square == mark
       expect unbuilt.filter(link => not clues.stiff.has(link)) == [square]
+      expect remark.text.contains(" at {square.name()} would complete this chain")
+      acorns = unbuilt.filter(link => link != square)
+      expect remark.text.contains(" at {named(acorns)} count") == not acorns.is_empty()
     }
     some(:only_way(mark)) => {
       expect trail.square == mark and hint.squares.all(hinted => unbuilt.has(hinted))
@@ -42,18 +45,23 @@ fn check(hint: Hint, clues: Clues, sketch: Sketch) {
     some(:dead_end(mark)) => {
       expect trail.square == mark
       expect unbuilt.any(link => link != square and remark.lines.any(line => link.is_in(line)))
+      filled = [square.row_line(), square.column_line()].filter(
+        line => clues.count_for(line) == count_by_hand(sketch.braces, line) + 1
+      )
+      expect remark.lines == filled
+      expect remark.text.contains(" at {square.name()} would fill {listed(filled.map(line_name))}.")
     }
     else => expect trail.square == square and unbuilt.is_empty()
   }
 }
 
-test "every hint shows the line or the chain that it relies on" {
+test "every hint shows the line or the chain that it relies on, for each of its squares" {
   level = each(Level.all)
   for number in 1..=min(level.crossings, 25) {
     puzzle = Numbered { level, number }.puzzle()
     var sketch = Sketch {}
     while find_hint(puzzle, sketch) is some(hint) {
-      check(hint, puzzle.clues, sketch)
+      for square in hint.squares { check(hint, square, puzzle.clues, sketch) }
       for square in hint.squares { sketch.put(square, hint.piece) }
     }
   }
@@ -119,7 +127,7 @@ test "a chain that's called possible can be built, and no shorter one can" {
     for sketch in bridges_on_the_way(puzzle, number) {
       hint = find_hint(puzzle, sketch) else panic("there's no hint")
       some(:only_way(mark) | :dead_end(mark)) = hint.reason else continue
-      trail = explain(hint).trail else panic("a hint about chains shows none")
+      trail = explain(hint, hint.squares[0]).trail else panic("a hint about chains shows none")
       expect trail.square == mark and is_unbroken(trail)
       expect can_be_built(trail.chain, puzzle, sketch)
       shorter = chains_from(mark.row_line(), [], mark, puzzle.clues, trail.chain.size)
@@ -157,9 +165,9 @@ fn has_room(square: Square, clues: Clues, sketch: Sketch) -> Bool {
 }
 
 // Holds what a hint says against the bridge that's in front of the player.
-fn check_is_true(hint: Hint, puzzle: Puzzle, sketch: Sketch) {
-  (clues, text) = (puzzle.clues, explain(hint).text)
-  (square, right) = (hint.squares[0], right_pieces(puzzle, sketch))
+fn check_is_true(hint: Hint, square: Square, puzzle: Puzzle, sketch: Sketch) {
+  (remark, right) = (explain(hint, square), right_pieces(puzzle, sketch))
+  (clues, text) = (puzzle.clues, remark.text)
   expect text.contains(named(hint.squares))
   for asked in hint.squares {
     expect sketch.piece_at(asked) != hint.piece
@@ -188,10 +196,10 @@ fn check_is_true(hint: Hint, puzzle: Puzzle, sketch: Sketch) {
     some(:line_full(line)) =>
       expect clues.count_for(line) == count_by_hand(sketch.without(hint.squares).braces, line)
     some(:only_way(_) | :dead_end(_)) => {
-      check(hint, clues, right)
-      expect can_be_built(explain(hint).trail?.chain else panic("there's no chain"), puzzle, sketch)
+      check(hint, square, clues, right)
+      expect can_be_built(remark.trail?.chain else panic("there's no chain"), puzzle, sketch)
     }
-    some(_) => check(hint, clues, right)
+    some(_) => check(hint, square, clues, right)
   }
 }
 
@@ -205,7 +213,7 @@ test "whatever is done on a hint's squares, what it goes on saying is true" {
       expect given.remainder(before, before) == given
       for now in variations(before, given.squares) {
         match given.remainder(before, now) {
-          some(hint) => check_is_true(hint, puzzle, now)
+          some(hint) => for square in hint.squares { check_is_true(hint, square, puzzle, now) }
 
           // A hint that gives a reason stays until it has been carried out.
           none => expect given.reason is none
@@ -226,6 +234,6 @@ test "a homemade bridge's hints are true too, at any size" {
 
     // A hint reasons as if the wrong pieces weren't there.
     seen = if hint.reason is none { sketch } else { right_pieces(puzzle, sketch) }
-    check_is_true(hint, puzzle, seen)
+    for square in hint.squares { check_is_true(hint, square, puzzle, seen) }
   }
 }
