@@ -2,7 +2,7 @@
 
 A logic puzzle in a web page. Ants have linked legs into a lattice that folds like a trellis, and you work out which squares need a diagonal ant to brace them. There are six lessons, and then 999 bridges in each of three levels. In the Workshop, you can set a bridge of your own, up to 8 by 8, and send it to a friend.
 
-Press a square to place an ant. To cross one off, right-click it or choose Cross. Point at a square to see the chain that holds it, both on the bridge and in the diagram of locked groups. **Shake** sways the bridge so that just its floppy squares fold, and **Hint** explains the next step. The `?` key lists the shortcuts. Your pieces are saved in the browser, and an address such as `?bridge=gully-12` always opens the same puzzle. One that names no bridge opens the one you were last on, and is changed to name it.
+Press a square to place an ant. To cross one off, right-click it or choose Cross. Point at a square to see the chain that holds it, both on the bridge and in the diagram of locked groups. **Shake** sways the bridge so that just its floppy squares fold, and **Hint** explains the next step. If it rules out several squares, choose the one whose reason you want to see. The `?` key lists the shortcuts. Your pieces are saved in the browser, and an address such as `?bridge=gully-12` always opens the same puzzle. One that names no bridge opens the one you were last on, and is changed to name it.
 
 It's written in Stet, whose pages are experimental. This one has been tried only in Chromium. You need Node 22.15 or later.
 
@@ -34,7 +34,8 @@ The brief leaves these open, so they were decided here.
 - The page faintly crosses off the rest of a line that has its count. Crosses are only notes, and aren't needed to finish.
 - A finished bridge takes no more pieces until it's cleared or a move is undone. It stays ticked either way.
 - A hint deals with the player's mistakes first, and gives a reason if a single step shows one of them up. If none does, the hint just names the square, and has no chain. Such a hint shows only while that piece is on that square.
-- A mark's hint that has several squares names them all in its first sentence. If it rules them out, it then explains the first that's left, and draws the chain and lights the lines for just that one.
+- A mark's hint that has several squares names them all in its first sentence. If it rules them out, you can choose which one it explains, by mouse, keys or touch, from the names under that sentence. The example in its words, the acorns that it names, its chain and its lit lines are those of that square. Its first sentence, its rings and its button cover them all.
+- Choosing isn't a move. A hint explains the first square that's left until you choose, and again once the chosen one is crossed off, even if that cross is then undone.
 - Hint scrolls the page no further than it has to, and only when the hint appears. It shows as much of the hint as fits with the whole bridge, so a long one's button may be below the screen. Where the bridge and the first sentence can't both fit, the sentence wins.
 - A hint stays while you follow it by hand, and is then for just the ants or crosses that are still to be placed. It goes at a move on any other square. Once it has gone, it stays gone, even if that move is undone. So does a shake's report, which goes when an ant is moved.
 - A bridge's name always opens the same clues, since shared links and saved games rely on that. Each bridge keeps its own pieces.
@@ -88,9 +89,10 @@ These hold for every bridge of up to 8 by 8 squares, and any pieces at all. They
 - If that step rests on a mark, a new hint has exactly the open squares that the mark settles in the same way, each from the bridge as it stands. For a dewdrop, a square that needs acorns as links is taken in only if the step needs them too.
 - A hint about a mistake, a count or a redundant ant is a single step: one square, or all that's undecided in one line.
 - A hint's reason is true of each of its squares. It relies only on the clues, your right ants and your right crosses. When a new hint says that a line needs more ants, it has one square for each.
-- A hint about a count lights that line, and any other with a reason draws a chain. A redundant ant's chain is made of your right ants. A dewdrop's goes through the hint's first square, and is otherwise made of your right ants and acorns. That it uses acorns only when it has to is only tested.
+- A hint can explain any of its squares. It explains the chosen one while that's among them, and otherwise the first. That the page offers the choice is only tested.
+- A hint about a count lights that line, and any other with a reason draws a chain. A redundant ant's chain is made of your right ants. A dewdrop's goes through the square that's being explained, and is otherwise made of your right ants and acorns. That it uses acorns only when it has to is only tested.
 - An acorn's chain is a shortest one that can be built, as the rules above put it. If the hint asks for ants, every chain that can be built has them all.
-- If an acorn rules squares out, an ant on any of them would fill a line, and no chain that can be built uses one. The hint lights the lines that its first square would fill, and every such chain needs a new ant somewhere else in them.
+- If an acorn rules squares out, an ant on any of them would fill a line, and no chain that can be built uses one. The hint lights the lines that an ant on the square that's being explained would fill, and every such chain needs a new ant somewhere else in them.
 - A hint that's still showing is for just the squares that don't yet have its piece, and no other square has changed since it was given. If it calls a piece a mistake, that piece is on the bridge.
 - Moves on a hint's own squares don't dismiss it until it has been carried out, or the piece that it calls a mistake has been taken off. That it then stays gone is only tested.
 
@@ -126,7 +128,7 @@ The definitions that all of these rest on are in site/src/rules: links.stet for 
 - That the Workshop never touches a saved game, and that playing never touches the draft. They're kept under different keys.
 - That the verdict names a redundant ant and draws its chain. It uses the warning that's proved above.
 - The time limits, which were measured by hand. On the slowest 8 by 8 bridges that were found, Finish the clues takes about 0.3 s in Chromium, and a verdict, a hint or opening a link takes less. One test would run out of time if a hint's search went back to following every route.
-- The wording of hints, warnings, verdicts and reports, including the number in a hint that you've partly followed, and that a hint's squares come in reading order. A plain model also checks which squares a mark's hint has, in games on the lessons, 300 numbered bridges and 40 homemade ones.
+- The wording of hints, warnings, verdicts and reports, including the example and the acorns that a hint names, the number in one that you've partly followed, and that a hint's squares come in reading order. A plain model also checks which squares a mark's hint has, in games on the lessons, 300 numbered bridges and 40 homemade ones.
 - That the squares and a hint's first sentence are in sight together on a phone. That's measured in Chromium at 375 by 667.
 - That each lesson takes its own idea to solve, and none from a later lesson. Lesson 4 would have more answers if ants could be redundant.
 - That a shake stretches no ant, keeps stiff squares square, and visibly folds every floppy one. That goes for the still picture too, which stands in for it if you've asked for less motion.
@@ -146,4 +148,4 @@ All of it is in site/src.
 
 A bridge's name is its seed, so a change to the setter or the solver can change what a shared link or a saved game means. The fingerprints in rules/crossings.tests catch that. After such a change, also run `stet test --js site/src/rules/crossings.tests`, which checks them all as JavaScript. A homemade link opens only if the solver can finish it, so taking a kind of step away would break links that people have shared.
 
-The page uses Stet's look, icons, tabs, dialog, toasts, tooltips, shortcuts and extra/undo. It leaves out extra/zoomable, since the largest bridge fits a phone, and a double click there would zoom instead of taking an ant off. It leaves out extra/tree_view for the diagram, since a player's braces can form loops, and that part draws an outline of rows. It leaves out widgets/list_keys, since the arrow keys here cross a grid and not a list, and the draft's size uses the browser's own select.
+The page uses Stet's look, icons, tabs, dialog, toasts, tooltips, shortcuts and extra/undo. It leaves out extra/zoomable, since the largest bridge fits a phone, and a double click there would zoom instead of taking an ant off. It leaves out extra/tree_view for the diagram, since a player's braces can form loops, and that part draws an outline of rows. It leaves out widgets/list_keys, since the arrow keys here cross a grid and not a list. The draft's size uses the browser's own select, and a hint's choices its radio buttons.

@@ -15,19 +15,24 @@ var inspected: Square? = none
 // The latest hint, and the bridge as it was when that was asked for.
 var asked: (Hint, Sketch)? = none
 
+// The square that the player has asked the hint to explain.
+var chosen: Square? = none
+
 // The braces that were there at the latest shake.
 var shaken: List<Square>? = none
 
 pub live is_reporting = @shaken == board.sketch.braces
 pub live warning = verdicts.warning(board.clues, board.sketch.braces, board.faults)
 pub live hint = standing_hint()
-pub live hint_remark = @hint.map(hint => explain(hint, hint.squares[0]))
+pub live example = @hint?.example(@chosen)
+pub live hint_remark = @hint.map(hint => explain(hint, hint.example(@chosen)))
 pub live inspection = inspect_the_square()
 pub live spotlight = most_pressing_remark()
 pub live lit_chain = @spotlight?.trail?.chain else []
 pub live lit_lines = @spotlight?.lines else []
 
 pub fn inspect(square: Square?) { @inspected = square }
+pub fn choose_example(square: Square) { @chosen = square }
 
 // A draft can shrink from under the pointer.
 fn inspect_the_square() -> Remark? {
@@ -61,11 +66,18 @@ pub fn report_shake() {
   @shaken = if board.sketch.braces.is_empty() { none } else { board.sketch.braces }
 }
 
-// Without these two, a hint or a report would come back whenever the pieces were as they had been.
+// Without these three, a hint, a choice or a report would come back whenever the pieces were as they
+// had been.
 task forget_a_hint_that_has_gone {
   run while @asked is not none and @hint is none
 
   @asked = none
+}
+
+task forget_a_choice_that_has_gone {
+  run while @chosen is not none and @chosen != @example
+
+  @chosen = none
 }
 
 task forget_an_outdated_shake {

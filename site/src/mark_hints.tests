@@ -149,3 +149,47 @@ test "an acorn's hint explains the chosen square until that's crossed off" {
   cross_off(tab, "C4")
   expect coach(tab)[0].contains("one at A3 would fill") and tab.is_checked(choice("A3"))
 }
+
+test "a choice doesn't come back once it has been crossed off, or outlast its hint" {
+  tab = hint_on("ravine-1")
+  tab.click(choice("C4"))
+  cross_off(tab, "C4")
+  tab.click("Undo")
+  expect coach(tab)[0].contains("one at A3 would fill") and tab.is_checked(choice("A3"))
+  tab.click(choice("C5"))
+  tab.click("Hint")
+  tab.click("Hint")
+  expect coach(tab)[0].contains("one at A3 would fill") and tab.is_checked(choice("A3"))
+}
+
+test "there's a choice just while a mark rules out several squares" {
+  (bridge, ants, crossed, offered) = each(
+    ("ravine-1", "", "D3", "A3 C4 C5 C6"),
+    ("brook-2", "A3 C3 E3", "", "A4 E4"),
+    ("brook-2", "A3 C3 E3", "A4", ""),
+    ("lesson-2", "A2 C2", "", ""),
+    ("lesson-1", "C1 C2", "", ""),
+  )
+  tab = hint_on(bridge, ants: ants)
+  cross_off(tab, crossed)
+  expect ringed(tab) != "" and tab.texts(css(".coach label")).join(" ") == offered
+  expect tab.is_visible("Choose which square to explain:") == (offered != "")
+}
+
+test "a square can be chosen by the keys alone, and the shortcuts still work from there" {
+  tab = open_bridge("ravine-1")
+  tab.focus(square("D3"))
+
+  // The Tab key stops at Ant, Cross, Hint and Shake on the way.
+  for key in "h tab tab tab tab tab right right".words() { tab.press(key) }
+  expect coach(tab)[0].contains("one at C4 would fill") and tab.is_focused(choice("C4"))
+  for _ in 0..5 { tab.press("shift+tab") }
+  tab.press("x")
+  expect crosses(tab) == "D3" and coach(tab)[0].contains("one at C4 would fill")
+  for key in "down left x".words() { tab.press(key) }
+  expect crosses(tab) == "D3 C4" and coach(tab)[0].contains("one at A3 would fill")
+  tab.press_in(choice("A3"), "ctrl+z")
+  expect crosses(tab) == "D3"
+  tab.press("h")
+  expect ringed(tab) == ""
+}

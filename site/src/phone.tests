@@ -1,6 +1,6 @@
 // What's in sight on a small screen, where the hint is below the bridge.
-import test_tabs { BrowserTab, css, open_blank_tab }
-import ./playing { square }
+import test_tabs { BrowserTab, css, open_blank_tab, wait }
+import ./playing { choice, coach, square }
 
 with test_tabs
 
@@ -47,7 +47,8 @@ test "so does a hint that names 31 squares" {
     667,
   )
   tab.tap("Hint")
-  expect tab.count(css(".hinted")) == 31
+  expect tab.count(css(".hinted")) == 31 and tab.count(css(".choices input")) == 31
+  expect not tab.overflows_horizontally(css("html"))
   expect is_in_sight(tab, ".square, #first-sentence", 375.0, 667.0)
 }
 
@@ -66,6 +67,27 @@ test "the bridge keeps still while a hint is followed by hand" {
     tab.tap(square(name))
     expect tab.bounding_box(css(".stage")) == place
   }
+}
+
+test "a hint's square can be chosen by taps, with the bridge in sight and nothing moving" {
+  tab = open_on_a_phone("ravine-1", 375, 667)
+  tab.tap("Cross")
+  tab.tap("Hint")
+  expect is_in_sight(tab, ".square, .choices", 375.0, 667.0)
+
+  // D3's choice is now where Hint was, so a tap at once would be ignored as a double tap.
+  wait(1s)
+  places = tab.bounding_boxes(css(".stage, .choices input"))
+  for name in "D3 C6 C5 A3 C4".words() {
+    tab.tap(choice(name))
+    expect coach(tab)[0].contains("one at {name} would fill")
+    expect tab.bounding_boxes(css(".stage, .choices input")) == places
+  }
+
+  tab.tap(square("D3"))
+  expect coach(tab)[0].contains("one at C4 would fill")
+  tab.tap(square("C4"))
+  expect coach(tab)[0].contains("one at A3 would fill")
 }
 
 test "a hint moves nothing in a wide window" {

@@ -216,6 +216,20 @@ pub fn Hint.remainder(self, before: Sketch, now: Sketch) -> Hint? {
   if left.is_empty() or is_taken_back or is_stale { none } else { Hint { ..self, squares: left } }
 }
 
+// The squares that the player can choose among, since a mark rules each out for a reason of its own.
+pub fn Hint.choices(self) -> List<Square> {
+  if @reason is some(:would_seize(_) | :dead_end(_)) and @squares.size > 1 { @squares } else { [] }
+}
+
+// The square that it explains.
+pub fn Hint.example(self, chosen: Square?) -> Square {
+  claim @squares.has(result)
+  claim every square in @squares { if chosen == square { result == square } }
+  claim result == chosen or result == @squares[0]
+
+  @squares.first_where(square => square == chosen) else @squares[0]
+}
+
 fn explained(step: Step, clues: Clues, known: Knowledge) -> Hint {
   proved require not step.squares.is_empty()
   proved require step.reason is not :redundant or step.squares.size == 1

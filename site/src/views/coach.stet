@@ -5,6 +5,7 @@ import ../game
 import ../guide
 import ../journey
 import ../rules/hints { Hint }
+import ../rules/lattice { Square }
 import ../words/remark { Remark }
 import ../words/verdicts { shake_report }
 import ./finish { Finish }
@@ -47,7 +48,10 @@ view HintNote(hint: Hint, remark: Remark) {
   }
 
   <h2><Icon name={icons.lightbulb}/>"Hint"</h2>
-  <Reasoning remark={remark}/>
+  <div class="reasoning">
+    <Reasoning remark={remark}/>
+    if not hint.choices().is_empty() { <Choices squares={hint.choices()}/> }
+  </div>
   <button on.click={game.follow(hint)}>
     match (hint.piece, hint.squares.size) {
       (:brace, 1) => "Place the ant"
@@ -58,9 +62,26 @@ view HintNote(hint: Hint, remark: Remark) {
   </button>
 }
 
+view Choices(squares: [Square]) {
+  <fieldset class="choices">
+    <legend>"Choose which square to explain:"</legend>
+    for square in squares key square.name() {
+      <label>
+        <input
+          type="radio"
+          name="example"
+          checked={guide.example == square}
+          on.change={guide.choose_example(square)}
+        />
+        {square.name()}
+      </label>
+    }
+  </fieldset>
+}
+
 pub view Reasoning(remark: Remark) {
   first = remark.first_sentence()
 
-  <p><span id="first-sentence">{first}</span>{remark.text[first.size..]}</p>
+  <p><span id="first-sentence">{first}</span><span>{remark.text[first.size..]}</span></p>
   if remark.trail is some(trail) { <p class="route">{trail.route()}</p> }
 }

@@ -53,18 +53,17 @@ pub fn explain(hint: Hint, hinted: Square) -> Remark {
     }
   }
 
-  square = hint.squares[0]
   match hint.reason {
     some(:line_full(line)) => line_full(hint, line)
     some(:line_short(line)) => line_short(hint, line)
-    some(:redundant) => redundant(hint, square)
-    some(:would_seize(mark)) => would_seize(hint, mark)
+    some(:redundant) => redundant(hint, hinted)
+    some(:would_seize(mark)) => would_seize(hint, hinted, mark)
     some(:only_way(mark)) => only_way(hint, mark)
-    some(:dead_end(mark)) => dead_end(hint, mark)
+    some(:dead_end(mark)) => dead_end(hint, hinted, mark)
     none if hint.piece == :brace => Remark {
-      text: "The cross at {square.name()} is a mistake. The answer has an ant there.",
+      text: "The cross at {hinted.name()} is a mistake. The answer has an ant there.",
     }
-    none => Remark { text: "The ant at {square.name()} is a mistake. The answer has none there." }
+    none => Remark { text: "The ant at {hinted.name()} is a mistake. The answer has none there." }
   }
 }
 
@@ -90,10 +89,10 @@ fn redundant(hint: Hint, square: Square) -> Remark {
   }
 }
 
-fn would_seize(hint: Hint, mark: Square) -> Remark {
+fn would_seize(hint: Hint, square: Square, mark: Square) -> Remark {
   proved require hint.reason is some(:would_seize(seized)) and seized == mark
+  proved require hint.squares.has(square)
 
-  square = hint.squares[0]
   braces = hint.known.braces + [square]
   text = if hint.squares.size == 1 {
     "An ant at {square.name()} would complete this chain, and hold the dewdrop at {mark.name()} stiff."
@@ -102,14 +101,14 @@ fn would_seize(hint: Hint, mark: Square) -> Remark {
   }
 
   if Trail.through(braces, mark) is some(trail) {
-    proof chain_needs_the_ant(trail.chain, braces, hint, mark)
+    proof chain_needs_the_ant(trail.chain, braces, hint, square, mark)
     return Remark { text, trail }
   }
 
   links = braces + hint.clues.stiff
   proof more_braces_hold_more(hint.known.braces + hint.clues.stiff + [square], links, mark)
   trail = Trail.through(links, mark) else panic("the solver found such a chain")
-  proof chain_needs_the_ant(trail.chain, links, hint, mark)
+  proof chain_needs_the_ant(trail.chain, links, hint, square, mark)
   acorns = trail.chain.filter(link => hint.clues.stiff.has(link))
   promise = if acorns.size == 1 {
     "The acorn at {named(acorns)} counts as a link, since it has to end up stiff."
@@ -140,26 +139,26 @@ fn only_way(hint: Hint, mark: Square) -> Remark {
   Remark { text, trail: possible_trail(hint, mark) }
 }
 
-fn dead_end(hint: Hint, mark: Square) -> Remark {
+fn dead_end(hint: Hint, square: Square, mark: Square) -> Remark {
   proved require hint.reason is some(:dead_end(held)) and held == mark
-  spec hinted = hint.squares[0]
+  proved require hint.squares.has(square)
 
   // It names just the lines that the ant would fill, and every chain needs another ant in them.
   claim every line: Line {
     result.lines.has(line)
-      == (hinted.is_in(line) and meets_count(hint.known.braces + [hinted], line, hint.clues))
+      == (square.is_in(line) and meets_count(hint.known.braces + [square], line, hint.clues))
   }
 
   claim every walk: Walk {
     if is_possible_chain(walk.chain, mark, hint.clues, hint.known) {
       any link in walk.chain {
-        link != hinted
+        link != square
           and not hint.known.braces.has(link)
           and any line in result.lines { link.is_in(line) }
       }
     }
   } by {
-    chains_leave(mark, room_left(hinted, hint.clues, hint.known), hint.known)
+    chains_leave(mark, room_left(square, hint.clues, hint.known), hint.known)
   }
 
   // An ant on any of its squares would fill a line, and no chain that can be built uses one. So the
@@ -178,7 +177,6 @@ fn dead_end(hint: Hint, mark: Square) -> Remark {
     chains_avoid_a_dead_end(ruled_out, mark, hint.clues, hint.known)
   }
 
-  square = hint.squares[0]
   braces = hint.known.braces + [square]
   lines =
     [square.row_line(), square.column_line()].filter(line => is_full(hint.clues, braces, line))

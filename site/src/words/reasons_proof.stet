@@ -20,34 +20,34 @@ proof fn chains_leave(mark: Square, room: [Square], known: Knowledge) {
 }
 
 // Without the hinted ant, the chain would hold the dewdrop in the answer too.
-proof fn chain_needs_the_ant(chain: [Square], links: [Square], hint: Hint, mark: Square) {
+proof fn chain_needs_the_ant(
+  chain: [Square],
+  links: [Square],
+  hint: Hint,
+  square: Square,
+  mark: Square,
+) {
   require hint.clues.floppy.has(mark)
     and is_chain(links, chain, mark.row_line(), mark.column_line())
   require every link in links {
-    hint.known.braces.has(link) or hint.clues.stiff.has(link) or link == hint.squares[0]
+    hint.known.braces.has(link) or hint.clues.stiff.has(link) or link == square
   }
 
   claim is_chain(
-    hint.known.braces + hint.clues.stiff + [hint.squares[0]],
+    hint.known.braces + hint.clues.stiff + [square],
     chain,
     mark.row_line(),
     mark.column_line(),
   )
-  claim chain.has(hint.squares[0])
+  claim chain.has(square)
 
   (row, column) = (mark.row_line(), mark.column_line())
-  chain_carries_over(
-    links,
-    hint.known.braces + hint.clues.stiff + [hint.squares[0]],
-    chain,
-    row,
-    column,
-  )
+  chain_carries_over(links, hint.known.braces + hint.clues.stiff + [square], chain, row, column)
   chain_carries_over(links, chain, chain, row, column)
   prove every answer: List<Square> {
-    if is_possible(answer, hint.clues, hint.known) { chain.has(hint.squares[0]) }
+    if is_possible(answer, hint.clues, hint.known) { chain.has(square) }
   } by {
-    if not chain.has(hint.squares[0]) { links_carry_over(chain, answer, mark) }
+    if not chain.has(square) { links_carry_over(chain, answer, mark) }
   }
 }
 
