@@ -193,3 +193,24 @@ test "a square can be chosen by the keys alone, and the shortcuts still work fro
   tab.press("h")
   expect ringed(tab) == ""
 }
+
+test "a hint gives way to the warning when an ant goes where it ruled one out" {
+  tab = hint_on("brook-2", ants: "A3 C3 E3")
+  click_squares(tab, "E4")
+  expect ringed(tab) == "" and tab.is_visible("Something's wrong")
+  expect coach(tab)[0] == "This chain holds the dewdrop at C4 stiff, but it has to fold."
+  tab.click("Hint")
+  expect ringed(tab) == "E4" and not tab.is_visible("Something's wrong")
+  expect coach(tab)[0]
+    == "An ant at E4 would complete this chain, and hold the dewdrop at C4 stiff."
+}
+
+test "it stays until there's a warning, and Undo doesn't bring it back" {
+  tab = hint_on("ravine-1")
+  click_squares(tab, "D3")
+  expect ringed(tab) == "A3 D3 C4 C5 C6"
+  click_squares(tab, "A3")
+  expect ringed(tab) == "" and coach(tab) == ["Row 3 has 2 bracing ants, but its count is 1."]
+  tab.click("Undo")
+  expect ringed(tab) == "" and tab.is_visible("Place the bracing ants")
+}
