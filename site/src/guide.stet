@@ -48,7 +48,8 @@ fn most_pressing_remark() -> Remark? {
 
 fn standing_hint() -> Hint? {
   (given, before) = try @asked
-  if board.is_draft or game.is_solved { none } else { given.remainder(before, game.sketch) }
+  if board.is_draft or game.is_solved { return none }
+  given.remainder(before, game.sketch, @warning is not none)
 }
 
 pub fn toggle_hint() {

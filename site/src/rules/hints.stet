@@ -181,7 +181,14 @@ pub fn find_hint(puzzle: Puzzle, sketch: Sketch) -> Hint? {
 
 // What's left of a hint that was given for the bridge as it was `before`. It stands until it has
 // been carried out, the mistake that it names has gone, or something else has changed.
-pub fn Hint.remainder(self, before: Sketch, now: Sketch) -> Hint? {
+pub fn Hint.remainder(self, before: Sketch, now: Sketch, has_warning: Bool) -> Hint? {
+  spec is_defied = @piece == :cross and any square in @squares {
+    now.piece_at(square) == :brace and before.piece_at(square) != :brace
+  }
+
+  // It never hides a warning once a square that it rules out has gained an ant.
+  claim if is_defied and has_warning { result is none }
+
   // It gives the same advice, for just the squares where that's still to be followed.
   claim if result is some(hint) {
     identical(hint, Hint { ..self, squares: hint.squares })
@@ -203,8 +210,9 @@ pub fn Hint.remainder(self, before: Sketch, now: Sketch) -> Hint? {
     }
   }
 
-  // It stays for as long as there's something left to do, whatever is done on its own squares.
+  // It otherwise stays while there's something left to do, whatever is done on its own squares.
   claim if agree_but_for(@squares, before, now)
+      and not (is_defied and has_warning)
       and any square in @squares { now.piece_at(square) != @piece } {
     result is not none
       or (@reason is none and any square in @squares { now.piece_at(square) is none })

@@ -7,6 +7,7 @@ import ../rules/readiness { finish_clues }
 import ../rules/sketch { Piece, Sketch }
 import ../rules/solver { Puzzle }
 import ../rules/clues { Clues }
+import ./verdicts { warning }
 
 // Walks the trail from its square's row, and checks that it ends in that square's column.
 fn is_unbroken(trail: Trail) -> Bool {
@@ -203,19 +204,31 @@ fn check_is_true(hint: Hint, square: Square, puzzle: Puzzle, sketch: Sketch) {
   }
 }
 
-test "whatever is done on a hint's squares, what it goes on saying is true" {
+fn has_warning(clues: Clues, sketch: Sketch) -> Bool {
+  warning(clues, sketch.braces, clues.faults(sketch.braces)) is not none
+}
+
+test "whatever is done on a hint's squares, what it says is true, and hides no new ant's warning" {
   set_time_limit(2m)
   level = each(Level.all)
   for number in 1..=min(level.crossings, 25) {
     puzzle = Numbered { level, number }.puzzle()
     for before in bridges_on_the_way(puzzle, number) {
       given = find_hint(puzzle, before) else panic("there's no hint")
-      expect given.remainder(before, before) == given
+      expect given.remainder(before, before, has_warning(puzzle.clues, before)) == given
       for now in variations(before, given.squares) {
-        match given.remainder(before, now) {
+        is_warned = has_warning(puzzle.clues, now)
+        has_new_ant = now.braces.any(brace => not before.braces.has(brace))
+        standing = given.remainder(before, now, is_warned)
+        if given.piece == :cross and has_new_ant and is_warned {
+          expect standing is none
+          continue
+        }
+
+        match standing {
           some(hint) => for square in hint.squares { check_is_true(hint, square, puzzle, now) }
 
-          // A hint that gives a reason stays until it has been carried out.
+          // A hint that gives a reason otherwise stays until it has been carried out.
           none => expect given.reason is none
             or given.squares.all(square => now.piece_at(square) == given.piece)
         }
