@@ -37,7 +37,7 @@ The brief leaves these open, so they were decided here.
 - A mark's hint that has several squares names them all in its first sentence. If it rules them out, you can choose which one it explains, by mouse, keys or touch, from the names under that sentence. The example in its words, the acorns that it names, its chain and its lit lines are those of that square. Its first sentence, its rings and its button cover them all.
 - Choosing isn't a move. A hint explains the first square that's left until you choose, and again once the chosen one is crossed off, even if that cross is then undone.
 - Hint scrolls the page no further than it has to, and only when the hint appears. It shows as much of the hint as fits with the whole bridge, so a long one's button may be below the screen. Where the bridge and the first sentence can't both fit, the sentence wins.
-- A hint stays while you follow it by hand, and is then for just the ants or crosses that are still to be placed. It goes at a move on any other square. Once it has gone, it stays gone, even if that move is undone. So does a shake's report, which goes when an ant is moved.
+- A hint stays while you follow it by hand, and is then for just the ants or crosses that are still to be placed. It goes at a move on any other square. It also goes, and the warning shows, if the bridge has a warning while a square that the hint rules out has an ant that it didn't have when the hint was given. Once it has gone, it stays gone, even if that move is undone. So does a shake's report, which goes when an ant is moved.
 - A bridge's name always opens the same clues, since shared links and saved games rely on that. Each bridge keeps its own pieces.
 - Undo goes back as far as when the bridge was opened, or when another tab last changed it. So Clear can't be undone after a reload, or a visit to another bridge.
 - If what's saved can't be read, the game starts afresh without saying so, and the old text is kept under `ant-bridge-progress.unread`.
@@ -94,7 +94,8 @@ These hold for every bridge of up to 8 by 8 squares, and any pieces at all. They
 - An acorn's chain is a shortest one that can be built, as the rules above put it. If the hint asks for ants, every chain that can be built has them all.
 - If an acorn rules squares out, an ant on any of them would fill a line, and no chain that can be built uses one. The hint lights the lines that an ant on the square that's being explained would fill, and every such chain needs a new ant somewhere else in them.
 - A hint that's still showing is for just the squares that don't yet have its piece, and no other square has changed since it was given. If it calls a piece a mistake, that piece is on the bridge.
-- Moves on a hint's own squares don't dismiss it until it has been carried out, or the piece that it calls a mistake has been taken off. That it then stays gone is only tested.
+- A hint never shows while the bridge has a warning and a square that it rules out has gained an ant.
+- Other moves on a hint's own squares don't dismiss it until it has been carried out, or the piece that it calls a mistake has been taken off. That it then stays gone is only tested.
 
 **The Workshop**
 

@@ -67,8 +67,8 @@ pub fn report_shake() {
   @shaken = if board.sketch.braces.is_empty() { none } else { board.sketch.braces }
 }
 
-// Without these three, a hint, a choice or a report would come back whenever the pieces were as they
-// had been.
+// Without these three, a hint, a choice or a report would come back whenever the pieces were as
+// they had been.
 task forget_a_hint_that_has_gone {
   run while @asked is not none and @hint is none
 

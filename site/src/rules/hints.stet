@@ -180,7 +180,8 @@ pub fn find_hint(puzzle: Puzzle, sketch: Sketch) -> Hint? {
 }
 
 // What's left of a hint that was given for the bridge as it was `before`. It stands until it has
-// been carried out, the mistake that it names has gone, or something else has changed.
+// been carried out, the mistake that it names has gone, it would hide the warning for an ant that
+// it ruled out, or something else has changed.
 pub fn Hint.remainder(self, before: Sketch, now: Sketch, has_warning: Bool) -> Hint? {
   spec is_defied = @piece == :cross and any square in @squares {
     now.piece_at(square) == :brace and before.piece_at(square) != :brace
@@ -221,7 +222,9 @@ pub fn Hint.remainder(self, before: Sketch, now: Sketch, has_warning: Bool) -> H
   left = @squares.filter(square => now.piece_at(square) != @piece)
   is_taken_back = @reason is none and left.any(square => now.piece_at(square) is none)
   is_stale = now.without(@squares) != before.without(@squares)
-  if left.is_empty() or is_taken_back or is_stale { none } else { Hint { ..self, squares: left } }
+  has_new_ant = left.any(square => now.braces.has(square) and not before.braces.has(square))
+  if left.is_empty() or is_taken_back or is_stale or (has_new_ant and has_warning) { return none }
+  Hint { ..self, squares: left }
 }
 
 // The squares that the player can choose among, since a mark rules each out for a reason of its own.
