@@ -65,6 +65,33 @@ test "each level's tab goes back to where it was left, and so does a later visit
   expect tab.title() == "Gully 12 · Bracing the Ant Bridge"
 }
 
+test "a move makes its bridge the one that I was last on, though another tab has opened another" {
+  (first, second) = (open_bridge("brook-5"), open_bridge("brook-300"))
+  click_squares(first, "C1")
+  expect second.title() == "Brook 300 · Bracing the Ant Bridge"
+  expect open_tab("/").address() == "/?bridge=brook-5"
+  first.click(role(:tab, "Gully"))
+  first.click(role(:tab, "Brook"))
+  expect first.address() == "/?bridge=brook-5" and braces(first) == "C1"
+}
+
+test "so does a cross, after a homemade bridge has been opened and closed" {
+  tab = open_bridge("brook-5")
+  open_bridge("own-xxxx-xxxx-ooaaaooaaaooaaao").close()
+  tab.right_click(square("A2"))
+  expect crosses(tab) == "A2"
+  tab.close()
+  expect open_tab("/").address() == "/?bridge=brook-5"
+}
+
+// The browser keeps the first page as it was, and it misses what the link's page saves.
+test "so does a move after a link and Back" {
+  tab = open_bridge("brook-5")
+  tab.store(:local, "ant-bridge-bookmarks", `{"names":["brook-300"]}`, is_heard: false)
+  click_squares(tab, "C1")
+  expect open_tab("/").address() == "/?bridge=brook-5"
+}
+
 // The other pins run as native code, and this one runs the JavaScript that players get.
 test "a link opens the clues that it always has" {
   (name, counts, acorns, dewdrops) = each(
