@@ -39,6 +39,7 @@ The brief leaves these open, so they were decided here.
 - Hint scrolls the page no further than it has to, and only when the hint appears. It shows as much of the hint as fits with the whole bridge, so a long one's button may be below the screen. Where the bridge and the first sentence can't both fit, the sentence wins.
 - A hint stays while you follow it by hand, and is then for just the ants or crosses that are still to be placed. It goes at a move on any other square. It also goes, and the warning shows, if the bridge has a warning while a square that the hint rules out has an ant that it didn't have when the hint was given. Once it has gone, it stays gone, even if that move is undone. So does a shake's report, which goes when an ant is moved.
 - A bridge's name always opens the same clues, since shared links and saved games rely on that. Each bridge keeps its own pieces.
+- The bridge that you were last on, both overall and in its level, is the one that you last opened or made a move on, in any tab. Going Back to a bridge opens it, and Undo, Redo and Clear are moves. A level's tab goes to that level's last bridge. Other open tabs stay on their own.
 - Undo goes back as far as when the bridge was opened, or when another tab last changed it. So Clear can't be undone after a reload, or a visit to another bridge.
 - If what's saved can't be read, the game starts afresh without saying so, and the old text is kept under `ant-bridge-progress.unread`.
 
@@ -133,7 +134,7 @@ The definitions that all of these rest on are in site/src/rules: links.stet for 
 - That the squares and a hint's first sentence are in sight together on a phone. That's measured in Chromium at 375 by 667.
 - That each lesson takes its own idea to solve, and none from a later lesson. Lesson 4 would have more answers if ants could be redundant.
 - That a shake stretches no ant, keeps stiff squares square, and visibly folds every floppy one. That goes for the still picture too, which stands in for it if you've asked for less motion.
-- All that the page draws and does: the bridge, the diagram, the messages, the keys, Undo, the address, and writing to storage and reading it back. One test plays long games in two tabs at once, beside a plain model, and another makes drafts in the same way. Others take random steps to check when a hint or a report shows, and where Back leads.
+- All that the page draws and does: the bridge, the diagram, the messages, the keys, Undo, the address, and writing to storage and reading it back. One test plays long games in two tabs at once, beside a plain model, and another makes drafts in the same way. Others take random steps to check when a hint or a report shows, where Back leads, and which bridge you were last on.
 
 ## The code
 

@@ -63,6 +63,7 @@ fn save(changed: Sketch) {
   (crossing, its_clues, before) = (journey.crossing, @clues, @sketch)
   @left = changed
   if @saved.change(it => it.record(crossing, its_clues, before, changed)) { @finishes += 1 }
+  journey.keep_bookmark()
 }
 
 // Undo would otherwise take away what another tab has done to this bridge.

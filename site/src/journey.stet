@@ -25,6 +25,8 @@ pub fn open(other: Crossing) {
 }
 
 pub fn open_level(level: Level) {
+  // This tab may have missed another's save.
+  @bookmarks.read_again()
   if @is_in_workshop or @crossing.level() != level { open(@bookmarks.value.place_in(level)) }
 }
 
@@ -32,12 +34,22 @@ pub fn open_workshop() {
   if not @is_in_workshop { router.push("?workshop") }
 }
 
-task keep_bookmark {
+// Makes this the bridge that the player was last on, whatever another tab has opened since.
+pub fn keep_bookmark() {
+  visited = @crossing
+  @bookmarks.change(it => it.visit(visited))
+}
+
+task bookmark_a_bridge_that_opens {
   run while not @is_in_workshop
   restart on @crossing
 
-  visited = @crossing
-  @bookmarks.change(it => it.visit(visited))
+  loop {
+    keep_bookmark()
+
+    // Back can show this page again without loading it.
+    await Window.wait_for(["pageshow"])
+  }
 }
 
 // An address that names no bridge would open another one later, or for someone else.

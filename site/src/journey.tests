@@ -92,6 +92,20 @@ test "so does a move after a link and Back" {
   expect open_tab("/").address() == "/?bridge=brook-5"
 }
 
+test "a level's tab goes where another tab left it, though this one missed that" {
+  tab = open_bridge("gully-1")
+  tab.store(:local, "ant-bridge-bookmarks", `{"names":["gully-1","brook-300"]}`, is_heard: false)
+  tab.click(role(:tab, "Brook"))
+  expect tab.address() == "/?bridge=brook-300"
+}
+
+test "a level's tab goes back to where it was left, though storage has filled up" {
+  tab = open_bridge("brook-5")
+  tab.set_storage_full(true)
+  for target in ["Following bridge", role(:tab, "Gully"), role(:tab, "Brook")] { tab.click(target) }
+  expect tab.address() == "/?bridge=brook-6"
+}
+
 // The other pins run as native code, and this one runs the JavaScript that players get.
 test "a link opens the clues that it always has" {
   (name, counts, acorns, dewdrops) = each(

@@ -118,8 +118,8 @@ pub fn Progress.solved_in(self, level: Level) -> Int {
   @solved.count(name => Numbered.parse(name)?.level == level)
 }
 
-// The bridge that was last opened in each level, and the last homemade one, with the latest at the
-// end.
+// The bridge that was last opened or played on in each level, and the last homemade one, with the
+// latest at the end.
 pub data Bookmarks { names: List<Text> = [] }
 Bookmarks is Json
 
