@@ -1,4 +1,4 @@
-// What's in sight on a small screen, where the hint is below the bridge.
+// What's in sight on a small screen, where a hint or a report is below the bridge.
 import test_tabs { BrowserTab, css, open_blank_tab, wait }
 import ./playing { choice, coach, square }
 
@@ -95,4 +95,20 @@ test "a hint moves nothing in a wide window" {
   place = tab.bounding_box(css(".stage"))
   tab.tap("Hint")
   expect tab.bounding_box(css(".stage")) == place and is_in_sight(tab, ".coach", 1280.0, 800.0)
+}
+
+test "Shake brings every square and its report into sight" {
+  tab = open_on_a_phone("ravine-1", 375, 667)
+  tab.tap(square("C2"))
+  tab.tap("Shake")
+  expect tab.is_visible("Not ready to cross") and coach(tab)[0] == "41 of the 42 squares fold."
+  expect is_in_sight(tab, ".square, .coach h2, .coach p", 375.0, 667.0)
+}
+
+test "a shake moves nothing in a wide window" {
+  tab = open_on_a_phone("ravine-1", 1280, 800)
+  tab.tap(square("C2"))
+  place = tab.bounding_box(css(".stage"))
+  tab.tap("Shake")
+  expect tab.is_visible("Not ready to cross") and tab.bounding_box(css(".stage")) == place
 }
