@@ -1,6 +1,6 @@
 // What's in sight on a small screen, where a hint or a report is below the bridge.
 import test_tabs { BrowserTab, css, open_blank_tab, wait }
-import ./playing { choice, coach, square }
+import ./playing { choice, click_squares, coach, square }
 
 with test_tabs
 
@@ -8,10 +8,14 @@ const largest =
   "own-412112xx-x2132x1x-ooaoaoooooooaaoaoooooooaoooooooooodoooooooooaaoaoaaoaaaoooaaaaaa"
 
 fn open_on_a_phone(bridge: Str, width: Int, height: Int) -> BrowserTab {
+  visit_on_a_phone("/?bridge={bridge}", width, height)
+}
+
+fn visit_on_a_phone(address: Str, width: Int, height: Int) -> BrowserTab {
   tab = open_blank_tab()
   tab.add_touch_screen()
   tab.resize(width, height)
-  tab.visit("/?bridge={bridge}")
+  tab.visit(address)
   tab
 }
 
@@ -110,5 +114,59 @@ test "a shake moves nothing in a wide window" {
   tab.tap(square("C2"))
   place = tab.bounding_box(css(".stage"))
   tab.tap("Shake")
+  expect tab.is_visible("Not ready to cross") and tab.bounding_box(css(".stage")) == place
+}
+
+// A short report and a long one of a game, and a report under each of a draft's verdicts.
+const shaken: List<(Text, Text)> = [
+  ("/?bridge=lesson-3", "A1"),
+  ("/?bridge=ravine-1", "A1 B1 D1 D2 F1 C2"),
+  ("/?workshop", "A1 B1 A2"),
+  ("/?workshop", "A1 B2 C3"),
+  ("/?workshop", "A1 B1 A2 B2"),
+]
+
+// The line that begins "41 of the 42 squares fold."
+const first_finding = ".coach:not(:has(.report)) p:first-of-type, .report"
+
+test "every shake that gives a report brings it into sight with the squares, wherever the page was" {
+  set_time_limit(2m)
+  (address, ants) = each(shaken)
+  tab = visit_on_a_phone(address, 375, 667)
+  tab.set_frame_rate(2)
+  click_squares(tab, ants)
+  for distance in [-900.0, 900.0] {
+    tab.scroll_by(css(".stage"), 0.0, distance)
+    tab.press("s")
+    expect tab.has_text(css(first_finding), "squares fold.")
+    expect is_in_sight(tab, ".square, {first_finding}", 375.0, 667.0)
+  }
+}
+
+test "where the bridge and the report can't both fit, its first sentence shows" {
+  (address, ants) = each(shaken[1..3])
+  tab = visit_on_a_phone(address, 667, 375)
+  click_squares(tab, ants)
+  tab.tap("Shake")
+  expect is_in_sight(tab, first_finding, 667.0, 375.0)
+}
+
+test "a shake with no report scrolls nothing" {
+  (address, ants) =
+    each(("/?bridge=ravine-1", ""), ("/?bridge=lesson-3", "A1 C1 B2 A3"), ("/?workshop", ""))
+  tab = visit_on_a_phone(address, 375, 667)
+  click_squares(tab, ants)
+  place = tab.bounding_box(css(".stage"))
+  tab.tap("Shake")
+  expect not tab.has_text(css(".coach"), "fold.") and tab.bounding_box(css(".stage")) == place
+}
+
+test "nor does a report that comes back from behind a hint" {
+  tab = open_on_a_phone("ravine-1", 375, 667)
+  tab.tap(square("C2"))
+  for key in "s h".words() { tab.press(key) }
+  tab.scroll_by(css(".stage"), 0.0, -900.0)
+  place = tab.bounding_box(css(".stage"))
+  tab.press("h")
   expect tab.is_visible("Not ready to cross") and tab.bounding_box(css(".stage")) == place
 }
