@@ -23,7 +23,7 @@ It's written in Stet, whose pages are experimental. This one has been tried only
   - That acorn can't be held without an ant there.
   - An ant there would fill a line, and so leave no way to hold that acorn.
 - Such a hint rings all its squares, and names the mark, and the squares in reading order. Its button does them all as one move. A hint about a redundant ant, or about a mistake that a mark shows up, has just one square.
-- On a 375 by 667 phone, pressing Hint brings every square and the hint's first sentence into sight together.
+- On a 375 by 667 phone, pressing Hint brings every square and the hint's first sentence into sight together. Shake does the same for its report.
 - A hint reasons as if the other wrong pieces weren't there. It goes by your right ants and right crosses alone, so a line that it calls full or short may not look so until the other mistakes are off.
 - A chain that a hint calls possible is a shortest one that can be built. It uses no marked square and none that's rightly crossed off, and with its ants added to your right ones, no line is over its count, no dewdrop is stiff and no ant is redundant. For this, a wrong ant or a wrong cross counts as an empty square.
 
@@ -37,6 +37,7 @@ The brief leaves these open, so they were decided here.
 - A mark's hint that has several squares names them all in its first sentence. If it rules them out, you can choose which one it explains, by mouse, keys or touch, from the names under that sentence. The example in its words, the acorns that it names, its chain and its lit lines are those of that square. Its first sentence, its rings and its button cover them all.
 - Choosing isn't a move. A hint explains the first square that's left until you choose, and again once the chosen one is crossed off, even if that cross is then undone.
 - Hint scrolls the page no further than it has to, and only when the hint appears. It shows as much of the hint as fits with the whole bridge, so a long one's button may be below the screen. Where the bridge and the first sentence can't both fit, the sentence wins.
+- Each shake that gives a report scrolls by the same rules, in the Workshop too. A shake of a finished bridge, or of one with no ants, has no report and scrolls nothing.
 - A hint stays while you follow it by hand, and is then for just the ants or crosses that are still to be placed. It goes at a move on any other square. It also goes, and the warning shows, if the bridge has a warning while a square that the hint rules out has an ant that it didn't have when the hint was given. Once it has gone, it stays gone, even if that move is undone. So does a shake's report, which goes when an ant is moved.
 - A bridge's name always opens the same clues, since shared links and saved games rely on that. Each bridge keeps its own pieces.
 - The bridge that you were last on, both overall and in its level, is the one that you last opened or made a move on, in any tab. Going Back to a bridge opens it, and Undo, Redo and Clear are moves. A level's tab goes to that level's last bridge. Other open tabs stay on their own.
@@ -131,7 +132,7 @@ The definitions that all of these rest on are in site/src/rules: links.stet for 
 - That the verdict names a redundant ant and draws its chain. It uses the warning that's proved above.
 - The time limits, which were measured by hand. On the slowest 8 by 8 bridges that were found, Finish the clues takes about 0.3 s in Chromium, and a verdict, a hint or opening a link takes less. One test would run out of time if a hint's search went back to following every route.
 - The wording of hints, warnings, verdicts and reports, including the example and the acorns that a hint names, the number in one that you've partly followed, and that a hint's squares come in reading order. A plain model also checks which squares a mark's hint has, in games on the lessons, 300 numbered bridges and 40 homemade ones.
-- That the squares and a hint's first sentence are in sight together on a phone. That's measured in Chromium at 375 by 667.
+- That the squares and the first sentence of a hint or a report are in sight together on a phone. That's measured in Chromium at 375 by 667.
 - That each lesson takes its own idea to solve, and none from a later lesson. Lesson 4 would have more answers if ants could be redundant.
 - That a shake stretches no ant, keeps stiff squares square, and visibly folds every floppy one. That goes for the still picture too, which stands in for it if you've asked for less motion.
 - All that the page draws and does: the bridge, the diagram, the messages, the keys, Undo, the address, and writing to storage and reading it back. One test plays long games in two tabs at once, beside a plain model, and another makes drafts in the same way. Others take random steps to check when a hint or a report shows, where Back leads, and which bridge you were last on.

@@ -65,6 +65,17 @@ pub fn report_shake() {
 
   // There's nothing to report of a bridge with no braces, and a lesson's advice is more use.
   @shaken = if board.sketch.braces.is_empty() { none } else { board.sketch.braces }
+
+  // A finished bridge's praise takes the report's place.
+  if @is_reporting and not board.is_solved { bring_into_sight("first-finding") }
+}
+
+// On a phone the coach is below the bridge. Each of these scrolls only as far as it has to, so
+// where they don't all fit, the later ones win.
+pub fn bring_into_sight(first_sentence_id: Str) {
+  Window.scroll_into_view("coach")
+  Window.scroll_into_view("stage")
+  Window.scroll_into_view(first_sentence_id)
 }
 
 // Without these three, a hint, a choice or a report would come back whenever the pieces were as

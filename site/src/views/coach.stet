@@ -21,7 +21,9 @@ pub view Coach() {
       <HintNote hint={hint} remark={remark}/>
     } else if guide.is_reporting {
       <h2><Icon name={icons.wind}/>"Not ready to cross"</h2>
-      for finding in shake_report(game.clues, game.sketch.braces, game.faults) { <p>{finding}</p> }
+      findings = shake_report(game.clues, game.sketch.braces, game.faults)
+      <p id="first-finding">{findings[0]}</p>
+      for finding in findings[1..] { <p>{finding}</p> }
     } else if guide.warning is some(warning) {
       <h2 class="danger"><Icon name={icons.triangle_alert}/>"Something's wrong"</h2>
       <Reasoning remark={warning}/>
@@ -38,13 +40,9 @@ pub view Coach() {
 }
 
 view HintNote(hint: Hint, remark: Remark) {
-  // On a phone the hint is below the bridge. Each of these scrolls only as far as it has to, so
-  // where they don't all fit, the later ones win.
   task come_into_sight {
     await next_draw()
-    Window.scroll_into_view("coach")
-    Window.scroll_into_view("stage")
-    Window.scroll_into_view("first-sentence")
+    guide.bring_into_sight("first-sentence")
   }
 
   <h2><Icon name={icons.lightbulb}/>"Hint"</h2>

@@ -39,6 +39,10 @@ pub view Verdict() {
     </div>
   }
   if guide.is_reporting {
-    <p class="report">{shake_report(board.clues, board.sketch.braces, board.faults).join(" ")}</p>
+    findings = shake_report(board.clues, board.sketch.braces, board.faults)
+    <p class="report">
+      <span id="first-finding">{findings[0]}</span>
+      for finding in findings[1..] { " {finding}" }
+    </p>
   }
 }
