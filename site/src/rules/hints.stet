@@ -227,7 +227,8 @@ pub fn Hint.remainder(self, before: Sketch, now: Sketch, has_warning: Bool) -> H
   Hint { ..self, squares: left }
 }
 
-// The squares that the player can choose among, since a mark rules each out for a reason of its own.
+// The squares that the player can choose among, since a mark rules each out for a reason of its
+// own.
 pub fn Hint.choices(self) -> List<Square> {
   if @reason is some(:would_seize(_) | :dead_end(_)) and @squares.size > 1 { @squares } else { [] }
 }
@@ -235,7 +236,10 @@ pub fn Hint.choices(self) -> List<Square> {
 // The square that it explains.
 pub fn Hint.example(self, chosen: Square?) -> Square {
   claim @squares.has(result)
-  claim every square in @squares { if chosen == square { result == square } }
+  claim every square in @squares {
+    if chosen == square { result == square }
+  }
+
   claim result == chosen or result == @squares[0]
 
   @squares.first_where(square => square == chosen) else @squares[0]
