@@ -1,0 +1,31 @@
+// Undo and Redo have no limit but memory.
+import test_tabs { BrowserTab, open_tab }
+import ./playing { braces, click_squares, square }
+
+with test_tabs
+
+// A key is quicker to test than a click.
+fn press_often(tab: BrowserTab, target: Str, times: Int) {
+  tab.focus(target)
+  for _ in 0..times { tab.press("enter") }
+}
+
+test "Undo gets back past a Clear that was 1,000 moves ago, and Redo as far forward" {
+  set_time_limit(5m)
+  (address, ants, pressed) =
+    each(("/?bridge=ravine-1", "C2 E2", "A1"), ("/?workshop", "A1 B1 A2 C3", "E4"))
+  (tab, placed) = (open_tab(address), ants.words().list().size)
+  click_squares(tab, ants)
+  tab.click("Clear")
+  press_often(tab, square(pressed), 1000)
+  press_often(tab, "Undo", 1000)
+  expect braces(tab) == "" and tab.is_enabled("Undo")
+  tab.click("Undo")
+  expect braces(tab) == ants
+  press_often(tab, "Undo", placed)
+  expect braces(tab) == "" and tab.is_disabled("Undo")
+  press_often(tab, "Redo", placed + 1000)
+  expect braces(tab) == pressed
+  tab.click("Redo")
+  expect braces(tab) == "" and tab.is_disabled("Redo")
+}
