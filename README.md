@@ -41,7 +41,7 @@ The brief leaves these open, so they were decided here.
 - A hint stays while you follow it by hand, and is then for just the ants or crosses that are still to be placed. It goes at a move on any other square. It also goes, and the warning shows, if the bridge has a warning while a square that the hint rules out has an ant that it didn't have when the hint was given. Once it has gone, it stays gone, even if that move is undone. So does a shake's report, which goes when an ant is moved.
 - A bridge's name always opens the same clues, since shared links and saved games rely on that. Each bridge keeps its own pieces.
 - The bridge that you were last on, both overall and in its level, is the one that you last opened or made a move on, in any tab. Going Back to a bridge opens it, and Undo, Redo and Clear are moves. A level's tab goes to that level's last bridge. Other open tabs stay on their own.
-- Undo goes back as far as when the bridge was opened, or when another tab last changed it. So Clear can't be undone after a reload, or a visit to another bridge.
+- Undo goes back as far as when the bridge was opened, or when another tab last changed it, however many moves that is, and Redo as far forward. So Clear can't be undone after a reload, or a visit to another bridge.
 - If what's saved can't be read, the game starts afresh without saying so, and the old text is kept under `ant-bridge-progress.unread`.
 
 ### The Workshop
@@ -61,7 +61,7 @@ The ticket leaves these open, so they were decided here.
 - The Workshop's address is `?workshop`. It isn't a bridge, so an address that names none still opens the bridge that you were last on.
 - Marking a square that has an ant does nothing.
 - Finish the clues would rather add marks than show a count that the maker hid.
-- The draft's Undo goes back as far as when the page was loaded, or when another tab last changed the draft. So it outlasts Play it.
+- The draft's Undo goes back as far as when the page was loaded, or when another tab last changed the draft, however many moves that is. So it outlasts Play it.
 - A saved draft that can't be read starts afresh, and the old text is kept under `ant-bridge-draft.unread`.
 
 ## What's proved

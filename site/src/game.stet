@@ -9,7 +9,7 @@ import ./rules/sketch { Piece, Sketch }
 
 live saved = storage.slot("ant-bridge-progress", Progress())
 
-var history = History<Sketch>.new()
+var history = History<Sketch>.new(max_steps: Size.max_items())
 
 // The pieces as this tab's latest move left them, which is where its history ends.
 var left = Sketch {}

@@ -11,7 +11,7 @@ pub type Tool = ant | mark
 // Undo would take away what another tab has done to the draft.
 live saved = storage.slot("ant-bridge-draft", Draft(), on.outside_change: @history.clear())
 
-var history = History<Draft>.new()
+var history = History<Draft>.new(max_steps: Size.max_items())
 
 // What a press on a square puts there.
 pub var tool = Tool.ant
