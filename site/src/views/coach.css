@@ -44,6 +44,7 @@
   appearance: none;
 
   &:checked { border: 3px solid var(--chain) }
+  &::before, &::after { content: none }
 }
 
 @media (max-width: 56rem) {
