@@ -2,14 +2,14 @@
 
 A logic puzzle in a web page. Ants have linked legs into a lattice that folds like a trellis, and you work out which squares need a diagonal ant to brace them. There are six lessons, and then 999 bridges in each of three levels. In the Workshop, you can set a bridge of your own, up to 8 by 8, and send it to a friend.
 
-Press a square to place an ant. To cross one off, right-click it or choose Cross. Point at a square to see the chain that holds it, both on the bridge and in the diagram of locked groups. **Shake** sways the bridge so that just its floppy squares fold, and **Hint** explains the next step. If it rules out several squares, choose the one whose reason you want to see. The `?` key lists the shortcuts. Your pieces are saved in the browser, and an address such as `?bridge=gully-12` always opens the same puzzle. One that names no bridge opens the one you were last on, and is changed to name it.
+Press a square to place an ant. To cross one off, right-click it or choose Cross. Point at a square to see the chain that holds it, both on the bridge and in the diagram of locked groups. **Shake** sways the bridge so that just its floppy squares fold, and **Hint** explains the next step. If a mark rules out several squares, choose the one whose reason you want to see. The `?` key lists the shortcuts. Your pieces are saved in the browser, and an address such as `?bridge=gully-12` always opens the same puzzle. One that names no bridge opens the one you were last on, and is changed to name it.
 
 It's written in Stet, whose pages are experimental. This one has been tried only in Chromium. You need Node 22.15 or later.
 
     stet run --watch    # serves it at http://127.0.0.1:8080
     stet test
     stet prove
-    stet release        # writes site/dist, which works in any folder
+    stet release        # writes site/dist, which works in any folder of a web server
 
 ## The rules
 
@@ -91,12 +91,12 @@ These hold for every bridge of up to 8 by 8 squares, and any pieces at all. They
 - If that step rests on a mark, a new hint has exactly the open squares that the mark settles in the same way, each from the bridge as it stands. For a dewdrop, a square that needs acorns as links is taken in only if the step needs them too.
 - A hint about a mistake, a count or a redundant ant is a single step: one square, or all that's undecided in one line.
 - A hint's reason is true of each of its squares. It relies only on the clues, your right ants and your right crosses. When a new hint says that a line needs more ants, it has one square for each.
-- A hint can explain any of its squares. It explains the chosen one while that's among them, and otherwise the first. That the page offers the choice is only tested.
+- A hint explains the chosen square while that's one of its own, and otherwise its first. What's said below holds whichever that is. Which hints offer a choice is only tested.
 - A hint about a count lights that line, and any other with a reason draws a chain. A redundant ant's chain is made of your right ants. A dewdrop's goes through the square that's being explained, and is otherwise made of your right ants and acorns. That it uses acorns only when it has to is only tested.
 - An acorn's chain is a shortest one that can be built, as the rules above put it. If the hint asks for ants, every chain that can be built has them all.
 - If an acorn rules squares out, an ant on any of them would fill a line, and no chain that can be built uses one. The hint lights the lines that an ant on the square that's being explained would fill, and every such chain needs a new ant somewhere else in them.
 - A hint that's still showing is for just the squares that don't yet have its piece, and no other square has changed since it was given. If it calls a piece a mistake, that piece is on the bridge.
-- A hint never shows while the bridge has a warning and a square that it rules out has gained an ant.
+- A hint never shows while the bridge has a warning and a square that it rules out has gained an ant since it was given. That the warning then shows is only tested.
 - Other moves on a hint's own squares don't dismiss it until it has been carried out, or the piece that it calls a mistake has been taken off. That it then stays gone is only tested.
 
 **The Workshop**
@@ -135,7 +135,7 @@ The definitions that all of these rest on are in site/src/rules: links.stet for 
 - That the squares and the first sentence of a hint or a report are in sight together on a phone. That's measured in Chromium at 375 by 667.
 - That each lesson takes its own idea to solve, and none from a later lesson. Lesson 4 would have more answers if ants could be redundant.
 - That a shake stretches no ant, keeps stiff squares square, and visibly folds every floppy one. That goes for the still picture too, which stands in for it if you've asked for less motion.
-- All that the page draws and does: the bridge, the diagram, the messages, the keys, Undo, the address, and writing to storage and reading it back. One test plays long games in two tabs at once, beside a plain model, and another makes drafts in the same way. Others take random steps to check when a hint or a report shows, where Back leads, and which bridge you were last on.
+- All that the page draws and does: the bridge, the diagram, the messages, the keys, Undo, the address, and writing to storage and reading it back. One test plays long games in two tabs at once, beside a plain model, and another makes drafts in the same way. Others take random steps to check when a hint or a report shows, where Back leads, and which bridge you were last on. That Back alone counts as opening a bridge, when the browser had kept its page, was only tried by hand.
 
 ## The code
 

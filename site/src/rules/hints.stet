@@ -227,8 +227,7 @@ pub fn Hint.remainder(self, before: Sketch, now: Sketch, has_warning: Bool) -> H
   Hint { ..self, squares: left }
 }
 
-// The squares that the player can choose among, since a mark rules each out for a reason of its
-// own.
+// The squares to choose among, since a mark rules each of them out for a reason of its own.
 pub fn Hint.choices(self) -> List<Square> {
   if @reason is some(:would_seize(_) | :dead_end(_)) and @squares.size > 1 { @squares } else { [] }
 }

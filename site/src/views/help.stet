@@ -50,7 +50,7 @@ pub view Help(on.close) {
       "Press a square to place an ant, and again to take it off. To note that a square is empty, right-click it or choose Cross. On a keyboard, the arrows move, Enter places, and X crosses."
     </p>
     <p>
-      "When a hint rules out several squares, choose one of their names in the hint to see its reason. On a keyboard, Tab goes to the names, and the arrows choose."
+      "When a hint says that a mark rules out several squares, choose one of their names in the hint to see its reason. On a keyboard, Tab goes to the names, and the arrows choose."
     </p>
     <shortcuts.Sheet commands={commands}/>
     <h3>"The Workshop"</h3>
