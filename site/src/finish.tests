@@ -56,11 +56,12 @@ test "the last lesson leads on to the Brook, where hints alone finish a bridge" 
   expect braces(tab) == "C1 E1 A2 B3 D3 A4 C4" and coach(tab)[1] == "Brook: 1 solved"
 }
 
-test "the link that's copied names the bridge" {
+test "the link that's copied names the bridge, and the page says so" {
   tab = open_bridge("lesson-2")
   click_squares(tab, "A1 B1 A2 C2")
   tab.click("Copy link")
   expect (tab.copied() else "").ends_with("/?bridge=lesson-2")
+  expect tab.is_visible("Copied a link to Lesson 2.")
 }
 
 test "a finished bridge gives no hint, though it has a square that's not crossed off" {

@@ -13,6 +13,17 @@ test "the first visit opens the first lesson, and the arrows step through the br
   expect tab.is_visible("Count the braces")
 }
 
+test "a level's last bridge leads on to the next level's first, and no arrow leads back" {
+  tab = open_bridge("brook-999")
+  expect tab.is_enabled("Previous bridge")
+  tab.click("Following bridge")
+  expect tab.address() == "/?bridge=gully-1" and tab.is_disabled("Previous bridge")
+}
+
+test "no bridge follows Ravine 999" {
+  expect open_bridge("ravine-999").is_disabled("Following bridge")
+}
+
 test "Back returns to the bridge that a visit began on, even after a reload" {
   tab = open_tab("/")
   tab.click("Following bridge")

@@ -1,5 +1,5 @@
-// Undo and Redo have no limit but memory.
-import test_tabs { BrowserTab, open_tab }
+// Undo and Redo, in a game and in the Workshop.
+import test_tabs { BrowserTab, open_tab, role }
 import ./playing { braces, click_squares, square }
 
 with test_tabs
@@ -28,4 +28,16 @@ test "Undo gets back past a Clear that was 1,000 moves ago, and Redo as far forw
   expect braces(tab) == pressed
   tab.click("Redo")
   expect braces(tab) == "" and tab.is_disabled("Redo")
+}
+
+test "the draft's Undo outlasts Play it, and a game's doesn't outlast a visit to the Workshop" {
+  tab = open_tab("/?workshop")
+  click_squares(tab, "A1 B1")
+  tab.click("Play it")
+  click_squares(tab, "C3")
+  tab.click(role(:tab, "Workshop"))
+  tab.click("Undo")
+  expect braces(tab) == "A1"
+  tab.back()
+  expect tab.is_visible("Homemade bridge") and braces(tab) == "C3" and tab.is_disabled("Undo")
 }

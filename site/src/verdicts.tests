@@ -78,3 +78,29 @@ test "shaking an empty bridge leaves the lesson's advice in place" {
   tab.click("Shake")
   expect tab.is_visible("Count the braces")
 }
+
+test "a held dewdrop is warned of before a redundant ant or an overfull line" {
+  tab = open_bridge("lesson-3")
+  click_squares(tab, "A1 A2 B2 A3 B3 C3")
+  expect coach(tab)[0] == "This chain holds the dewdrop at B1 stiff, but it has to fold."
+}
+
+test "a redundant ant is warned of before an overfull line" {
+  tab = open_bridge("lesson-1")
+  click_squares(tab, "A1 B1 A2 B2")
+  expect coach(tab)[0].starts_with("The ant at B2 is redundant.")
+}
+
+test "a report names the lines whose counts aren't met, if they're few" {
+  tab = open_bridge("lesson-2")
+  click_squares(tab, "A1 B1 A2")
+  tab.click("Shake")
+  expect coach(tab) == ["2 of the 6 squares fold.", "The counts of row 2 and column C aren't met."]
+  click_squares(tab, "A1 B1 C1")
+  tab.click("Shake")
+  expect coach(tab) == [
+    "4 of the 6 squares fold.",
+    "The acorn at B2 should stay stiff, but can fold.",
+    "The count of row 2 isn't met.",
+  ]
+}
