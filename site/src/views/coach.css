@@ -2,7 +2,8 @@
 .coach :global(h2) { display: flex; align-items: center; gap: 0.4rem }
 .coach :global(p) { margin: 0 0 0.6rem }
 .route { color: var(--chain); font-size: 0.9em; font-weight: 600 }
-#first-sentence, .coach :global(#first-finding) { scroll-margin-bottom: 0.5rem }
+p.report { margin-top: 0.6rem; color: var(--muted-foreground) }
+#first-sentence { scroll-margin-bottom: 0.5rem }
 
 /* The choices are drawn between the first sentence and the rest, where they're in sight on a phone,
    and keep still as the rest changes. A screen reader still gets the words in one piece. */

@@ -1,54 +1,69 @@
-// The panel that says what to do, or what has just happened.
+// The panel that says what to do, or what has just happened. A hint or a report gives its first
+// sentence the id that guide.stet scrolls to, and the two never show together.
 import icons { Icon }
-import ../board
 import ../game
-import ../guide
+import ../guide { Explanation }
 import ../journey
-import ../rules/hints { Hint }
 import ../rules/lattice { Square }
 import ../words/remark { Remark }
-import ../words/verdicts { shake_report }
 import ./finish { Finish }
-import ./verdict { Verdict }
+import ./verdict { EmptyDraft, ReadyDraft, UndecidedDraft }
 
 pub view Coach() {
   <section id="coach" class="coach" aria-live="polite" tabindex="-1">
-    if board.is_draft {
-      <Verdict/>
-    } else if game.is_solved {
-      <Finish/>
-    } else if (guide.hint, guide.hint_remark) is (some(hint), some(remark)) {
-      <HintNote hint={hint} remark={remark}/>
-    } else if guide.is_reporting {
-      <h2><Icon name={icons.wind}/>"Not ready to cross"</h2>
-      findings = shake_report(game.clues, game.sketch.braces, game.faults)
-      <p id="first-finding">{findings[0]}</p>
-      for finding in findings[1..] { <p>{finding}</p> }
-    } else if guide.warning is some(warning) {
-      <h2 class="danger"><Icon name={icons.triangle_alert}/>"Something's wrong"</h2>
-      <Reasoning remark={warning}/>
-    } else if journey.crossing.lesson() is some(lesson) {
-      <h2>{lesson.title}</h2>
-      for paragraph in lesson.advice { <p>{paragraph}</p> }
-    } else {
-      <h2>"Place the bracing ants"</h2>
-      <p>
-        "Meet every count, hold every acorn stiff, and leave every dewdrop floppy, with no ant to spare. You never need to guess."
-      </p>
+    match guide.message {
+      :praise => <Finish/>
+      :hint(explanation) => <HintNote explanation={explanation}/>
+      :report(findings) => <Report findings={findings}/>
+      :warning(remark) => <Warning remark={remark}/>
+      :advice => <Advice/>
+      :empty_draft => <EmptyDraft/>
+      :undecided_draft(squares) => <UndecidedDraft squares={squares}/>
+      :ready_draft => <ReadyDraft/>
     }
+    if guide.footnote is some(findings) { <Footnote findings={findings}/> }
   </section>
 }
 
-view HintNote(hint: Hint, remark: Remark) {
-  task come_into_sight {
-    await next_draw()
-    guide.bring_into_sight("first-sentence")
+view Advice() {
+  if journey.crossing.lesson() is some(lesson) {
+    <h2>{lesson.title}</h2>
+    for paragraph in lesson.advice { <p>{paragraph}</p> }
+  } else {
+    <h2>"Place the bracing ants"</h2>
+    <p>
+      "Meet every count, hold every acorn stiff, and leave every dewdrop floppy, with no ant to spare. You never need to guess."
+    </p>
   }
+}
+
+view Warning(remark: Remark) {
+  <h2 class="danger"><Icon name={icons.triangle_alert}/>"Something's wrong"</h2>
+  <Reasoning remark={remark}/>
+}
+
+view Report(findings: [Text]) {
+  <h2><Icon name={icons.wind}/>"Not ready to cross"</h2>
+  <p id="first-sentence">{findings[0]}</p>
+  for finding in findings[1..] { <p>{finding}</p> }
+}
+
+view Footnote(findings: [Text]) {
+  <p class="report">
+    <span id="first-sentence">{findings[0]}</span>
+    for finding in findings[1..] { " {finding}" }
+  </p>
+}
+
+view HintNote(explanation: Explanation) {
+  hint = explanation.hint
 
   <h2><Icon name={icons.lightbulb}/>"Hint"</h2>
   <div class="reasoning">
-    <Reasoning remark={remark}/>
-    if not hint.choices().is_empty() { <Choices squares={hint.choices()}/> }
+    <Reasoning remark={explanation.remark} first_sentence_id="first-sentence"/>
+    if not hint.choices().is_empty() {
+      <Choices squares={hint.choices()} example={explanation.example}/>
+    }
   </div>
   <button on.click={game.follow(hint)}>
     match (hint.piece, hint.squares.size) {
@@ -60,7 +75,7 @@ view HintNote(hint: Hint, remark: Remark) {
   </button>
 }
 
-view Choices(squares: [Square]) {
+view Choices(squares: [Square], example: Square) {
   <fieldset class="choices">
     <legend>"Choose which square to explain:"</legend>
     for square in squares key square.name() {
@@ -68,7 +83,7 @@ view Choices(squares: [Square]) {
         <input
           type="radio"
           name="example"
-          checked={guide.example == square}
+          checked={square == example}
           on.change={guide.choose_example(square)}
         />
         {square.name()}
@@ -77,9 +92,9 @@ view Choices(squares: [Square]) {
   </fieldset>
 }
 
-pub view Reasoning(remark: Remark) {
+view Reasoning(remark: Remark, first_sentence_id: Literal? = none) {
   first = remark.first_sentence()
 
-  <p><span id="first-sentence">{first}</span><span>{remark.text[first.size..]}</span></p>
+  <p><span id={first_sentence_id}>{first}</span><span>{remark.text[first.size..]}</span></p>
   if remark.trail is some(trail) { <p class="route">{trail.route()}</p> }
 }

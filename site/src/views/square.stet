@@ -47,10 +47,11 @@ pub view SquareButton(square: Square, transform: Str, edit tab_stop: Square) {
   live has_dewdrop = board.clues.floppy.has(square)
   live is_at_fault = board.faults.redundant.has(square)
     or board.faults.seized.has(square)
-    or (guide.is_reporting and board.faults.folding.has(square))
-  live is_hinted = guide.hint?.squares.has(square) else false
+    or (guide.has_report and board.faults.folding.has(square))
+  live is_hinted = guide.explanation?.hint.squares.has(square) else false
   live is_undecided = board.undecided.has(square)
-  live has_ghost = guide.lit_chain.has(square) or (@is_hinted and guide.hint?.piece == :brace)
+  live has_ghost =
+    guide.lit_chain.has(square) or (@is_hinted and guide.explanation?.hint.piece == :brace)
   live content = match @piece {
     some(:brace) => "bracing ant"
     some(:cross) => "crossed off"
@@ -65,7 +66,7 @@ pub view SquareButton(square: Square, transform: Str, edit tab_stop: Square) {
     id="square-{square.row}-{square.column}"
     class="square group-{board.groups.labels[square.row_line()]}"
     class.stiff={@is_stiff}
-    class.lit={guide.hint_remark?.lines.any(line => square.is_in(line)) else false}
+    class.lit={guide.explanation?.remark.lines.any(line => square.is_in(line)) else false}
     class.hinted={@is_hinted}
     class.marked={@has_acorn or @has_dewdrop}
     class.at-fault={@is_at_fault}
@@ -98,7 +99,7 @@ pub view SquareButton(square: Square, transform: Str, edit tab_stop: Square) {
         <Cross is_faint={true}/>
       }
     }
-    if @is_hinted and guide.hint?.piece == :cross {
+    if @is_hinted and guide.explanation?.hint.piece == :cross {
       <path class="ruled-out" d="M-26,-26 26,26M26,-26 -26,26"/>
     }
   </g>

@@ -52,7 +52,7 @@ pub view Toolbar() {
       </div>
     } else {
       <button
-        aria-pressed={guide.hint is not none}
+        aria-pressed={guide.message is :hint(_)}
         disabled={game.is_solved}
         on.click={guide.toggle_hint()}
       >

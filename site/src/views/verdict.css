@@ -1,1 +1,0 @@
-p.report { margin-top: 0.6rem; color: var(--muted-foreground) }
