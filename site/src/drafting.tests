@@ -1,7 +1,7 @@
 // Makes generated drafts in two tabs, beside a plain model of what each of them should show.
 import random { Rng }
-import test_tabs { BrowserTab, css, open_tab, role }
-import ./playing { click_squares, open_bridge, square }
+import test_tabs { BrowserTab, css, role }
+import ./playing { click_squares, count_of, draws_just, open_bridge, open_workshop, square }
 import ./rules/helpers { is_stiff_by_flooding, wastes_no_ant }
 import ./rules/lattice { Square }
 
@@ -52,7 +52,7 @@ fn any_move(tab: BrowserTab, paper: Paper, edit rng: Rng) -> Paper {
       if paper.ants.has(at) { paper } else { Paper { ..paper, marks: toggled(paper.marks, at) } }
     }
     10..=12 => {
-      tab.click(css("[aria-label^='Count of {line},']"))
+      tab.click(count_of(line))
       Paper { ..paper, hidden: toggled(paper.hidden, line) }
     }
     13 => {
@@ -70,11 +70,6 @@ fn any_move(tab: BrowserTab, paper: Paper, edit rng: Rng) -> Paper {
   }
 }
 
-fn draws_just(tab: BrowserTab, figure: Str, squares: [Square]) -> Bool {
-  tab.count(css(".square {figure}")) == squares.size
-    and squares.all(at => tab.count(css("[data-square={at.name()}] {figure}")) == 1)
-}
-
 fn check_shows(tab: BrowserTab, paper: Paper) {
   (ants, marks) = (paper.ants, paper.marks)
   counts = List.filled_by(paper.rows, row => ants.count(ant => ant.row == row))
@@ -86,16 +81,19 @@ fn check_shows(tab: BrowserTab, paper: Paper) {
       "{counts[at]}"
     })
 
-  expect draws_just(tab, ".brace", ants)
-  expect draws_just(tab, ".acorn", marks.filter(mark => is_stiff_by_flooding(ants, mark)))
-  expect draws_just(tab, ".dewdrop", marks.filter(mark => not is_stiff_by_flooding(ants, mark)))
+  acorns = marks.filter(mark => is_stiff_by_flooding(ants, mark))
+  dewdrops = marks.filter(mark => not acorns.has(mark))
+  for (figure, squares) in [(".brace", ants), (".acorn", acorns), (".dewdrop", dewdrops)] {
+    expect draws_just(tab, figure, squares.map(at => at.name()))
+  }
+
   expect tab.is_visible("Place an ant to begin.") == ants.is_empty()
   expect tab.is_visible("Something's wrong") == not wastes_no_ant(ants)
 }
 
 test "whatever two tabs do to the draft, each shows what a plain model does, and no game changes" {
   set_time_limit(2m)
-  tabs = [open_bridge("own-211-211-ooooaoooo"), open_tab("/?workshop")]
+  tabs = [open_bridge("own-211-211-ooooaoooo"), open_workshop()]
   click_squares(tabs[0], "A1 C2")
   progress = tabs[0].stored(:local, "ant-bridge-progress")
   tabs[0].click(role(:tab, "Workshop"))
@@ -140,7 +138,7 @@ test "whatever two tabs do to the draft, each shows what a plain model does, and
 
 test "no run of presses in the Workshop makes the page panic" {
   set_time_limit(2m)
-  tab = open_tab("/?workshop")
+  tab = open_workshop()
   tab.set_frame_rate(2)
   tab.run_random_steps(150)
 }

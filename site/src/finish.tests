@@ -1,5 +1,7 @@
 import test_tabs { css, wait }
-import ./playing { braces, click_squares, coach, open_bridge, square, trail }
+import ./playing {
+  braces, click_squares, coach, follow_the_hints, has_tick, open_bridge, square, trail,
+}
 
 with test_tabs
 
@@ -35,11 +37,11 @@ test "a larger bridge has the longest chain that was worked out by hand" {
 
 test "a bridge stays ticked when it's cleared, and counts once however often it's solved" {
   tab = open_bridge("lesson-3")
-  expect tab.count(css("[aria-label=solved]")) == 0
+  expect not has_tick(tab)
   click_squares(tab, "A1 C1 B2 A3")
   tab.click("Clear")
   tab.reload()
-  expect tab.count(css("[aria-label=solved]")) == 1 and tab.count(css(".marching")) == 0
+  expect has_tick(tab) and tab.count(css(".marching")) == 0
   click_squares(tab, "A1 C1 B2 A3")
   expect coach(tab)[1] == "Lessons: 1 solved"
 }
@@ -48,11 +50,7 @@ test "the last lesson leads on to the Brook, where hints alone finish a bridge" 
   tab = open_bridge("lesson-6")
   click_squares(tab, "A1 A2 B2 C3")
   tab.click("On to Brook 1")
-  while not tab.is_visible("The bridge holds!") {
-    tab.click("Hint")
-    tab.click(css(".coach button"))
-  }
-
+  follow_the_hints(tab)
   expect braces(tab) == "C1 E1 A2 B3 D3 A4 C4" and coach(tab)[1] == "Brook: 1 solved"
 }
 

@@ -1,7 +1,7 @@
 // Plays generated games in two tabs, beside a plain model of what each of them should show.
 import random { Rng }
-import test_tabs { BrowserTab, css }
-import ./playing { open_bridge, square }
+import test_tabs { BrowserTab }
+import ./playing { draws_just, has_tick, open_bridge, square }
 
 with test_tabs
 
@@ -105,12 +105,6 @@ fn play(edit model: Model, tab: BrowserTab, seat: Seat, move: Move) {
   }
 }
 
-// This takes far fewer queries than naming the squares that have the figure would.
-fn draws_just(tab: BrowserTab, figure: Str, names: [Text]) -> Bool {
-  tab.count(css(".square {figure}")) == names.size
-    and names.all(name => tab.count(css("[data-square={name}] {figure}")) == 1)
-}
-
 // Opening a tab is slow, so this plays a few long games and not many short ones.
 test "whatever two tabs do, each shows the pieces and the tick that a plain model does" {
   set_time_limit(2m)
@@ -125,7 +119,7 @@ test "whatever two tabs do, each shows the pieces and the tick that a plain mode
       expect draws_just(tab, ".brace", board.ants)
       expect draws_just(tab, ".cross:not(.faint)", board.crosses)
       expect tab.is_visible("The bridge holds!") == model.is_finished(seat)
-      expect (tab.count(css("[aria-label=solved]")) == 1) == model.ticks[Int(player.lesson)]
+      expect has_tick(tab) == model.ticks[Int(player.lesson)]
       expect tab.is_disabled("Undo") == player.undos.is_empty()
     }
   }

@@ -1,15 +1,17 @@
 // Which message the coach gives, and which chain is drawn, when there are several.
 import random { Rng }
-import test_tabs { BrowserTab, css, open_tab }
-import ./playing { choice, click_squares, coach, open_bridge, square, trail }
+import test_tabs { BrowserTab, css }
+import ./playing {
+  choice, click_squares, coach, heading, hint_on, open_bridge, open_workshop, square, trail,
+}
 
 with test_tabs
 
 test "a draft's warning stays up after a shake, with the report under it in one paragraph" {
-  tab = open_tab("/?workshop")
+  tab = open_workshop()
   click_squares(tab, "A1 B1 A2 B2")
   tab.click("Shake")
-  expect tab.texts(css(".coach h2")) == ["Something's wrong"]
+  expect heading(tab) == "Something's wrong"
   expect coach(tab) == [
     "The ant at B2 is redundant. This chain would hold its square stiff without it.",
     "row 2 → column A → row 1 → column B",
@@ -26,8 +28,7 @@ test "pointing at a floppy square changes the caption, and leaves a warning's ch
 }
 
 test "pointing at a square changes the caption, and leaves a hint's chain drawn" {
-  tab = open_bridge("gully-11")
-  tab.click("Hint")
+  tab = hint_on("gully-11")
   tab.click(choice("F5"))
   tab.hover(square("B3"))
   expect tab.texts(css(".caption")) == ["B3 is floppy: no chain links row 3 to column B."]
@@ -38,7 +39,7 @@ test "a report takes a warning's place, and leaves its chain drawn" {
   tab = open_bridge("lesson-3")
   click_squares(tab, "A1 C1 A2")
   tab.click("Shake")
-  expect tab.texts(css(".coach h2")) == ["Not ready to cross"]
+  expect heading(tab) == "Not ready to cross"
   expect trail(tab, 3, 3) == "C2 A2 A1 C1"
 }
 

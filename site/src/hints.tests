@@ -1,24 +1,22 @@
 import test_tabs { css }
 import ./playing {
-  braces, click_squares, coach, crosses, lit_strands, open_bridge, square, squares_with, trail,
+  braces, click_squares, coach, crosses, hint_on, hinted, lit_strands, open_bridge, square,
+  squares_with, trail,
 }
 
 with test_tabs
 
 test "a hint about a count lights its line, and can place its ants" {
-  tab = open_bridge("lesson-3")
-  tab.click("Hint")
+  tab = hint_on("lesson-3")
   expect coach(tab) == ["Row 1 needs 2 more ants, and has room only at A1 and C1."]
-  expect squares_with(tab, ".lit") == "A1 B1 C1" and squares_with(tab, ".hinted") == "A1 C1"
+  expect squares_with(tab, ".lit") == "A1 B1 C1" and hinted(tab) == "A1 C1"
   expect braces(tab) == ""
   tab.click("Place the ants")
   expect braces(tab) == "A1 C1" and tab.is_visible("Leave it floppy")
 }
 
 test "a hint about a dewdrop draws the chain that an ant would complete" {
-  tab = open_bridge("lesson-3")
-  click_squares(tab, "A1 C1")
-  tab.click("Hint")
+  tab = hint_on("lesson-3", ants: "A1 C1")
   expect coach(tab) == [
     "An ant at A2 would complete this chain, and hold the dewdrop at C2 stiff.",
     "row 2 → column A → row 1 → column C",
@@ -31,26 +29,21 @@ test "a hint about a dewdrop draws the chain that an ant would complete" {
 }
 
 test "a hint about an acorn draws the chain that has yet to be built" {
-  tab = open_bridge("lesson-2")
-  click_squares(tab, "A2 C2")
-  tab.click("Hint")
+  tab = hint_on("lesson-2", ants: "A2 C2")
   expect coach(tab)[0]
     == "The acorn at B2 needs ants at A1 and B1. Every chain that could still hold it, such as this one, has an ant on each of them."
   expect trail(tab, 2, 3) == "B2 A2 A1 B1" and squares_with(tab, " .ghost-brace") == "A1 B1"
 }
 
 test "a hint about a dead end lights the lines that would fill" {
-  tab = open_bridge("lesson-6")
-  tab.click("Hint")
+  tab = hint_on("lesson-6")
   expect coach(tab)[0]
     .contains("one at C1 would fill row 1 and column C. But every chain that could hold the acorn,")
   expect trail(tab, 3, 3) == "B1 A1 A2 B2" and squares_with(tab, ".lit") == "A1 B1 C1 C2 C3"
 }
 
 test "a chain that's called possible overfills no count" {
-  tab = open_bridge("brook-4")
-  click_squares(tab, "A3")
-  tab.click("Hint")
+  tab = hint_on("brook-4", ants: "A3")
   expect coach(tab) == [
     "The acorn at D1 needs a chain. Every chain that's still possible, such as this one, has an ant at B1.",
     "row 1 → column B → row 4 → column D",
@@ -75,8 +68,7 @@ test "a chain that's called possible holds no dewdrop" {
 }
 
 test "a dead end's chain passes through no line whose count is 1" {
-  tab = open_bridge("ravine-1")
-  tab.click("Hint")
+  tab = hint_on("ravine-1")
   expect coach(tab) == [
     "The acorn at C3 rules out A3, D3, C4, C5 and C6. An ant on any of them would fill a line, and leave no way to hold it. For example, one at A3 would fill row 3 and column A. But every chain that could hold the acorn, such as this one, needs a new ant somewhere else in row 3 or column A.",
     "row 3 → column E → row 2 → column C",
@@ -87,9 +79,7 @@ test "a dead end's chain passes through no line whose count is 1" {
 }
 
 test "a hint says when it counts an acorn as a link" {
-  tab = open_bridge("lesson-5")
-  click_squares(tab, "C1 C2")
-  tab.click("Hint")
+  tab = hint_on("lesson-5", ants: "C1 C2")
   expect coach(tab)[0]
     == "An ant at B3 would complete this chain, and hold the dewdrop at C3 stiff. The acorn at B2 counts as a link, since it has to end up stiff."
   expect trail(tab, 3, 4) == "C3 B3 B2 C2"
@@ -108,21 +98,17 @@ test "the hints for Lesson 4 rule out a redundant ant" {
 }
 
 test "a hint points out a mistake, and can mend it" {
-  tab = open_bridge("lesson-3")
-  click_squares(tab, "B3")
-  tab.click("Hint")
+  tab = hint_on("lesson-3", ants: "B3")
   expect coach(tab) == ["The ant at B3 is a mistake. The answer has none there."]
   tab.click("Cross it off")
   expect (braces(tab), crosses(tab)) == ("", "B3")
 }
 
 test "a hint that calls an ant a mistake goes with the ant, and one press gives the next" {
-  tab = open_bridge("lesson-3")
-  click_squares(tab, "B3")
-  tab.click("Hint")
-  expect squares_with(tab, ".hinted") == "B3"
+  tab = hint_on("lesson-3", ants: "B3")
+  expect hinted(tab) == "B3"
   tab.click(each(square("B3"), "Undo", "Clear"))
-  expect tab.is_visible("Leave it floppy") and squares_with(tab, ".hinted") == ""
+  expect tab.is_visible("Leave it floppy") and hinted(tab) == ""
   tab.click("Hint")
   expect coach(tab) == ["Row 1 needs 2 more ants, and has room only at A1 and C1."]
 }
@@ -133,68 +119,59 @@ test "a hint that calls a cross a mistake goes with the cross" {
   tab.click("Hint")
   expect coach(tab) == ["The cross at B2 is a mistake. The answer has an ant there."]
   tab.right_click(square("B2"))
-  expect tab.is_visible("Leave it floppy") and squares_with(tab, ".hinted") == ""
+  expect tab.is_visible("Leave it floppy") and hinted(tab) == ""
 }
 
 test "a hint about a wrong ant doesn't come back when its cross is taken off" {
-  tab = open_bridge("lesson-3")
-  click_squares(tab, "B3")
-  tab.click("Hint")
+  tab = hint_on("lesson-3", ants: "B3")
   tab.click("Cross it off")
   tab.right_click(square("B3"))
   expect crosses(tab) == ""
-  expect tab.is_visible("Leave it floppy") and squares_with(tab, ".hinted") == ""
+  expect tab.is_visible("Leave it floppy") and hinted(tab) == ""
 }
 
 test "a hint about a count is for just the ants that are still to be placed" {
-  tab = open_bridge("lesson-3")
-  tab.click("Hint")
+  tab = hint_on("lesson-3")
   click_squares(tab, "A1")
   expect coach(tab) == ["Row 1 needs 1 more ant, and has room only at C1."]
-  expect squares_with(tab, ".hinted") == "C1" and tab.is_visible("Place the ant")
+  expect hinted(tab) == "C1" and tab.is_visible("Place the ant")
   click_squares(tab, "A1")
   expect coach(tab) == ["Row 1 needs 2 more ants, and has room only at A1 and C1."]
-  expect squares_with(tab, ".hinted") == "A1 C1" and tab.is_visible("Place the ants")
+  expect hinted(tab) == "A1 C1" and tab.is_visible("Place the ants")
 }
 
 test "a hint about a full line is for just the squares that are still to be crossed off" {
-  tab = open_bridge("lesson-1")
-  click_squares(tab, "C1 C2")
-  tab.click("Hint")
+  tab = hint_on("lesson-1", ants: "C1 C2")
   expect coach(tab) == ["Column C meets its count without C1 and C2, so no ant can go there."]
   tab.right_click(square("C1"))
   expect coach(tab) == ["Column C meets its count without C2, so no ant can go there."]
-  expect squares_with(tab, ".hinted") == "C2" and tab.is_visible("Cross it off")
+  expect hinted(tab) == "C2" and tab.is_visible("Cross it off")
 }
 
 test "a hint stays while it's followed by hand, and goes at any other move" {
-  tab = open_bridge("lesson-3")
-  tab.click("Hint")
+  tab = hint_on("lesson-3")
   click_squares(tab, "A1")
   expect tab.is_visible("Place the ant")
   click_squares(tab, "B2")
-  expect tab.is_visible("Leave it floppy") and squares_with(tab, ".hinted") == ""
+  expect tab.is_visible("Leave it floppy") and hinted(tab) == ""
 }
 
 test "a second press of Hint puts it away" {
-  tab = open_bridge("lesson-3")
+  tab = hint_on("lesson-3")
   tab.click("Hint")
-  tab.click("Hint")
-  expect squares_with(tab, ".hinted") == "" and braces(tab) == ""
+  expect hinted(tab) == "" and braces(tab) == ""
 }
 
 test "a hint that has gone doesn't come back when the move is taken back" {
-  tab = open_bridge("lesson-3")
-  tab.click("Hint")
+  tab = hint_on("lesson-3")
   click_squares(tab, "B2")
   tab.click(each(square("B2"), "Undo", "Clear"))
-  expect tab.is_visible("Leave it floppy") and squares_with(tab, ".hinted") == ""
+  expect tab.is_visible("Leave it floppy") and hinted(tab) == ""
 }
 
 test "a bridge that's cleared to be played again starts without the last game's hint" {
-  tab = open_bridge("lesson-3")
-  tab.click("Hint")
+  tab = hint_on("lesson-3")
   click_squares(tab, "A1 C1 B2 A3")
   tab.click("Clear")
-  expect tab.is_visible("Leave it floppy") and squares_with(tab, ".hinted") == ""
+  expect tab.is_visible("Leave it floppy") and hinted(tab) == ""
 }

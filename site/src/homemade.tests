@@ -1,6 +1,7 @@
-import test_tabs { css, open_tab, role }
+import test_tabs { css, role }
 import ./playing {
-  braces, click_squares, coach, follow_the_hints, has_tick, open_bridge, squares_with, trail,
+  braces, click_squares, coach, follow_the_hints, has_tick, largest_bridge, offers, open_bridge,
+  squares_with, trail,
 }
 
 with test_tabs
@@ -36,8 +37,7 @@ test "it has no neighbors and no level, and counts in no total" {
   click_squares(tab, "A1")
   expect coach(tab)
     == ["1 ant holds 1 of the 4 squares stiff, and the rest sway. The longest chain is 1 ant long."]
-  expect tab.texts(css(".coach button")) == ["Copy link"]
-    and tab.count(css("nav .stepper button")) == 0
+  expect offers(tab) == ["Copy link"] and tab.count(css("nav .stepper button")) == 0
   expect tab.count(css("[role=tab][aria-selected=true]")) == 0
   expect tab.count(css("[role=tab][tabindex='0']")) == 1
   tab.click(role(:tab, "Lessons"))
@@ -85,9 +85,7 @@ test "a link that no ready draft could give names no bridge" {
 
 test "the largest fits a phone, and its hints finish it" {
   set_time_limit(2m)
-  tab = open_bridge(
-    "own-412112xx-x2132x1x-ooaoaoooooooaaoaoooooooaoooooooooodoooooooooaaoaoaaoaaaoooaaaaaa"
-  )
+  tab = open_bridge(largest_bridge)
   tab.resize(375, 667)
   expect tab.count(css(".square")) == 64 and not tab.overflows_horizontally(css("html"))
   expect tab.bounding_boxes(css(".square, .count, .name"))

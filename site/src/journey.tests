@@ -1,6 +1,8 @@
 import random
 import test_tabs { css, open_tab, role }
-import ./playing { braces, click_squares, crosses, open_bridge, square, squares_with }
+import ./playing {
+  braces, click_squares, crosses, has_tick, hinted, open_bridge, square, squares_with,
+}
 
 with test_tabs
 
@@ -137,7 +139,7 @@ test "a game that was saved by an earlier version still opens" {
   tab.store(:local, "ant-bridge-bookmarks", `{"names":["brook-7","gully-12"]}`)
   tab.visit("/")
   expect tab.title() == "Gully 12 · Bracing the Ant Bridge"
-  expect (braces(tab), crosses(tab)) == ("C1", "D2") and tab.count(css("[aria-label=solved]")) == 1
+  expect (braces(tab), crosses(tab)) == ("C1", "D2") and has_tick(tab)
 }
 
 test "a link to no bridge says so" {
@@ -163,7 +165,7 @@ test "a hint, a shake and the moves to undo don't follow to another bridge" {
   tab.click("Shake")
   tab.click("Hint")
   tab.click("Following bridge")
-  expect tab.is_visible("Dead ends") and squares_with(tab, ".hinted") == ""
+  expect tab.is_visible("Dead ends") and hinted(tab) == ""
   expect tab.is_disabled("Undo")
 }
 
@@ -255,7 +257,7 @@ test "a hint isn't put to another bridge's clues, though that bridge has the sam
   tab.click("Previous bridge")
   click_squares(tab, "C1 C2")
   tab.click("Hint")
-  expect squares_with(tab, ".hinted") == "B3"
+  expect hinted(tab) == "B3"
   tab.click("Following bridge")
-  expect braces(tab) == "C1 C2" and squares_with(tab, ".hinted") == ""
+  expect braces(tab) == "C1 C2" and hinted(tab) == ""
 }

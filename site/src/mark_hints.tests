@@ -1,29 +1,16 @@
 // A hint about a mark takes in all that the mark settles in the same way.
-import test_tabs { BrowserTab, css }
+import test_tabs { css }
 import ./playing {
-  braces, choice, click_squares, coach, crosses, lit_strands, open_bridge, square, squares_with,
-  trail,
+  braces, choice, click_squares, coach, crosses, hint_on, hinted, lit_strands, offers, open_bridge,
+  right_click_squares, square, squares_with, trail,
 }
 
 with test_tabs
 
-fn hint_on(bridge: Str, ants: Str = "") -> BrowserTab {
-  tab = open_bridge(bridge)
-  click_squares(tab, ants)
-  tab.click("Hint")
-  tab
-}
-
-fn ringed(tab: BrowserTab) -> Text { squares_with(tab, ".hinted") }
-
-fn cross_off(tab: BrowserTab, names: Str) {
-  for name in names.words() { tab.right_click(square(name)) }
-}
-
 test "one hint has all that an acorn rules out, and its button is one move" {
   tab = hint_on("ravine-1")
   expect coach(tab)[0].starts_with("The acorn at C3 rules out A3, D3, C4, C5 and C6. ")
-  expect ringed(tab) == "A3 D3 C4 C5 C6" and squares_with(tab, " .ruled-out") == ringed(tab)
+  expect hinted(tab) == "A3 D3 C4 C5 C6" and squares_with(tab, " .ruled-out") == hinted(tab)
   tab.click("Cross them off")
   expect crosses(tab) == "A3 D3 C4 C5 C6"
   tab.click("Undo")
@@ -35,30 +22,30 @@ test "one hint has all that an acorn rules out, and its button is one move" {
 
 test "it stays for the squares that are left, and goes at a move on another" {
   tab = hint_on("ravine-1")
-  cross_off(tab, "D3 C5")
+  right_click_squares(tab, "D3 C5")
   expect coach(tab)[0].starts_with("The acorn at C3 rules out A3, C4 and C6. ")
-  expect ringed(tab) == "A3 C4 C6"
-  cross_off(tab, "B3")
-  expect ringed(tab) == "" and tab.is_visible("Place the bracing ants")
+  expect hinted(tab) == "A3 C4 C6"
+  right_click_squares(tab, "B3")
+  expect hinted(tab) == "" and tab.is_visible("Place the bracing ants")
 }
 
 test "it explains the first square that's left, and reads as before when that's the last" {
   tab = hint_on("ravine-1")
-  cross_off(tab, "A3")
+  right_click_squares(tab, "A3")
   expect coach(tab)[0].contains("For example, one at D3 would fill row 3 and column D.")
   expect squares_with(tab, ".lit") == "D1 D2 A3 B3 C3 D3 E3 F3 G3 D4 D5 D6"
-  cross_off(tab, "D3 C4 C6")
+  right_click_squares(tab, "D3 C4 C6")
   expect coach(tab) == [
     "An ant at C5 would fill row 5 and column C. But every chain that could hold the acorn at C3, such as this one, needs a new ant somewhere else in row 5 or column C.",
     "row 3 → column E → row 2 → column C",
   ]
-  expect ringed(tab) == "C5" and tab.is_visible("Cross it off")
+  expect hinted(tab) == "C5" and tab.is_visible("Cross it off")
 }
 
 test "one hint has all the ants that an acorn needs" {
   tab = hint_on("lesson-2", ants: "A2 C2")
   expect coach(tab)[0].starts_with("The acorn at B2 needs ants at A1 and B1. ")
-  expect ringed(tab) == "A1 B1"
+  expect hinted(tab) == "A1 B1"
   click_squares(tab, "A1")
   expect coach(tab)[0]
     == "The acorn at B2 needs a chain. Every chain that's still possible, such as this one, has an ant at B1."
@@ -70,13 +57,13 @@ test "one hint has all the ants that an acorn needs" {
 test "a square that follows only from the others waits for a later hint" {
   tab = hint_on("lesson-6")
   expect coach(tab)[0].starts_with("The acorn at B1 rules out C1 and B3. ")
-  expect ringed(tab) == "C1 B3"
+  expect hinted(tab) == "C1 B3"
 }
 
 test "a homemade bridge's hint has the ants for one acorn, and not the rest of the answer" {
   tab = hint_on("own-xxxx-xxxx-ooaaaooaaaooaaao")
   expect coach(tab)[0].starts_with("The acorn at A2 needs ants at A1, B1 and B2. ")
-  expect ringed(tab) == "A1 B1 B2"
+  expect hinted(tab) == "A1 B1 B2"
 }
 
 test "a dewdrop's hint draws the chain for the first square that's left" {
@@ -85,38 +72,38 @@ test "a dewdrop's hint draws the chain for the first square that's left" {
     "The dewdrop at C4 rules out A4 and E4. An ant on any of them would hold it stiff. For example, one at A4 would complete this chain.",
     "row 4 → column A → row 3 → column C",
   ]
-  expect ringed(tab) == "A4 E4" and trail(tab, 4, 5) == "C4 A4 A3 C3"
-  cross_off(tab, "A4")
+  expect hinted(tab) == "A4 E4" and trail(tab, 4, 5) == "C4 A4 A3 C3"
+  right_click_squares(tab, "A4")
   expect coach(tab)[0]
     == "An ant at E4 would complete this chain, and hold the dewdrop at C4 stiff."
-  expect ringed(tab) == "E4" and trail(tab, 4, 5) == "C4 E4 E3 C3"
+  expect hinted(tab) == "E4" and trail(tab, 4, 5) == "C4 E4 E3 C3"
 }
 
 test "a dewdrop's hint that counts acorns as links does so for all its squares" {
   tab = hint_on("gully-11")
   expect coach(tab)[0]
     == "The dewdrop at F1 rules out F2, F4 and F5. An ant on any of them would hold it stiff. For example, one at F2 would complete this chain. The acorns at C1 and C2 count as links, since they have to end up stiff."
-  expect ringed(tab) == "F2 F4 F5" and trail(tab, 5, 6) == "F1 C1 C2 F2"
+  expect hinted(tab) == "F2 F4 F5" and trail(tab, 5, 6) == "F1 C1 C2 F2"
 }
 
 test "a dewdrop's hint that needs no acorn leaves out the squares that would" {
   tab = hint_on("brook-6", ants: "D4 E4")
   expect coach(tab)[0]
     == "An ant at E3 would complete this chain, and hold the dewdrop at D3 stiff."
-  expect ringed(tab) == "E3"
+  expect hinted(tab) == "E3"
 }
 
 test "a square that the acorn settles in another way is left out" {
   tab = hint_on("brook-21", ants: "B4")
   expect coach(tab)[0]
     == "The acorn at E2 needs a chain. Every chain that's still possible, such as this one, has an ant at C2."
-  expect ringed(tab) == "C2"
+  expect hinted(tab) == "C2"
 }
 
 test "a hint about a mistake has just that square, even if the mark shows up another" {
   tab = hint_on("ravine-1", ants: each("D3", "D3 C6"))
   expect coach(tab)[0].starts_with("An ant at D3 would fill row 3 and column D. ")
-  expect ringed(tab) == "D3" and tab.texts(css(".coach button")) == ["Cross it off"]
+  expect hinted(tab) == "D3" and offers(tab) == ["Cross it off"]
 }
 
 test "a dewdrop's hint gives the chain and the acorns of whichever square is chosen" {
@@ -128,7 +115,7 @@ test "a dewdrop's hint gives the chain and the acorns of whichever square is cho
     "row 1 → column C → row 2 → column A → row 4 → column F",
   ]
   expect trail(tab, 5, 6) == "F1 C1 C2 A2 A4 F4" and lit_strands(tab) == "C1 A2 C2 A4 F4"
-  expect ringed(tab) == "F2 F4 F5" and squares_with(tab, " .ghost-brace") == "F4"
+  expect hinted(tab) == "F2 F4 F5" and squares_with(tab, " .ghost-brace") == "F4"
   expect (braces(tab), crosses(tab)) == ("", "") and tab.is_disabled("Undo")
   tab.click(choice("F5"))
   expect coach(tab)[1] == "row 1 → column C → row 2 → column A → row 5 → column F"
@@ -144,16 +131,16 @@ test "an acorn's hint explains the chosen square until that's crossed off" {
   tab.click(choice("C4"))
   expect coach(tab)[0].contains("For example, one at C4 would fill row 4 and column C.")
   expect squares_with(tab, ".lit") == "C1 C2 C3 A4 B4 C4 D4 E4 F4 G4 C5 C6"
-  cross_off(tab, "D3")
+  right_click_squares(tab, "D3")
   expect coach(tab)[0].contains("one at C4 would fill") and tab.is_checked(choice("C4"))
-  cross_off(tab, "C4")
+  right_click_squares(tab, "C4")
   expect coach(tab)[0].contains("one at A3 would fill") and tab.is_checked(choice("A3"))
 }
 
 test "a choice doesn't come back once it has been crossed off, or outlast its hint" {
   tab = hint_on("ravine-1")
   tab.click(choice("C4"))
-  cross_off(tab, "C4")
+  right_click_squares(tab, "C4")
   tab.click("Undo")
   expect coach(tab)[0].contains("one at A3 would fill") and tab.is_checked(choice("A3"))
   tab.click(choice("C5"))
@@ -171,8 +158,8 @@ test "there's a choice just while a mark rules out several squares" {
     ("lesson-1", "C1 C2", "", ""),
   )
   tab = hint_on(bridge, ants: ants)
-  cross_off(tab, crossed)
-  expect ringed(tab) != "" and tab.texts(css(".coach label")).join(" ") == offered
+  right_click_squares(tab, crossed)
+  expect hinted(tab) != "" and tab.texts(css(".coach label")).join(" ") == offered
   expect tab.is_visible("Choose which square to explain:") == (offered != "")
 }
 
@@ -191,16 +178,16 @@ test "a square can be chosen by the keys alone, and the shortcuts still work fro
   tab.press_in(choice("A3"), "ctrl+z")
   expect crosses(tab) == "D3"
   tab.press("h")
-  expect ringed(tab) == ""
+  expect hinted(tab) == ""
 }
 
 test "a hint gives way to the warning when an ant goes where it ruled one out" {
   tab = hint_on("brook-2", ants: "A3 C3 E3")
   click_squares(tab, "E4")
-  expect ringed(tab) == "" and tab.is_visible("Something's wrong")
+  expect hinted(tab) == "" and tab.is_visible("Something's wrong")
   expect coach(tab)[0] == "This chain holds the dewdrop at C4 stiff, but it has to fold."
   tab.click("Hint")
-  expect ringed(tab) == "E4" and not tab.is_visible("Something's wrong")
+  expect hinted(tab) == "E4" and not tab.is_visible("Something's wrong")
   expect coach(tab)[0]
     == "An ant at E4 would complete this chain, and hold the dewdrop at C4 stiff."
 }
@@ -208,9 +195,9 @@ test "a hint gives way to the warning when an ant goes where it ruled one out" {
 test "it stays until there's a warning, and Undo doesn't bring it back" {
   tab = hint_on("ravine-1")
   click_squares(tab, "D3")
-  expect ringed(tab) == "A3 D3 C4 C5 C6"
+  expect hinted(tab) == "A3 D3 C4 C5 C6"
   click_squares(tab, "A3")
-  expect ringed(tab) == "" and coach(tab) == ["Row 3 has 2 bracing ants, but its count is 1."]
+  expect hinted(tab) == "" and coach(tab) == ["Row 3 has 2 bracing ants, but its count is 1."]
   tab.click("Undo")
-  expect ringed(tab) == "" and tab.is_visible("Place the bracing ants")
+  expect hinted(tab) == "" and tab.is_visible("Place the bracing ants")
 }

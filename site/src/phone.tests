@@ -1,22 +1,11 @@
 // What's in sight on a small screen, where a hint or a report is below the bridge.
-import test_tabs { BrowserTab, css, open_blank_tab, wait }
-import ./playing { choice, click_squares, coach, square }
+import test_tabs { BrowserTab, css, wait }
+import ./playing { choice, click_squares, coach, largest_bridge, square, visit_on_a_phone }
 
 with test_tabs
 
-const largest =
-  "own-412112xx-x2132x1x-ooaoaoooooooaaoaoooooooaoooooooooodoooooooooaaoaoaaoaaaoooaaaaaa"
-
 fn open_on_a_phone(bridge: Str, width: Int, height: Int) -> BrowserTab {
   visit_on_a_phone("/?bridge={bridge}", width, height)
-}
-
-fn visit_on_a_phone(address: Str, width: Int, height: Int) -> BrowserTab {
-  tab = open_blank_tab()
-  tab.add_touch_screen()
-  tab.resize(width, height)
-  tab.visit(address)
-  tab
 }
 
 fn is_in_sight(tab: BrowserTab, selector: Str, width: F64, height: F64) -> Bool {
@@ -36,7 +25,7 @@ test "Hint brings every square and its first sentence into sight, wherever the p
 
 test "so does each hint for a small bridge and for the largest" {
   set_time_limit(2m)
-  tab = open_on_a_phone(each("lesson-6", largest), 375, 667)
+  tab = open_on_a_phone(each("lesson-6", largest_bridge), 375, 667)
   while not tab.is_visible("The bridge holds!") {
     tab.tap("Hint")
     expect is_in_sight(tab, ".square, #first-sentence", 375.0, 667.0)

@@ -1,9 +1,32 @@
 // Steps and questions that the page tests share.
-import test_tabs { BrowserTab, css, open_tab, role }
+import test_tabs { BrowserTab, css, open_blank_tab, open_tab, role }
+
+pub const largest_bridge =
+  "own-412112xx-x2132x1x-ooaoaoooooooaaoaoooooooaoooooooooodoooooooooaaoaoaaoaaaoooaaaaaa"
 
 pub fn open_bridge(name: Str) -> BrowserTab { open_tab("/?bridge={name}") }
+pub fn open_workshop() -> BrowserTab { open_tab("/?workshop") }
+
+pub fn visit_on_a_phone(address: Str, width: Int, height: Int) -> BrowserTab {
+  tab = open_blank_tab()
+  tab.add_touch_screen()
+  tab.resize(width, height)
+  tab.visit(address)
+  tab
+}
+
+// Opens a bridge, places these ants, and presses Hint.
+pub fn hint_on(bridge: Str, ants: Str = "") -> BrowserTab {
+  tab = open_bridge(bridge)
+  click_squares(tab, ants)
+  tab.click("Hint")
+  tab
+}
 
 pub fn square(name: Str) -> Text { css("[data-square={name}]") }
+
+// The switch that hides a draft's count, for a line such as "row 1".
+pub fn count_of(line: Str) -> Text { css("[aria-label^='Count of {line},']") }
 
 // The control that has a hint explain this square.
 pub fn choice(name: Str) -> Text { role(:radio, name) }
@@ -11,6 +34,11 @@ pub fn choice(name: Str) -> Text { role(:radio, name) }
 // Clicks each square of a list such as "A1 C2".
 pub fn click_squares(tab: BrowserTab, names: Str) {
   for name in names.words() { tab.click(square(name)) }
+}
+
+// Crosses each square off in a game, or marks it in a draft.
+pub fn right_click_squares(tab: BrowserTab, names: Str) {
+  for name in names.words() { tab.right_click(square(name)) }
 }
 
 // Names the squares that pass a test, in reading order.
@@ -30,6 +58,12 @@ pub fn squares_with(tab: BrowserTab, selector: Str) -> Text {
   names_where(name => tab.count(css("[data-square={name}]{selector}")) > 0)
 }
 
+// Whether just these squares have the figure. It takes far fewer queries than `squares_with`.
+pub fn draws_just(tab: BrowserTab, figure: Str, names: [Text]) -> Bool {
+  tab.count(css(".square {figure}")) == names.size
+    and names.all(name => tab.count(css("[data-square={name}] {figure}")) == 1)
+}
+
 // Names the squares whose strands are lit in the diagram.
 pub fn lit_strands(tab: BrowserTab) -> Text {
   names_where(name => tab.count(css(".strand.lit[data-brace={name}]")) > 0)
@@ -37,6 +71,10 @@ pub fn lit_strands(tab: BrowserTab) -> Text {
 
 pub fn braces(tab: BrowserTab) -> Text { squares_with(tab, " .brace") }
 pub fn crosses(tab: BrowserTab) -> Text { squares_with(tab, " .cross:not(.faint)") }
+
+// The squares that a hint rings, and those that a draft's verdict does.
+pub fn hinted(tab: BrowserTab) -> Text { squares_with(tab, ".hinted") }
+pub fn undecided(tab: BrowserTab) -> Text { squares_with(tab, ".undecided") }
 
 // Names the squares at which the drawn chain turns, on a bridge of this size that's at rest.
 pub fn trail(tab: BrowserTab, rows: Int, columns: Int) -> Text {
@@ -52,9 +90,16 @@ pub fn trail(tab: BrowserTab, rows: Int, columns: Int) -> Text {
   names.join(" ")
 }
 
+// The coach's heading, its paragraphs and its buttons.
+pub fn heading(tab: BrowserTab) -> Text { tab.texts(css(".coach h2"))[0] }
 pub fn coach(tab: BrowserTab) -> List<Text> { tab.texts(css(".coach p")) }
+pub fn offers(tab: BrowserTab) -> List<Text> { tab.texts(css(".coach button")) }
 
-pub fn has_tick(tab: BrowserTab) -> Bool { tab.count(css("[aria-label=solved]")) == 1 }
+pub fn has_tick(tab: BrowserTab) -> Bool {
+  ticks = tab.count(css("[aria-label=solved]"))
+  expect ticks <= 1
+  ticks == 1
+}
 
 pub fn follow_the_hints(tab: BrowserTab) {
   while not tab.is_visible("The bridge holds!") {

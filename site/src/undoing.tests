@@ -1,6 +1,6 @@
 // Undo and Redo, in a game and in the Workshop.
 import test_tabs { BrowserTab, open_tab, role }
-import ./playing { braces, click_squares, square }
+import ./playing { braces, click_squares, open_workshop, square }
 
 with test_tabs
 
@@ -31,7 +31,7 @@ test "Undo gets back past a Clear that was 1,000 moves ago, and Redo as far forw
 }
 
 test "the draft's Undo outlasts Play it, and a game's doesn't outlast a visit to the Workshop" {
-  tab = open_tab("/?workshop")
+  tab = open_workshop()
   click_squares(tab, "A1 B1")
   tab.click("Play it")
   click_squares(tab, "C3")

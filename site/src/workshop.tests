@@ -1,17 +1,13 @@
-import test_tabs { BrowserTab, css, open_blank_tab, open_tab, role, wait }
+import test_tabs { BrowserTab, css, open_tab, role, wait }
 import ./playing {
-  braces, click_squares, coach, follow_the_hints, has_tick, open_bridge, square, squares_with,
-  trail,
+  braces, click_squares, coach, count_of, follow_the_hints, has_tick, heading, hinted, offers,
+  open_bridge, open_workshop, right_click_squares, square, squares_with, trail, undecided,
+  visit_on_a_phone,
 }
 
 with test_tabs
 
-fn heading(tab: BrowserTab) -> Text { tab.texts(css(".coach h2"))[0] }
 fn counts(tab: BrowserTab) -> Text { tab.texts(css(".count")).join("") }
-fn ringed(tab: BrowserTab) -> Text { squares_with(tab, ".undecided") }
-fn count_of(line: Str) -> Text { css("[aria-label^='Count of {line},']") }
-
-fn offers(tab: BrowserTab) -> List<Text> { tab.texts(css(".coach button")) }
 
 // The name of the bridge in the link that's copied.
 fn link(tab: BrowserTab) -> Text {
@@ -20,16 +16,12 @@ fn link(tab: BrowserTab) -> Text {
   copied.cut_text("/?bridge=").1 else panic("the link names no bridge")
 }
 
-fn mark_squares(tab: BrowserTab, names: Str) {
-  for name in names.words() { tab.right_click(square(name)) }
-}
-
 fn three_by_three(ants: Str, marks: Str) -> BrowserTab {
-  tab = open_tab("/?workshop")
+  tab = open_workshop()
   tab.type("Rows", "3")
   tab.type("Columns", "3")
   click_squares(tab, ants)
-  mark_squares(tab, marks)
+  right_click_squares(tab, marks)
   tab
 }
 
@@ -62,11 +54,11 @@ test "the verdict rings just the squares that can't be worked out" {
   expect offers(tab) == ["Finish the clues"]
   tab.click("Mark")
   click_squares(tab, "C1")
-  expect squares_with(tab, " .dewdrop") == "C1" and ringed(tab) == "A2 C2 A3 C3"
+  expect squares_with(tab, " .dewdrop") == "C1" and undecided(tab) == "A2 C2 A3 C3"
   expect tab.attribute(square("C2"), "aria-label") == "C2, empty, floppy, can't be worked out yet"
   click_squares(tab, "C1 B2")
   expect (squares_with(tab, " .acorn"), squares_with(tab, " .dewdrop")) == ("B2", "")
-  expect ringed(tab) == "" and heading(tab) == "Ready to share."
+  expect undecided(tab) == "" and heading(tab) == "Ready to share."
   expect offers(tab) == ["Play it", "Copy link"] and link(tab) == "own-211-211-ooooaoooo"
 }
 
@@ -74,11 +66,11 @@ test "the clues follow the ants, and a redundant ant is named and has its chain 
   tab = first_draft()
   click_squares(tab, "B1")
   expect squares_with(tab, " .dewdrop") == "B2" and counts(tab) == "111201"
-  expect ringed(tab) == "A1 C1 A2 C2 A3 C3"
+  expect undecided(tab) == "A1 C1 A2 C2 A3 C3"
   tab.click("Undo")
   expect squares_with(tab, " .acorn") == "B2"
   click_squares(tab, "B2")
-  expect braces(tab) == "A1 B1 A2 B2 C3" and ringed(tab) == ""
+  expect braces(tab) == "A1 B1 A2 B2 C3" and undecided(tab) == ""
   expect coach(tab)[0].starts_with("The ant at B2 is redundant.")
   expect trail(tab, 3, 3) == "B2 A2 A1 B1" and offers(tab) == []
   click_squares(tab, "B2")
@@ -92,7 +84,8 @@ test "a count can be hidden and shown, and Clear shows them all and keeps the si
   expect link(tab) == "own-x11-211-ooooaoooo"
   tab.click(count_of("row 1"))
   tab.click(count_of("row 3"))
-  expect heading(tab) == "6 squares can't be worked out yet." and ringed(tab) == "A1 B1 C1 A3 B3 C3"
+  expect heading(tab) == "6 squares can't be worked out yet."
+    and undecided(tab) == "A1 B1 C1 A3 B3 C3"
   tab.click("Clear")
   expect counts(tab) == "000000" and squares_with(tab, ".marked") == "" and braces(tab) == ""
   tab.click("Undo")
@@ -116,7 +109,7 @@ test "resizing keeps what fits, can be undone, and is saved" {
 
 test "Finish the clues adds one mark where that's enough, as one move" {
   tab = three_by_three("B1 C1 A2 A3", "C2 C3")
-  expect squares_with(tab, " .dewdrop") == "C2 C3" and ringed(tab) == "A1 B1 A2 B2 A3 B3"
+  expect squares_with(tab, " .dewdrop") == "C2 C3" and undecided(tab) == "A1 B1 A2 B2 A3 B3"
   tab.click("Finish the clues")
   expect heading(tab) == "Ready to share." and braces(tab) == "B1 C1 A2 A3"
   expect counts(tab) == "211211" and squares_with(tab, " .acorn") == ""
@@ -126,11 +119,11 @@ test "Finish the clues adds one mark where that's enough, as one move" {
 }
 
 test "a single square that can't be worked out is called one" {
-  tab = open_tab("/?workshop")
+  tab = open_workshop()
   click_squares(tab, "A1")
   tab.click(count_of("row 1"))
   tab.click(count_of("column A"))
-  expect heading(tab) == "1 square can't be worked out yet." and ringed(tab) == "A1"
+  expect heading(tab) == "1 square can't be worked out yet." and undecided(tab) == "A1"
 }
 
 test "Play it opens the clues without the ants, and playing leaves the draft alone" {
@@ -188,7 +181,7 @@ test "Undo's key works straight after a size is chosen" {
 }
 
 test "the draft has a shake and locked groups, and its verdict stays up" {
-  tab = open_tab("/?workshop")
+  tab = open_workshop()
   click_squares(tab, "A1 B1 A2")
   expect tab.attribute(css(".locks svg"), "aria-label")
     == "Locked together: row 1, row 2, column A and column B."
@@ -209,7 +202,7 @@ test "no key that's pressed in the Workshop reaches the bridge that was being pl
   tab.focus(square("A3"))
   for key in "ctrl+z h enter t right enter down x ctrl+z ctrl+shift+z".words() { tab.press(key) }
   expect (braces(tab), squares_with(tab, " .dewdrop")) == ("A3", "B3 B4")
-  expect squares_with(tab, ".hinted") == ""
+  expect hinted(tab) == ""
   tab.click("Clear")
   expect tab.stored(:local, "ant-bridge-progress") == progress
   tab.back()
@@ -217,7 +210,7 @@ test "no key that's pressed in the Workshop reaches the bridge that was being pl
 }
 
 test "a tab that has missed another's move on the draft doesn't save over it" {
-  tab = open_tab("/?workshop")
+  tab = open_workshop()
   click_squares(tab, "A1")
   ants = `[{"row":0,"column":0},{"row":0,"column":2}]`
   tab.store(:local, "ant-bridge-draft", `{"ants":` + ants + `}`, is_heard: false)
@@ -229,7 +222,7 @@ test "a tab that has missed another's move on the draft doesn't save over it" {
 }
 
 test "a draft can be made though storage fills up partway" {
-  tab = open_tab("/?workshop")
+  tab = open_workshop()
   click_squares(tab, "A1")
   tab.set_storage_full(true)
   click_squares(tab, "C1 B2 A1")
@@ -238,7 +231,7 @@ test "a draft can be made though storage fills up partway" {
 }
 
 test "a draft that can't be read is set aside, and starts afresh" {
-  tab = open_tab("/?workshop")
+  tab = open_workshop()
   damaged = `{"rows":2,"ants":[{"row":2,"column":0}]}`
   tab.store(:local, "ant-bridge-draft", damaged)
   tab.reload()
@@ -247,23 +240,20 @@ test "a draft that can't be read is set aside, and starts afresh" {
 }
 
 test "How to play explains the Workshop" {
-  tab = open_tab("/?workshop")
+  tab = open_workshop()
   tab.click("How to play")
   expect tab.is_visible("The Workshop") and tab.has_text(role(:dialog), "Finish the clues")
 }
 
 test "the largest draft can be made by touch on a phone, with its verdict in sight" {
-  tab = open_blank_tab()
-  tab.add_touch_screen()
-  tab.resize(375, 667)
-  tab.visit("/?workshop")
+  tab = visit_on_a_phone("/?workshop", 375, 667)
   tab.type("Rows", "8")
   tab.type("Columns", "8")
   for target in [square("H8"), "Mark", square("A1"), count_of("row 8"), count_of("column H")] {
     tab.tap(target)
   }
 
-  expect (braces(tab), squares_with(tab, " .dewdrop"), ringed(tab)) == ("H8", "A1", "H8")
+  expect (braces(tab), squares_with(tab, " .dewdrop"), undecided(tab)) == ("H8", "A1", "H8")
   expect not tab.overflows_horizontally(css("html"))
   expect tab.bounding_boxes(css(".square, .count, [role=tab], .toolbar > *, .coach h2"))
     .all(box => box.x >= 0.0 and box.x + box.width <= 375.0 and box.y + box.height <= 667.0)

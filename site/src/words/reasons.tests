@@ -20,7 +20,9 @@ fn is_unbroken(trail: Trail) -> Bool {
   line == trail.square.column_line()
 }
 
-fn check(hint: Hint, square: Square, clues: Clues, sketch: Sketch) {
+// The hint lights the line or draws the chain that it relies on, and its words name that example.
+// The sketch has only right pieces.
+fn check_what_it_draws(hint: Hint, square: Square, clues: Clues, sketch: Sketch) {
   remark = explain(hint, square)
   expect remark.first_sentence() == explain(hint, hint.squares[0]).first_sentence()
   if hint.reason is some(:line_full(line) | :line_short(line)) {
@@ -62,7 +64,7 @@ test "every hint shows the line or the chain that it relies on, for each of its 
     puzzle = Numbered { level, number }.puzzle()
     var sketch = Sketch {}
     while find_hint(puzzle, sketch) is some(hint) {
-      for square in hint.squares { check(hint, square, puzzle.clues, sketch) }
+      for square in hint.squares { check_what_it_draws(hint, square, puzzle.clues, sketch) }
       for square in hint.squares { sketch.put(square, hint.piece) }
     }
   }
@@ -165,8 +167,9 @@ fn has_room(square: Square, clues: Clues, sketch: Sketch) -> Bool {
     )
 }
 
-// Holds what a hint says against the bridge that's in front of the player.
-fn check_is_true(hint: Hint, square: Square, puzzle: Puzzle, sketch: Sketch) {
+// The hint's advice and its words are true of the bridge that's in front of the player, which may
+// have mistakes. For a hint about chains, that includes what it draws.
+fn check_what_it_says(hint: Hint, square: Square, puzzle: Puzzle, sketch: Sketch) {
   (remark, right) = (explain(hint, square), right_pieces(puzzle, sketch))
   (clues, text) = (puzzle.clues, remark.text)
   expect text.contains(named(hint.squares))
@@ -197,10 +200,10 @@ fn check_is_true(hint: Hint, square: Square, puzzle: Puzzle, sketch: Sketch) {
     some(:line_full(line)) =>
       expect clues.count_for(line) == count_by_hand(sketch.without(hint.squares).braces, line)
     some(:only_way(_) | :dead_end(_)) => {
-      check(hint, square, clues, right)
+      check_what_it_draws(hint, square, clues, right)
       expect can_be_built(remark.trail?.chain else panic("there's no chain"), puzzle, sketch)
     }
-    some(_) => check(hint, square, clues, right)
+    some(_) => check_what_it_draws(hint, square, clues, right)
   }
 }
 
@@ -226,7 +229,7 @@ test "whatever is done on a hint's squares, what it says is true, and hides no n
         }
 
         match standing {
-          some(hint) => for square in hint.squares { check_is_true(hint, square, puzzle, now) }
+          some(hint) => for square in hint.squares { check_what_it_says(hint, square, puzzle, now) }
 
           // A hint that gives a reason otherwise stays until it has been carried out.
           none => expect given.reason is none
@@ -247,6 +250,6 @@ test "a homemade bridge's hints are true too, at any size" {
 
     // A hint reasons as if the wrong pieces weren't there.
     seen = if hint.reason is none { sketch } else { right_pieces(puzzle, sketch) }
-    for square in hint.squares { check_is_true(hint, square, puzzle, seen) }
+    for square in hint.squares { check_what_it_says(hint, square, puzzle, seen) }
   }
 }
