@@ -1,9 +1,90 @@
-// Wanders and plays in two tabs, beside a plain model of which bridge the player was last on.
+// Which bridge the player was last on, both overall and in each level.
 import random { Rng }
 import test_tabs { BrowserTab, css, open_tab, role }
-import ./playing { open_bridge, square }
+import ./playing { braces, click_squares, crosses, open_bridge, square }
 
 with test_tabs
+
+test "a returning player's address opens their bridge for a friend" {
+  tab = open_bridge("gully-12")
+  tab.visit("/")
+  expect open_tab(tab.address(), browser: "friend").title() == "Gully 12 · Bracing the Ant Bridge"
+}
+
+test "each level's tab goes back to where it was left, and so does a later visit" {
+  tab = open_bridge("gully-12")
+  expect tab.count(css(".square")) == 30
+  tab.click(role(:tab, "Brook"))
+  expect tab.address() == "/?bridge=brook-1" and tab.count(css(".square")) == 20
+  tab.click(role(:tab, "Gully"))
+  expect tab.address() == "/?bridge=gully-12"
+  tab.visit("/")
+  expect tab.title() == "Gully 12 · Bracing the Ant Bridge"
+}
+
+test "a move makes its bridge the last one, though another tab has opened another" {
+  (first, second) = (open_bridge("brook-5"), open_bridge("brook-300"))
+  click_squares(first, "C1")
+  expect second.title() == "Brook 300 · Bracing the Ant Bridge"
+  expect open_tab("/").address() == "/?bridge=brook-5"
+  first.click(role(:tab, "Gully"))
+  first.click(role(:tab, "Brook"))
+  expect first.address() == "/?bridge=brook-5" and braces(first) == "C1"
+}
+
+test "a cross makes its bridge the last one, after a homemade bridge has been opened and closed" {
+  tab = open_bridge("brook-5")
+  open_bridge("own-xxxx-xxxx-ooaaaooaaaooaaao").close()
+  tab.right_click(square("A2"))
+  expect crosses(tab) == "A2"
+  tab.close()
+  expect open_tab("/").address() == "/?bridge=brook-5"
+}
+
+// The browser keeps the first page as it was, and it misses what the link's page saves.
+test "a move makes its bridge the last one, after a link and Back" {
+  tab = open_bridge("brook-5")
+  tab.store(:local, "ant-bridge-bookmarks", `{"names":["brook-300"]}`, is_heard: false)
+  click_squares(tab, "C1")
+  expect open_tab("/").address() == "/?bridge=brook-5"
+}
+
+test "a level's tab goes where another tab left it, though this one missed that" {
+  tab = open_bridge("gully-1")
+  tab.store(:local, "ant-bridge-bookmarks", `{"names":["gully-1","brook-300"]}`, is_heard: false)
+  tab.click(role(:tab, "Brook"))
+  expect tab.address() == "/?bridge=brook-300"
+}
+
+test "a level's tab goes back to where it was left, though storage has filled up" {
+  tab = open_bridge("brook-5")
+  tab.set_storage_full(true)
+  for target in ["Following bridge", role(:tab, "Gully"), role(:tab, "Brook")] { tab.click(target) }
+  expect tab.address() == "/?bridge=brook-6"
+}
+
+test "a homemade bridge can be the last one, and leaves each level's place alone" {
+  (tab, latest) = (open_bridge("gully-12"), "own-211-211-ooooaoooo")
+  tab.visit("/?bridge=own-10-10-oooo")
+  tab.visit("/?bridge={latest}")
+  tab.visit("/")
+  expect tab.address() == "/?bridge={latest}"
+  tab.click(role(:tab, "Gully"))
+  expect tab.address() == "/?bridge=gully-12"
+  tab.back()
+  expect tab.is_visible("Homemade bridge")
+  expect tab.stored(:local, "ant-bridge-bookmarks") == `{"names":["gully-12","` + latest + `"]}`
+}
+
+test "the Workshop isn't the bridge that you were last on, and each level's tab leaves it" {
+  tab = open_bridge("gully-12")
+  tab.click(role(:tab, "Brook"))
+  tab.click(role(:tab, "Workshop"))
+  expect open_tab("/").address() == "/?bridge=brook-1"
+  (level, name) = each(("Gully", "gully-12"), ("Brook", "brook-1"))
+  tab.click(role(:tab, level))
+  expect tab.address() == "/?bridge={name}"
+}
 
 const links: List<Text> = ["lesson-2", "lesson-3", "brook-5", "brook-300", "own-x2-xx1-ooooao"]
 
@@ -33,6 +114,7 @@ fn try_any_move(tab: BrowserTab, edit rng: Rng) -> Bool {
   tab.count(css("[data-square={name}].marked")) == 0
 }
 
+// Wanders and plays in two tabs, beside a plain model.
 test "a new visit and a level's tab go to the bridge that was last opened or played on, in any tab" {
   set_time_limit(2m)
   tabs = [open_bridge("brook-5"), open_bridge("lesson-3")]

@@ -53,19 +53,6 @@ test "it shares no pieces and no tick, even with a bridge that has the same clue
   expect tab.count(css(".square")) == 6 and braces(tab) == "" and not has_tick(tab)
 }
 
-test "it's the bridge that you were last on, and leaves each level's place alone" {
-  tab = open_bridge("gully-12")
-  tab.visit("/?bridge=own-10-10-oooo")
-  tab.visit("/?bridge={first}")
-  tab.visit("/")
-  expect tab.address() == "/?bridge={first}"
-  tab.click(role(:tab, "Gully"))
-  expect tab.address() == "/?bridge=gully-12"
-  tab.back()
-  expect tab.is_visible("Homemade bridge")
-  expect tab.stored(:local, "ant-bridge-bookmarks") == `{"names":["gully-12","` + first + `"]}`
-}
-
 test "a link that no ready draft could give names no bridge" {
   tab = open_bridge("gully-12")
   name = each(

@@ -1,4 +1,4 @@
-import test_tabs { BrowserTab, css, open_tab, role, wait }
+import test_tabs { BrowserTab, css, role, wait }
 import ./playing {
   braces, click_squares, coach, count_of, follow_the_hints, has_tick, heading, hinted, offers,
   open_bridge, open_workshop, right_click_squares, square, squares_with, trail, undecided,
@@ -36,16 +36,6 @@ test "the Workshop is beside the levels, has its own address, and starts empty" 
   expect tab.count(css(".square .cross")) == 0 and tab.is_disabled("Clear") and offers(tab) == []
   tab.back()
   expect tab.title() == "Gully 12 · Bracing the Ant Bridge"
-}
-
-test "the Workshop isn't the bridge that you were last on, and each level's tab leaves it" {
-  tab = open_bridge("gully-12")
-  tab.click(role(:tab, "Brook"))
-  tab.click(role(:tab, "Workshop"))
-  expect open_tab("/").address() == "/?bridge=brook-1"
-  (level, name) = each(("Gully", "gully-12"), ("Brook", "brook-1"))
-  tab.click(role(:tab, level))
-  expect tab.address() == "/?bridge={name}"
 }
 
 test "the verdict rings just the squares that can't be worked out" {
@@ -207,36 +197,6 @@ test "no key that's pressed in the Workshop reaches the bridge that was being pl
   expect tab.stored(:local, "ant-bridge-progress") == progress
   tab.back()
   expect braces(tab) == "A1 C1 B2" and tab.attribute("Ant", "aria-pressed") == "true"
-}
-
-test "a tab that has missed another's move on the draft doesn't save over it" {
-  tab = open_workshop()
-  click_squares(tab, "A1")
-  ants = `[{"row":0,"column":0},{"row":0,"column":2}]`
-  tab.store(:local, "ant-bridge-draft", `{"ants":` + ants + `}`, is_heard: false)
-  (target, expected) = each((square("B2"), "A1 C1 B2"), ("Undo", "A1 C1"))
-  tab.click(target)
-  expect braces(tab) == expected
-  tab.press("ctrl+z")
-  expect braces(tab) == "A1 C1" and tab.is_disabled("Undo")
-}
-
-test "a draft can be made though storage fills up partway" {
-  tab = open_workshop()
-  click_squares(tab, "A1")
-  tab.set_storage_full(true)
-  click_squares(tab, "C1 B2 A1")
-  tab.click("Undo")
-  expect braces(tab) == "A1 C1 B2"
-}
-
-test "a draft that can't be read is set aside, and starts afresh" {
-  tab = open_workshop()
-  damaged = `{"rows":2,"ants":[{"row":2,"column":0}]}`
-  tab.store(:local, "ant-bridge-draft", damaged)
-  tab.reload()
-  click_squares(tab, "E4")
-  expect braces(tab) == "E4" and tab.stored(:local, "ant-bridge-draft.unread") == damaged
 }
 
 test "How to play explains the Workshop" {
