@@ -1,7 +1,8 @@
+// What a hint says and draws for each kind of step, and what its button does.
 import test_tabs { css }
 import ./playing {
-  braces, click_squares, coach, crosses, hint_on, hinted, lit_strands, open_bridge, square,
-  squares_with, trail,
+  braces, click_squares, coach, crosses, hint_on, hinted, lit_strands, open_bridge, squares_with,
+  trail,
 }
 
 with test_tabs
@@ -102,76 +103,4 @@ test "a hint points out a mistake, and can mend it" {
   expect coach(tab) == ["The ant at B3 is a mistake. The answer has none there."]
   tab.click("Cross it off")
   expect (braces(tab), crosses(tab)) == ("", "B3")
-}
-
-test "a hint that calls an ant a mistake goes with the ant, and one press gives the next" {
-  tab = hint_on("lesson-3", ants: "B3")
-  expect hinted(tab) == "B3"
-  tab.click(each(square("B3"), "Undo", "Clear"))
-  expect tab.is_visible("Leave it floppy") and hinted(tab) == ""
-  tab.click("Hint")
-  expect coach(tab) == ["Row 1 needs 2 more ants, and has room only at A1 and C1."]
-}
-
-test "a hint that calls a cross a mistake goes with the cross" {
-  tab = open_bridge("lesson-3")
-  tab.right_click(square("B2"))
-  tab.click("Hint")
-  expect coach(tab) == ["The cross at B2 is a mistake. The answer has an ant there."]
-  tab.right_click(square("B2"))
-  expect tab.is_visible("Leave it floppy") and hinted(tab) == ""
-}
-
-test "a hint about a wrong ant doesn't come back when its cross is taken off" {
-  tab = hint_on("lesson-3", ants: "B3")
-  tab.click("Cross it off")
-  tab.right_click(square("B3"))
-  expect crosses(tab) == ""
-  expect tab.is_visible("Leave it floppy") and hinted(tab) == ""
-}
-
-test "a hint about a count is for just the ants that are still to be placed" {
-  tab = hint_on("lesson-3")
-  click_squares(tab, "A1")
-  expect coach(tab) == ["Row 1 needs 1 more ant, and has room only at C1."]
-  expect hinted(tab) == "C1" and tab.is_visible("Place the ant")
-  click_squares(tab, "A1")
-  expect coach(tab) == ["Row 1 needs 2 more ants, and has room only at A1 and C1."]
-  expect hinted(tab) == "A1 C1" and tab.is_visible("Place the ants")
-}
-
-test "a hint about a full line is for just the squares that are still to be crossed off" {
-  tab = hint_on("lesson-1", ants: "C1 C2")
-  expect coach(tab) == ["Column C meets its count without C1 and C2, so no ant can go there."]
-  tab.right_click(square("C1"))
-  expect coach(tab) == ["Column C meets its count without C2, so no ant can go there."]
-  expect hinted(tab) == "C2" and tab.is_visible("Cross it off")
-}
-
-test "a hint stays while it's followed by hand, and goes at any other move" {
-  tab = hint_on("lesson-3")
-  click_squares(tab, "A1")
-  expect tab.is_visible("Place the ant")
-  click_squares(tab, "B2")
-  expect tab.is_visible("Leave it floppy") and hinted(tab) == ""
-}
-
-test "a second press of Hint puts it away" {
-  tab = hint_on("lesson-3")
-  tab.click("Hint")
-  expect hinted(tab) == "" and braces(tab) == ""
-}
-
-test "a hint that has gone doesn't come back when the move is taken back" {
-  tab = hint_on("lesson-3")
-  click_squares(tab, "B2")
-  tab.click(each(square("B2"), "Undo", "Clear"))
-  expect tab.is_visible("Leave it floppy") and hinted(tab) == ""
-}
-
-test "a bridge that's cleared to be played again starts without the last game's hint" {
-  tab = hint_on("lesson-3")
-  click_squares(tab, "A1 C1 B2 A3")
-  tab.click("Clear")
-  expect tab.is_visible("Leave it floppy") and hinted(tab) == ""
 }

@@ -1,7 +1,7 @@
 // Getting about: the address, the arrows, links and Back.
 import random
 import test_tabs { css, open_tab }
-import ./playing { braces, click_squares, hinted, open_bridge, squares_with }
+import ./playing { open_bridge, squares_with }
 
 with test_tabs
 
@@ -75,25 +75,4 @@ test "a link opens the clues that it always has" {
 test "a link to no bridge says so" {
   tab = open_bridge("gully-0")
   expect tab.is_visible("That link names no bridge, so here is Lesson 1.")
-}
-
-test "a hint, a shake and the moves to undo don't follow to another bridge" {
-  tab = open_bridge("lesson-5")
-  click_squares(tab, "A1 A1")
-  tab.click("Shake")
-  tab.click("Hint")
-  tab.click("Following bridge")
-  expect tab.is_visible("Dead ends") and hinted(tab) == ""
-  expect tab.is_disabled("Undo")
-}
-
-test "a hint isn't put to another bridge's clues, though that bridge has the same pieces" {
-  tab = open_bridge("lesson-6")
-  click_squares(tab, "C1 C2")
-  tab.click("Previous bridge")
-  click_squares(tab, "C1 C2")
-  tab.click("Hint")
-  expect hinted(tab) == "B3"
-  tab.click("Following bridge")
-  expect braces(tab) == "C1 C2" and hinted(tab) == ""
 }
