@@ -1,3 +1,4 @@
+// What the bridge and its key show, and what a press on a square does.
 import test_tabs { BrowserTab, css, open_tab }
 import ./playing { braces, click_squares, crosses, open_bridge, square, squares_with }
 
@@ -61,6 +62,17 @@ test "a loop of braces and a dewdrop that's held are ringed" {
   expect squares_with(tab, ".at-fault") == "B1"
 }
 
+test "the key counts the clues of each kind that are satisfied" {
+  tab = open_bridge("lesson-5")
+  expect tab.texts(css(".tally .badge")) == ["0 of 7 met", "0 of 1 stiff", "1 of 1 floppy"]
+  click_squares(tab, "B1 C1 C2 B3")
+  expect tab.texts(css(".tally .badge")) == ["3 of 7 met", "1 of 1 stiff", "0 of 1 floppy"]
+}
+
+test "the key leaves out a kind of clue that the bridge doesn't have" {
+  expect open_bridge("lesson-1").texts(css(".tally .badge")) == ["1 of 7 met"]
+}
+
 test "the arrow keys move round the bridge and stop at its edge" {
   tab = open_tab("/")
   tab.focus(square("A1"))
@@ -73,15 +85,6 @@ test "a right click crosses a square off" {
   tab = open_tab("/")
   tab.right_click(square("A1"))
   expect (braces(tab), crosses(tab)) == ("", "A1")
-}
-
-test "the largest bridge fits a phone, with squares that a finger can hit" {
-  tab = open_bridge("ravine-1")
-  tab.resize(360, 700)
-  expect not tab.overflows_horizontally(css("html"))
-  expect tab.bounding_box(square("A1")).width > 36.0
-  expect tab.bounding_boxes(css(".count, .name"))
-    .all(box => box.x >= 0.0 and box.x + box.width <= 360.0)
 }
 
 test "no run of presses makes the page panic" {

@@ -1,3 +1,4 @@
+// The keyboard's shortcuts, and the help that lists them.
 import test_tabs { open_tab, role }
 import ./playing { braces, click_squares, crosses, open_bridge, square }
 

@@ -1,3 +1,4 @@
+// What happens once a bridge holds.
 import test_tabs { css, wait }
 import ./playing {
   braces, click_squares, coach, follow_the_hints, has_tick, open_bridge, square, trail,

@@ -1,7 +1,8 @@
+// Playing a bridge that was made in the Workshop.
 import test_tabs { css, role }
 import ./playing {
-  braces, click_squares, coach, follow_the_hints, has_tick, largest_bridge, offers, open_bridge,
-  squares_with, trail,
+  braces, click_squares, coach, follow_the_hints, has_tick, offers, open_bridge, squares_with,
+  trail,
 }
 
 with test_tabs
@@ -22,7 +23,7 @@ test "a homemade bridge opens empty, keeps its pieces, and is finished by its hi
   expect (tab.copied() else "").ends_with("/?bridge={first}")
 }
 
-test "it has warnings, a shake's report and Undo" {
+test "a homemade bridge has warnings, a shake's report and Undo" {
   tab = open_bridge("own-x2-xx1-ooooao")
   click_squares(tab, "A1 C1 A2 C2")
   expect coach(tab)[0].starts_with("The ant at C2 is redundant.")
@@ -32,7 +33,7 @@ test "it has warnings, a shake's report and Undo" {
   expect coach(tab)[0] == "2 of the 6 squares fold."
 }
 
-test "it has no neighbors and no level, and counts in no total" {
+test "a homemade bridge has no neighbors and no level, and counts in no total" {
   tab = open_bridge("own-10-10-oooo")
   click_squares(tab, "A1")
   expect coach(tab)
@@ -45,7 +46,7 @@ test "it has no neighbors and no level, and counts in no total" {
   expect coach(tab)[1] == "Lessons: 1 solved"
 }
 
-test "it shares no pieces and no tick, even with a bridge that has the same clues or answer" {
+test "a homemade bridge shares no pieces and no tick, even with one that has the same clues or answer" {
   tab = open_bridge("own-x2-xx1-ooooao")
   click_squares(tab, "A1 B1 A2 C2")
   expect has_tick(tab)
@@ -68,15 +69,4 @@ test "a link that no ready draft could give names no bridge" {
   tab.visit("/?bridge={name}")
   expect tab.is_visible("That link names no bridge, so here is Gully 12.")
   expect tab.address() == "/?bridge=gully-12" and tab.count(css(".square")) == 30
-}
-
-test "the largest fits a phone, and its hints finish it" {
-  set_time_limit(2m)
-  tab = open_bridge(largest_bridge)
-  tab.resize(375, 667)
-  expect tab.count(css(".square")) == 64 and not tab.overflows_horizontally(css("html"))
-  expect tab.bounding_boxes(css(".square, .count, .name"))
-    .all(box => box.x >= 0.0 and box.x + box.width <= 375.0)
-  follow_the_hints(tab)
-  expect braces(tab) == "B1 F1 G1 H1 D2 E3 F3 E4 A5 C6 D6 D7 H7 B8"
 }

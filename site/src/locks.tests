@@ -1,3 +1,4 @@
+// The diagram of locked groups, and what pointing at a square shows.
 import test_tabs { BrowserTab, css }
 import ./playing { click_squares, open_bridge, square, trail }
 

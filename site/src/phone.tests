@@ -1,6 +1,9 @@
-// What's in sight on a small screen, where a hint or a report is below the bridge.
+// What fits on a small screen, and what's in sight there, where the coach is below the bridge.
 import test_tabs { BrowserTab, css, wait }
-import ./playing { choice, click_squares, coach, largest_bridge, square, visit_on_a_phone }
+import ./playing {
+  braces, choice, click_squares, coach, count_of, follow_the_hints, largest_bridge, open_bridge,
+  square, squares_with, undecided, visit_on_a_phone,
+}
 
 with test_tabs
 
@@ -14,6 +17,41 @@ fn is_in_sight(tab: BrowserTab, selector: Str, width: F64, height: F64) -> Bool 
   })
 }
 
+test "a Ravine bridge fits a phone, with squares that a finger can hit" {
+  tab = open_bridge("ravine-1")
+  tab.resize(360, 700)
+  expect not tab.overflows_horizontally(css("html"))
+  expect tab.bounding_box(square("A1")).width > 36.0
+  expect tab.bounding_boxes(css(".count, .name"))
+    .all(box => box.x >= 0.0 and box.x + box.width <= 360.0)
+}
+
+test "the largest homemade bridge fits a phone, and its hints finish it" {
+  set_time_limit(2m)
+  tab = open_bridge(largest_bridge)
+  tab.resize(375, 667)
+  expect tab.count(css(".square")) == 64 and not tab.overflows_horizontally(css("html"))
+  expect tab.bounding_boxes(css(".square, .count, .name"))
+    .all(box => box.x >= 0.0 and box.x + box.width <= 375.0)
+  follow_the_hints(tab)
+  expect braces(tab) == "B1 F1 G1 H1 D2 E3 F3 E4 A5 C6 D6 D7 H7 B8"
+}
+
+test "the largest draft can be made by touch on a phone, with its verdict in sight" {
+  tab = visit_on_a_phone("/?workshop", 375, 667)
+  tab.type("Rows", "8")
+  tab.type("Columns", "8")
+  for target in [square("H8"), "Mark", square("A1"), count_of("row 8"), count_of("column H")] {
+    tab.tap(target)
+  }
+
+  expect (braces(tab), squares_with(tab, " .dewdrop"), undecided(tab)) == ("H8", "A1", "H8")
+  expect not tab.overflows_horizontally(css("html"))
+  expect tab.bounding_boxes(css(".square, .count, [role=tab], .toolbar > *, .coach h2"))
+    .all(box => box.x >= 0.0 and box.x + box.width <= 375.0 and box.y + box.height <= 667.0)
+  expect tab.bounding_boxes(css(".square, .count")).all(box => min(box.width, box.height) > 28.0)
+}
+
 test "Hint brings every square and its first sentence into sight, wherever the page was" {
   tab = open_on_a_phone("ravine-1", 375, 667)
   tab.scroll_by(css("h1"), 0.0, each(0.0, 400.0))
@@ -23,7 +61,7 @@ test "Hint brings every square and its first sentence into sight, wherever the p
   expect is_in_sight(tab, ".square, #first-sentence", 375.0, 667.0)
 }
 
-test "so does each hint for a small bridge and for the largest" {
+test "each hint's first sentence is in sight with the squares, on a small bridge and on the largest" {
   set_time_limit(2m)
   tab = open_on_a_phone(each("lesson-6", largest_bridge), 375, 667)
   while not tab.is_visible("The bridge holds!") {
@@ -33,7 +71,7 @@ test "so does each hint for a small bridge and for the largest" {
   }
 }
 
-test "so does a hint that names 31 squares" {
+test "a hint that names 31 squares has its first sentence in sight with them" {
   tab = open_on_a_phone(
     "own-xxxxxxxx-2xxxx1xx-aooooaoaoaaaooooooaaaooooooooaaooooaaoooooaoaoooooaaoooooooodooa",
     375,
@@ -150,7 +188,7 @@ test "a shake with no report scrolls nothing" {
   expect not tab.has_text(css(".coach"), "fold.") and tab.bounding_box(css(".stage")) == place
 }
 
-test "nor does a report that comes back from behind a hint" {
+test "a report that comes back from behind a hint scrolls nothing" {
   tab = open_on_a_phone("ravine-1", 375, 667)
   tab.tap(square("C2"))
   for key in "s h".words() { tab.press(key) }

@@ -1,3 +1,4 @@
+// Which squares a shake folds. reports.tests has what the coach says of it.
 import test_tabs { BrowserTab, open_blank_tab, wait }
 import ./playing { click_squares, open_bridge, square }
 

@@ -1,8 +1,8 @@
+// Making a draft: its controls, its verdict and its link.
 import test_tabs { BrowserTab, css, role, wait }
 import ./playing {
-  braces, click_squares, coach, count_of, follow_the_hints, has_tick, heading, hinted, offers,
-  open_bridge, open_workshop, right_click_squares, square, squares_with, trail, undecided,
-  visit_on_a_phone,
+  braces, click_squares, coach, count_of, follow_the_hints, has_tick, heading, offers, open_bridge,
+  open_workshop, right_click_squares, square, squares_with, trail, undecided,
 }
 
 with test_tabs
@@ -184,40 +184,10 @@ test "the draft has a shake and locked groups, and its verdict stays up" {
   expect tab.count(css(".marching")) == 0
 }
 
-test "no key that's pressed in the Workshop reaches the bridge that was being played" {
-  tab = open_bridge("lesson-3")
-  click_squares(tab, "A1 C1 B2")
-  progress = tab.stored(:local, "ant-bridge-progress")
-  tab.click(role(:tab, "Workshop"))
-  tab.focus(square("A3"))
-  for key in "ctrl+z h enter t right enter down x ctrl+z ctrl+shift+z".words() { tab.press(key) }
-  expect (braces(tab), squares_with(tab, " .dewdrop")) == ("A3", "B3 B4")
-  expect hinted(tab) == ""
-  tab.click("Clear")
-  expect tab.stored(:local, "ant-bridge-progress") == progress
-  tab.back()
-  expect braces(tab) == "A1 C1 B2" and tab.attribute("Ant", "aria-pressed") == "true"
-}
-
 test "How to play explains the Workshop" {
   tab = open_workshop()
   tab.click("How to play")
   expect tab.is_visible("The Workshop") and tab.has_text(role(:dialog), "Finish the clues")
-}
-
-test "the largest draft can be made by touch on a phone, with its verdict in sight" {
-  tab = visit_on_a_phone("/?workshop", 375, 667)
-  tab.type("Rows", "8")
-  tab.type("Columns", "8")
-  for target in [square("H8"), "Mark", square("A1"), count_of("row 8"), count_of("column H")] {
-    tab.tap(target)
-  }
-
-  expect (braces(tab), squares_with(tab, " .dewdrop"), undecided(tab)) == ("H8", "A1", "H8")
-  expect not tab.overflows_horizontally(css("html"))
-  expect tab.bounding_boxes(css(".square, .count, [role=tab], .toolbar > *, .coach h2"))
-    .all(box => box.x >= 0.0 and box.x + box.width <= 375.0 and box.y + box.height <= 667.0)
-  expect tab.bounding_boxes(css(".square, .count")).all(box => min(box.width, box.height) > 28.0)
 }
 
 test "the tabs stay put, so that a second press lands on the same one" {

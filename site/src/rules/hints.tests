@@ -110,7 +110,7 @@ test "a hint has every square that its mark settles in that way, and no other" {
   }
 }
 
-test "so does a homemade bridge's, at any size" {
+test "a homemade bridge's hint has every square that its mark settles, at any size" {
   (rows, columns) = each((2, 2), (2, 8), (7, 3), (8, 8))
   seed = each(0..10)
   homemade = Homemade.from_draft(finish_clues(random_draft(rows, columns, seed)))

@@ -240,7 +240,7 @@ test "whatever is done on a hint's squares, what it says is true, and hides no n
   }
 }
 
-test "a homemade bridge's hints are true too, at any size" {
+test "a homemade bridge's hints are true, at any size" {
   (rows, columns) = each((2, 2), (2, 8), (7, 3), (8, 8))
   seed = each(0..10)
   homemade = Homemade.from_draft(finish_clues(random_draft(rows, columns, seed)))
