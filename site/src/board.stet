@@ -3,50 +3,49 @@ import ./game
 import ./journey
 import ./rules/groups { Groups }
 import ./rules/lattice { Square }
-import ./rules/sketch { Sketch }
+import ./scene { Move, Tool }
 import ./workshop
 
-pub live is_draft = journey.place is :workshop
-pub live clues = if @is_draft { workshop.draft.clues() } else { game.clues }
-pub live sketch = if @is_draft { Sketch { braces: workshop.draft.ants } } else { game.sketch }
+type Mode = game | draft
+
+// Each keeps its own tool, since someone who's crossing squares off hasn't asked to mark any.
+var tools = Map<Mode, Tool>()
+
+live mode: Mode = if journey.place is :workshop { :draft } else { :game }
+
+live shown = match @mode {
+  :game => game.scene
+  :draft => workshop.scene
+}
+
+pub live is_draft = @mode == :draft
+pub live tool = @tools.get(@mode) else Tool.ant
+
+// These are live one by one, so that a view is redrawn only when the part that it reads changes.
+pub live clues = @shown.clues
+pub live sketch = @shown.sketch
+pub live faults = @shown.faults
+pub live is_blank = @shown.is_blank
+pub live can_undo = @shown.can_undo
+pub live can_redo = @shown.can_redo
+pub live is_solved = @shown.is_solved
+pub live undecided = @shown.undecided
 pub live groups = Groups(@sketch.braces)
-pub live faults = if @is_draft { @clues.faults(@sketch.braces) } else { game.faults }
-pub live is_solved = not @is_draft and game.is_solved
-pub live can_undo = if @is_draft { workshop.can_undo } else { game.can_undo }
-pub live can_redo = if @is_draft { workshop.can_redo } else { game.can_redo }
-pub live is_blank = if @is_draft { workshop.draft.is_blank() } else { game.sketch.is_empty() }
 
-pub live undecided: List<Square> = if @is_draft and workshop.verdict is :undecided(squares) {
-  squares
-} else {
-  []
-}
-
-pub fn press(square: Square) {
-  if @is_draft { workshop.toggle(square, workshop.tool) } else { game.toggle(square, game.tool) }
-}
-
-// Says that the square has no ant, whichever tool is chosen.
-pub fn note_as_empty(square: Square) {
-  if @is_draft { workshop.toggle(square, :mark) } else { game.toggle(square, :cross) }
-}
-
-pub fn switch_tool() {
-  if @is_draft {
-    workshop.choose_tool(if workshop.tool == :ant { :mark } else { :ant })
-  } else {
-    game.choose_tool(if game.tool == :brace { :cross } else { :brace })
+pub fn play(move: Move) {
+  match @mode {
+    :game => game.play(move)
+    :draft => workshop.play(move)
   }
 }
 
-pub fn undo() {
-  if @is_draft { workshop.undo() } else { game.undo() }
-}
+pub fn press(square: Square) { play(:toggle(square, @tool)) }
 
-pub fn redo() {
-  if @is_draft { workshop.redo() } else { game.redo() }
-}
+// Says that the square has no ant, whichever tool is chosen.
+pub fn note_as_empty(square: Square) { play(:toggle(square, :note)) }
 
-pub fn clear() {
-  if @is_draft { workshop.clear() } else { game.clear() }
+pub fn choose_tool(tool: Tool) { @tools[@mode] = tool }
+
+pub fn switch_tool() {
+  choose_tool(if @tool == :ant { :note } else { :ant })
 }

@@ -27,8 +27,8 @@ pub fn press_key(event: KeyEvent) {
     :switch_tool => board.switch_tool()
     :hint => guide.toggle_hint()
     :shake => shaking.shake()
-    :undo => board.undo()
-    :redo => board.redo()
+    :undo => board.play(:undo)
+    :redo => board.play(:redo)
     :help => show_help(true)
   }
 }

@@ -15,9 +15,9 @@ const shared_squares: List<Text> = ["A1", "B1", "C1", "A2", "B2", "C2"]
 
 type Spot = Int where 0 <= it < 6
 type Seat = Int where 0 <= it < 2
-type Move = press(Spot) | cross_off(Spot) | finish | clear | undo | other_lesson | reload
+type Turn = press(Spot) | cross_off(Spot) | finish | clear | undo | other_lesson | reload
 
-fn any_move(edit rng: Rng) -> Move {
+fn any_turn(edit rng: Rng) -> Turn {
   match rng.below(16) {
     0..=4 => :press(rng.below(6))
     5..=7 => :cross_off(rng.below(6))
@@ -76,9 +76,9 @@ fn press(edit model: Model, tab: BrowserTab, seat: Seat, name: Text, is_ant: Boo
   model.make_move(seat, board)
 }
 
-fn play(edit model: Model, tab: BrowserTab, seat: Seat, move: Move) {
+fn take_turn(edit model: Model, tab: BrowserTab, seat: Seat, turn: Turn) {
   lesson = model.players[seat].lesson
-  match move {
+  match turn {
     :press(spot) => press(edit model, tab, seat, shared_squares[spot], true)
     :cross_off(spot) => press(edit model, tab, seat, shared_squares[spot], false)
     :finish => for name in shared_squares + ["A3"] {
@@ -112,7 +112,7 @@ test "whatever two tabs do, each shows the pieces and the tick that a plain mode
   var rng = random.new(each(0..8)), model = Model {}, mover = 0
   for _ in 0..60 {
     if rng.below(4) == 0 { mover = 1 - mover }
-    play(edit model, tabs[mover], mover, any_move(edit rng))
+    take_turn(edit model, tabs[mover], mover, any_turn(edit rng))
     for seat, tab in tabs {
       (player, board) = (model.players[seat], model.board(seat))
       expect tab.address() == "/?bridge={player.lesson.link}"

@@ -1,10 +1,10 @@
 // The buttons under the bridge.
 import icons { Icon }
 import ../board
-import ../game
 import ../guide
 import ../rules/draft { Length, min_side }
 import ../rules/lattice { max_side }
+import ../scene { Tool }
 import ../shaking
 import ../workshop
 import ./figures { Acorn, Brace, Cross }
@@ -12,28 +12,28 @@ import ./figures { Acorn, Brace, Cross }
 pub view Toolbar() {
   <div class="toolbar">
     <div class="segmented" role="group" aria-label="What a press places">
-      if board.is_draft {
-        <AntButton aria-pressed={workshop.tool == :ant} on.click={workshop.choose_tool(:ant)}/>
-        <button aria-pressed={workshop.tool == :mark} on.click={workshop.choose_tool(:mark)}>
+      <ToolButton tool={:ant}>
+        <svg viewBox="-40 -40 80 80" aria-hidden="true"><Brace/></svg>
+        "Ant"
+      </ToolButton>
+      <ToolButton tool={:note}>
+        if board.is_draft {
           <svg viewBox="-32 -32 64 64" aria-hidden="true"><Acorn/></svg>
           "Mark"
-        </button>
-      } else {
-        <AntButton aria-pressed={game.tool == :brace} on.click={game.choose_tool(:brace)}/>
-        <button aria-pressed={game.tool == :cross} on.click={game.choose_tool(:cross)}>
+        } else {
           <svg viewBox="-20 -20 40 40" aria-hidden="true"><Cross/></svg>
           "Cross"
-        </button>
-      }
+        }
+      </ToolButton>
     </div>
     <div class="history">
-      <IconButton label="Undo" disabled={not board.can_undo} on.click={board.undo()}>
+      <IconButton label="Undo" disabled={not board.can_undo} on.click={board.play(:undo)}>
         <Icon name={icons.undo_2}/>
       </IconButton>
-      <IconButton label="Redo" disabled={not board.can_redo} on.click={board.redo()}>
+      <IconButton label="Redo" disabled={not board.can_redo} on.click={board.play(:redo)}>
         <Icon name={icons.redo_2}/>
       </IconButton>
-      <IconButton label="Clear" disabled={board.is_blank} on.click={board.clear()}>
+      <IconButton label="Clear" disabled={board.is_blank} on.click={board.play(:clear)}>
         <Icon name={icons.eraser}/>
       </IconButton>
     </div>
@@ -53,20 +53,20 @@ pub view Toolbar() {
     } else {
       <button
         aria-pressed={guide.message is :hint(_)}
-        disabled={game.is_solved}
+        disabled={board.is_solved}
         on.click={guide.toggle_hint()}
       >
         <Icon name={icons.lightbulb}/>"Hint"
       </button>
     }
-    <button class.primary={not board.is_draft and not game.is_solved} on.click={shaking.shake()}>
+    <button class.primary={not board.is_draft and not board.is_solved} on.click={shaking.shake()}>
       <Icon name={icons.wind}/>"Shake"
     </button>
   </div>
 }
 
-view AntButton(...button) {
-  <button ...><svg viewBox="-40 -40 80 80" aria-hidden="true"><Brace/></svg>"Ant"</button>
+view ToolButton(tool: Tool, children: view()) {
+  <button aria-pressed={board.tool == tool} on.click={board.choose_tool(tool)}>children()</button>
 }
 
 view LengthField(label: Str, length: Length, on.choose: Length) {
