@@ -47,6 +47,13 @@ live report: List<Text>? = if @has_report {
 
 live warning = verdicts.warning(board.clues, board.sketch.braces, board.faults)
 
+// A hint's chain can take a search, so this is live to spare that when a move leaves it the same.
+live remainder = if @request is some(asked) {
+  asked.hint.remainder(asked.before, game.sketch, @warning is not none)
+} else {
+  none
+}
+
 pub live message = if board.is_draft { draft_message() } else { game_message() }
 
 // A draft's verdict stays up, so its report goes underneath.
@@ -84,9 +91,8 @@ fn remark_to_light_up() -> Remark? {
 }
 
 fn explain_the_request() -> Explanation? {
-  asked = try @request
-  hint = try asked.hint.remainder(asked.before, game.sketch, @warning is not none)
-  example = hint.example(asked.chosen)
+  hint = try @remainder
+  example = hint.example(@request?.chosen)
   Explanation { hint, example, remark: explain(hint, example) }
 }
 
