@@ -1,21 +1,16 @@
 // The steps that follow from chains of braces.
 import ./clues { Clues, is_redundant }
 import ./counting { room_after }
-import ./grounds { is_well_founded, settles_none }
+import ./grounds { settles_none, soundly_decides_one_of }
 import ./groups { Groups }
-import ./knowledge { Knowledge, Step, is_forced, is_possible }
+import ./knowledge { Knowledge, Step, is_possible }
 import ./lattice { Square, all_but }
 import ./links { is_stiff, links_carry_over, more_braces_hold_more }
 
 // A square that's stiff already can't have a brace.
 pub fn find_redundant(clues: Clues, known: Knowledge, among: [Square]) -> Step? {
   proved require every square in among { known.open.has(square) }
-  claim if result is some(step) { is_forced(step, clues, known) }
-  claim if result is some(step) { is_well_founded(step, clues, known) }
-  claim if result is some(step) {
-    any square in step.squares { among.has(square) }
-  }
-
+  claim if result is some(step) { soundly_decides_one_of(among, step, clues, known) }
   claim if result is none { settles_none(:redundant, among, clues, known) }
 
   groups = Groups(known.braces)
@@ -34,12 +29,7 @@ pub fn find_redundant(clues: Clues, known: Knowledge, among: [Square]) -> Step? 
 pub fn find_seizure(clues: Clues, known: Knowledge, among: [Square], links: [Square]) -> Step? {
   proved require every square in among { known.open.has(square) }
   proved require every link in links { known.braces.has(link) or clues.stiff.has(link) }
-  claim if result is some(step) { is_forced(step, clues, known) }
-  claim if result is some(step) { is_well_founded(step, clues, known) }
-  claim if result is some(step) {
-    any square in step.squares { among.has(square) }
-  }
-
+  claim if result is some(step) { soundly_decides_one_of(among, step, clues, known) }
   claim if result is none and links == known.braces + clues.stiff {
     every mark: Square { settles_none(:would_seize(mark), among, clues, known) }
   }
@@ -64,12 +54,7 @@ pub fn find_seizure(clues: Clues, known: Knowledge, among: [Square], links: [Squ
 // A square has to have a brace if a stiff mark couldn't be held without it.
 pub fn find_only_way(clues: Clues, known: Knowledge, among: [Square]) -> Step? {
   proved require every square in among { known.open.has(square) }
-  claim if result is some(step) { is_forced(step, clues, known) }
-  claim if result is some(step) { is_well_founded(step, clues, known) }
-  claim if result is some(step) {
-    any square in step.squares { among.has(square) }
-  }
-
+  claim if result is some(step) { soundly_decides_one_of(among, step, clues, known) }
   claim if result is none {
     every mark: Square { settles_none(:only_way(mark), among, clues, known) }
   }
@@ -94,12 +79,7 @@ pub fn find_only_way(clues: Clues, known: Knowledge, among: [Square]) -> Step? {
 // A square can't have a brace that would leave a stiff mark with no room for its chain.
 pub fn find_dead_end(clues: Clues, known: Knowledge, among: [Square]) -> Step? {
   proved require every square in among { known.open.has(square) }
-  claim if result is some(step) { is_forced(step, clues, known) }
-  claim if result is some(step) { is_well_founded(step, clues, known) }
-  claim if result is some(step) {
-    any square in step.squares { among.has(square) }
-  }
-
+  claim if result is some(step) { soundly_decides_one_of(among, step, clues, known) }
   claim if result is none {
     every mark: Square { settles_none(:dead_end(mark), among, clues, known) }
   }

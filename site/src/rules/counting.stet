@@ -1,17 +1,12 @@
 // The steps that follow from one line's count.
 import ./clues { Clues, Count, solves }
-import ./grounds { is_well_founded, meets_count, room_left, settles_none }
-import ./knowledge { Knowledge, Step, is_forced, is_possible }
+import ./grounds { meets_count, room_left, settles_none, soundly_decides_one_of }
+import ./knowledge { Knowledge, Step, is_possible }
 import ./lattice { Line, Square, count_in, part_counts_no_more }
 
 pub fn find_full_line(clues: Clues, known: Knowledge, among: [Square]) -> Step? {
   proved require every square in among { known.open.has(square) }
-  claim if result is some(step) { is_forced(step, clues, known) }
-  claim if result is some(step) { is_well_founded(step, clues, known) }
-  claim if result is some(step) {
-    any square in step.squares { among.has(square) }
-  }
-
+  claim if result is some(step) { soundly_decides_one_of(among, step, clues, known) }
   claim if result is none {
     every line: Line { settles_none(:line_full(line), among, clues, known) }
   }
@@ -37,12 +32,7 @@ pub fn find_full_line(clues: Clues, known: Knowledge, among: [Square]) -> Step? 
 
 pub fn find_short_line(clues: Clues, known: Knowledge, among: [Square]) -> Step? {
   proved require every square in among { known.open.has(square) }
-  claim if result is some(step) { is_forced(step, clues, known) }
-  claim if result is some(step) { is_well_founded(step, clues, known) }
-  claim if result is some(step) {
-    any square in step.squares { among.has(square) }
-  }
-
+  claim if result is some(step) { soundly_decides_one_of(among, step, clues, known) }
   claim if result is none {
     every line: Line { settles_none(:line_short(line), among, clues, known) }
   }

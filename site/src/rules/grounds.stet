@@ -2,7 +2,7 @@
 //
 // Nothing here runs, and none of it is shared with the code that looks for steps.
 import ./clues { Clues }
-import ./knowledge { Knowledge, Reason, Step }
+import ./knowledge { Knowledge, Reason, Step, is_forced }
 import ./lattice { Line, Square, different_in }
 import ./links { is_stiff }
 
@@ -63,6 +63,19 @@ pub spec fn is_well_founded(step: Step, clues: Clues, known: Knowledge) -> Bool 
         step.squares == known.open.filter(square => square.is_in(line))
       else => step.squares.size == 1
     }
+}
+
+// What every search for a step promises: all the answers agree with the step, its reason is true,
+// and it decides one of the squares that were asked about.
+pub spec fn soundly_decides_one_of(
+  among: [Square],
+  step: Step,
+  clues: Clues,
+  known: Knowledge,
+) -> Bool {
+  is_forced(step, clues, known)
+    and is_well_founded(step, clues, known)
+    and any square in step.squares { among.has(square) }
 }
 
 // The step's mark settles this square too, and counts acorns as links only if the step has to.

@@ -2,9 +2,9 @@
 import ./chaining { find_dead_end, find_only_way, find_redundant, find_seizure }
 import ./clues { Clues, only_the_squares_matter, solves }
 import ./counting { find_full_line, find_short_line }
-import ./grounds { is_well_founded, no_step_decides, settles_none }
+import ./grounds { no_step_decides, settles_none, soundly_decides_one_of }
 import ./headway { is_standstill, knows_as_much, standstill_is_past }
-import ./knowledge { Knowledge, Reason, Step, is_forced, is_possible }
+import ./knowledge { Knowledge, Reason, Step, is_possible }
 import ./lattice { Square }
 
 // The kinds of reasoning, from the easiest to see to the hardest.
@@ -32,12 +32,7 @@ spec fn covers(tactic: Tactic, reason: Reason) -> Bool {
 // Looks for a step that decides one of the open squares that are `among` these.
 pub fn Tactic.find(self, clues: Clues, known: Knowledge, among: [Square]) -> Step? {
   proved require every square in among { known.open.has(square) }
-  claim if result is some(step) { is_forced(step, clues, known) }
-  claim if result is some(step) { is_well_founded(step, clues, known) }
-  claim if result is some(step) {
-    any square in step.squares { among.has(square) }
-  }
-
+  claim if result is some(step) { soundly_decides_one_of(among, step, clues, known) }
   claim if result is none {
     every reason: Reason {
       if covers(self, reason) { settles_none(reason, among, clues, known) }
@@ -58,12 +53,7 @@ pub fn Tactic.find(self, clues: Clues, known: Knowledge, among: [Square]) -> Ste
 // Returns a step by the first of the tactics that finds one.
 pub fn next_step(clues: Clues, known: Knowledge, among: [Square], tactics: [Tactic]) -> Step? {
   proved require every square in among { known.open.has(square) }
-  claim if result is some(step) { is_forced(step, clues, known) }
-  claim if result is some(step) { is_well_founded(step, clues, known) }
-  claim if result is some(step) {
-    any square in step.squares { among.has(square) }
-  }
-
+  claim if result is some(step) { soundly_decides_one_of(among, step, clues, known) }
   claim if result is none and tactics == Tactic.all { no_step_decides(among, clues, known) }
 
   for tactic in tactics {
