@@ -8,7 +8,7 @@ import ./rules/lattice { Square }
 import ./rules/sketch { Sketch }
 import ./words/reasons { explain }
 import ./words/remark { Remark, about_square }
-import ./words/verdicts { shake_report }
+import ./words/feedback { shake_report }
 import ./workshop
 
 pub type Message =
@@ -45,7 +45,7 @@ live report: List<Text>? = if @has_report {
   none
 }
 
-live warning = verdicts.warning(board.clues, board.sketch.braces, board.faults)
+live warning = feedback.warning(board.clues, board.sketch.braces, board.faults)
 
 // A hint's chain can take a search, so this is live to spare that when a move leaves it the same.
 live remainder = if @request is some(asked) {

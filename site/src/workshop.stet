@@ -1,7 +1,8 @@
 // The draft that's being made. It's saved apart from the games, so neither can change the other.
 import storage
 import ./moves { undoable }
-import ./rules/draft { Clue, Draft, Length }
+import ./rules/clues { Clue }
+import ./rules/draft { Draft, Length }
 import ./rules/homemade { Homemade }
 import ./rules/readiness { finish_clues, judge }
 import ./rules/sketch { Sketch }

@@ -8,6 +8,9 @@ pub data Count { key line: Line, braces: Int }
 // A line may have no count. A mark fills its square, so a marked square never has a brace.
 pub data Clues { lattice: Lattice, counts: List<Count>, stiff: List<Square>, floppy: List<Square> }
 
+// A place for a clue.
+pub type Clue = count(Line) | mark(Square)
+
 pub fn Clues.has_room_at(self, square: Square) -> Bool {
   @lattice.has(square) and not @stiff.has(square) and not @floppy.has(square)
 }

@@ -1,7 +1,7 @@
 // A bridge that's being made in the Workshop. It has the answer's ants, and says where the clues go
 // but not what they are. So no clue can fall out of step with the ants.
 import json { Json }
-import ./clues { Clues, Count, is_redundant, solves }
+import ./clues { Clue, Clues, Count, is_redundant, solves }
 import ./groups { Groups }
 import ./lattice { Lattice, Line, Square, count_in, different_in, max_side }
 import ./links { is_stiff }
@@ -9,9 +9,6 @@ import ./links { is_stiff }
 pub const min_side = 2
 
 pub type Length = Int where min_side <= it <= max_side
-
-// A place for a clue.
-pub type Clue = count(Line) | mark(Square)
 
 // The ants are in the order that they were placed in, since the verdict blames the latest.
 pub type Draft {

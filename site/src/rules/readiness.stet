@@ -1,6 +1,6 @@
 // Whether a draft's clues are enough, and how to make them so.
-import ./clues { Count, is_redundant, solves }
-import ./draft { Clue, Draft }
+import ./clues { Clue, Count, is_redundant, solves }
+import ./draft { Draft }
 import ./grounds { applies, settles_none }
 import ./headway { is_standstill }
 import ./knowledge { Knowledge }

@@ -3,9 +3,9 @@
 // solver can turn clues into a Puzzle.
 import random { Rng }
 import ./chains { chain_holding }
-import ./clues { Clues, Count }
+import ./clues { Clue, Clues, Count }
 import ./groups { Groups }
-import ./lattice { Lattice, Square, all_but, count_in, is_row, line_count }
+import ./lattice { Lattice, Square, count_in }
 import ./solver { Puzzle, Tactic }
 
 pub data Recipe {
@@ -17,18 +17,19 @@ pub data Recipe {
   tactics: List<Tactic>,
 }
 
-const drafts = 8
+// It sets this many puzzles, and keeps the best.
+const attempts = 8
 
 // The same recipe and seed always give the same puzzle.
 pub fn set_puzzle(recipe: Recipe, seed: Int) -> Puzzle {
   var rng = random.new(seed), puzzles = List<Puzzle>()
-  for _ in 0..drafts {
+  for _ in 0..attempts {
     answer = draw_answer(recipe, edit rng)
     puzzles.push(pare_down(all_clues(recipe.lattice, answer), recipe, edit rng))
   }
 
   puzzles.max_by(puzzle => (has_both_marks(puzzle.clues), interest(puzzle)))
-    else panic("there were no drafts")
+    else panic("there were no attempts")
 }
 
 // Deals the lines into teams, and braces each team into one group.
@@ -68,15 +69,13 @@ fn all_clues(lattice: Lattice, answer: [Square]) -> Clues {
   }
 }
 
-type Clue = count(Count) | mark(Square)
-
 fn pare_down(clues: Clues, recipe: Recipe, edit rng: Rng) -> Puzzle {
   var marks = clues.stiff + clues.floppy
   rng.shuffle(edit marks)
   counts = rng.sample(clues.counts, recipe.hidden_counts)
 
   var puzzle = Puzzle.solve(clues, recipe.tactics) else panic("every clue together is too few")
-  for clue in counts.map(count => Clue.count(count)) + marks.map(mark => Clue.mark(mark)) {
+  for clue in counts.map(count => Clue.count(count.line)) + marks.map(mark => Clue.mark(mark)) {
     if Puzzle.solve(without(puzzle.clues, clue), recipe.tactics) is some(harder) { puzzle = harder }
   }
 
@@ -86,7 +85,7 @@ fn pare_down(clues: Clues, recipe: Recipe, edit rng: Rng) -> Puzzle {
 fn without(clues: Clues, clue: Clue) -> Clues {
   var fewer = clues
   match clue {
-    :count(count) => fewer.counts.retain(other => other != count)
+    :count(line) => fewer.counts.retain(count => count.line != line)
     :mark(mark) => {
       fewer.stiff.retain(other => other != mark)
       fewer.floppy.retain(other => other != mark)

@@ -1,22 +1,9 @@
 // What the coach says of a finished bridge.
-import browser
 import icons { Icon }
-import widgets/toasts
 import ../game
 import ../journey
-import ../rules/crossings { Crossing }
-import ../words/verdicts { praise }
-
-action copy_link(crossing: Crossing) {
-  skip if running
-
-  link = "{window.location.origin}{window.location.pathname}?bridge={crossing.name()}"
-  if await Clipboard.write(link) {
-    toasts.show("Copied a link to {crossing.title()}.", kind: :success)
-  } else {
-    toasts.show("This browser wouldn't copy the link. It's {link}", duration: 20s)
-  }
-}
+import ../words/feedback { praise }
+import ./copy_link { CopyLink }
 
 pub view Finish() {
   <h2 class="success"><Icon name={icons.leaf}/>"The bridge holds!"</h2>
@@ -32,8 +19,4 @@ pub view Finish() {
     }
     <CopyLink crossing={journey.crossing}/>
   </div>
-}
-
-pub view CopyLink(crossing: Crossing) {
-  <button class="ghost" on.click={copy_link(crossing)}><Icon name={icons.link}/>"Copy link"</button>
 }

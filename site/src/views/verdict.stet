@@ -2,7 +2,7 @@
 import icons { Icon }
 import ../journey
 import ../workshop
-import ./finish { CopyLink }
+import ./copy_link { CopyLink }
 
 pub view EmptyDraft() {
   <h2>"Place an ant to begin."</h2>

@@ -21,21 +21,22 @@ spec fn draws_chain(remark: Remark, links: [Square], square: Square) -> Bool {
     and is_chain(links, trail.chain, square.row_line(), square.column_line())
 }
 
-// If a mark rules out several squares, the example, the chain and the lines are those of `hinted`.
-pub fn explain(hint: Hint, hinted: Square) -> Remark {
-  proved require hint.squares.has(hinted)
+// If a mark rules out several squares, the words' example, the chain and the lines are those of the
+// `example` square.
+pub fn explain(hint: Hint, example: Square) -> Remark {
+  proved require hint.squares.has(example)
   spec known = hint.known
 
   claim never panics
   claim terminates
   claim if hint.reason is some(:line_full(line) | :line_short(line)) { result.lines == [line] }
-  claim if hint.reason is some(:redundant) { draws_chain(result, known.braces, hinted) }
+  claim if hint.reason is some(:redundant) { draws_chain(result, known.braces, example) }
 
-  // The chain that would hold a dewdrop needs the hinted ant, and no other that's not yet placed.
+  // The chain that would hold a dewdrop needs an ant on the example, and no other new one.
   claim if hint.reason is some(:would_seize(mark)) {
-    draws_chain(result, known.braces + hint.clues.stiff + [hinted], mark)
+    draws_chain(result, known.braces + hint.clues.stiff + [example], mark)
       and result.trail is some(trail)
-      and trail.chain.has(hinted)
+      and trail.chain.has(example)
   }
 
   // A hint about an acorn always draws a chain that can be built, and no shorter one can.
@@ -45,25 +46,25 @@ pub fn explain(hint: Hint, hinted: Square) -> Remark {
       and is_shortest_possible(trail.chain, mark, hint.clues, known)
   }
 
-  // A dead end lights just the lines that the hinted ant would fill.
+  // A dead end lights just the lines that an ant on the example would fill.
   claim if hint.reason is some(:dead_end(_)) {
     every line: Line {
       result.lines.has(line)
-        == (hinted.is_in(line) and meets_count(known.braces + [hinted], line, hint.clues))
+        == (example.is_in(line) and meets_count(known.braces + [example], line, hint.clues))
     }
   }
 
   match hint.reason {
     some(:line_full(line)) => line_full(hint, line)
     some(:line_short(line)) => line_short(hint, line)
-    some(:redundant) => redundant(hint, hinted)
-    some(:would_seize(mark)) => would_seize(hint, hinted, mark)
+    some(:redundant) => redundant(hint, example)
+    some(:would_seize(mark)) => would_seize(hint, example, mark)
     some(:only_way(mark)) => only_way(hint, mark)
-    some(:dead_end(mark)) => dead_end(hint, hinted, mark)
+    some(:dead_end(mark)) => dead_end(hint, example, mark)
     none if hint.piece == :brace => Remark {
-      text: "The cross at {hinted.name()} is a mistake. The answer has an ant there.",
+      text: "The cross at {example.name()} is a mistake. The answer has an ant there.",
     }
-    none => Remark { text: "The ant at {hinted.name()} is a mistake. The answer has none there." }
+    none => Remark { text: "The ant at {example.name()} is a mistake. The answer has none there." }
   }
 }
 
@@ -121,12 +122,12 @@ fn would_seize(hint: Hint, square: Square, mark: Square) -> Remark {
 
 fn only_way(hint: Hint, mark: Square) -> Remark {
   proved require hint.reason is some(:only_way(held)) and held == mark
-  claim every hinted in hint.squares {
+  claim every needed in hint.squares {
     every walk: Walk {
-      if is_possible_chain(walk.chain, mark, hint.clues, hint.known) { walk.chain.has(hinted) }
+      if is_possible_chain(walk.chain, mark, hint.clues, hint.known) { walk.chain.has(needed) }
     }
   } by {
-    others = (hint.known.braces + hint.known.open).filter(other => other != hinted)
+    others = (hint.known.braces + hint.known.open).filter(other => other != needed)
     chains_leave(mark, others, hint.known)
   }
 

@@ -7,7 +7,7 @@ import ../rules/readiness { finish_clues }
 import ../rules/sketch { Piece, Sketch }
 import ../rules/solver { Puzzle }
 import ../rules/clues { Clues }
-import ./verdicts { warning }
+import ./feedback { warning }
 
 // Walks the trail from its square's row, and checks that it ends in that square's column.
 fn is_unbroken(trail: Trail) -> Bool {

@@ -19,7 +19,7 @@ proof fn chains_leave(mark: Square, room: [Square], known: Knowledge) {
   }
 }
 
-// Without the hinted ant, the chain would hold the dewdrop in the answer too.
+// Without an ant on the square, the chain would hold the dewdrop in the answer too.
 proof fn chain_needs_the_ant(
   chain: [Square],
   links: [Square],

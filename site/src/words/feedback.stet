@@ -1,4 +1,4 @@
-// Tells the player how their bridge stands.
+// Tells the player how their bridge stands: a warning, a shake's report, or praise.
 import ../rules/chains { longest_chain }
 import ../rules/clues { Clues, Faults, solves }
 import ../rules/groups { Groups }
