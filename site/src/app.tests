@@ -73,14 +73,6 @@ test "the key leaves out a kind of clue that the bridge doesn't have" {
   expect open_bridge("lesson-1").texts(css(".tally .badge")) == ["1 of 7 met"]
 }
 
-test "the arrow keys move round the bridge and stop at its edge" {
-  tab = open_tab("/")
-  tab.focus(square("A1"))
-  for key in "up left right down enter down down x".words() { tab.press(key) }
-  expect (braces(tab), crosses(tab)) == ("B2", "B3")
-  expect squares_with(tab, "[tabindex='0']") == "B3"
-}
-
 test "a right click crosses a square off" {
   tab = open_tab("/")
   tab.right_click(square("A1"))

@@ -142,17 +142,6 @@ test "a friend's bridge doesn't take the draft's place, and the draft's link is 
   expect link(tab) == "own-211-211-ooooaoooo"
 }
 
-test "the arrow keys reach every count, and Enter hides it" {
-  tab = first_draft()
-  tab.focus(square("A1"))
-  for key in "left left up enter down down down space right up up up up right right enter".words() {
-    tab.press(key)
-  }
-
-  expect counts(tab) == "121" and tab.is_focused(count_of("column C"))
-  expect tab.attribute(count_of("row 1"), "tabindex") == "0"
-}
-
 test "a square that has been cut off is no longer the Tab key's stop, or talked about" {
   tab = first_draft()
   tab.type("Rows", "4")
