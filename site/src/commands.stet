@@ -1,4 +1,5 @@
-// The keyboard's shortcuts. The keys that act on one square are in views/square.stet.
+// The keyboard's shortcuts. The keys that act on one square or count are in views/focus.stet and
+// views/square.stet.
 import widgets/shortcuts { Command, Listener }
 import ./board
 import ./guide

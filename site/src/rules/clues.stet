@@ -1,6 +1,6 @@
 // What the player is told, and what it takes to solve it.
 import ./groups { Groups }
-import ./lattice { Lattice, Line, Square, all_but, count_in, is_row, max_side, part_counts_no_more }
+import ./lattice { Lattice, Line, Square, all_but, count_in, index_of, is_row, part_counts_no_more }
 import ./links { is_stiff, more_braces_hold_more }
 
 pub data Count { key line: Line, braces: Int }
@@ -127,7 +127,7 @@ pub fn Clues.from_picture(picture: Str) -> Clues {
   lattice = Lattice { rows: lines.size - 1, columns: lines[0].size }
   var counts = List<Count>()
   for line in lattice.lines() {
-    word = if is_row(line) { lines[line + 1][0] } else { lines[0][line - max_side] }
+    word = if is_row(line) { lines[index_of(line) + 1][0] } else { lines[0][index_of(line)] }
     if word.to_int() is some(braces) { counts.push(Count { line, braces }) }
   }
 

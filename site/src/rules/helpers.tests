@@ -46,7 +46,7 @@ pub fn picture(clues: Clues) -> Text {
   columns = clues.lattice.lines().filter(line => not is_row(line))
   var drawn = "  " + columns.map(column => count_symbol(clues, column)).join(" ")
   for square in clues.lattice.squares() {
-    if square.column == 0 { drawn.add("\n{count_symbol(clues, square.row)}") }
+    if square.column == 0 { drawn.add("\n{count_symbol(clues, square.row_line())}") }
     drawn.add(
       if clues.stiff.has(square) { " #" } else if clues.floppy.has(square) { " ~" } else { " ." }
     )

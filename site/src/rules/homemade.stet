@@ -2,7 +2,9 @@
 // counts, the columns' counts and the squares, and nothing of the answer.
 import ./clues { Clues, Count, solves }
 import ./draft { Draft, Length }
-import ./lattice { Lattice, Line, Square, count_in, is_row, max_side }
+import ./lattice {
+  Lattice, Line, Square, column_line, count_in, index_of, is_row, max_side, row_line,
+}
 import ./readiness { is_fit_to_share, is_ready }
 import ./solver { Puzzle, Tactic }
 
@@ -78,8 +80,8 @@ fn write_code(clues: Clues) -> Text {
   claim spells(result, clues)
 
   var rows = "", columns = "", squares = ""
-  for row in 0..clues.lattice.rows { rows.push(count_letter(clues, row)) }
-  for column in 0..clues.lattice.columns { columns.push(count_letter(clues, max_side + column)) }
+  for row in 0..clues.lattice.rows { rows.push(count_letter(clues, row_line(row))) }
+  for column in 0..clues.lattice.columns { columns.push(count_letter(clues, column_line(column))) }
   for square in clues.lattice.squares() { squares.push(mark_letter(clues, square)) }
   "{rows}-{columns}-{squares}"
 }
@@ -178,5 +180,5 @@ fn read_marks(lattice: Lattice, letters: Str) -> (List<Square>, List<Square>)? {
 }
 
 fn letter_for(line: Line, rows: Str, columns: Str) -> u8 {
-  if is_row(line) { rows[line] } else { columns[line - max_side] }
+  if is_row(line) { rows[index_of(line)] } else { columns[index_of(line)] }
 }

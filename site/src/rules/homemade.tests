@@ -8,7 +8,7 @@ fn answer_to(code: Str) -> Text? {
 
 test "a code has the rows' counts, the columns' counts and then the squares, row by row" {
   var draft = drafted(2, 4, "A1 B1 A2", marks: "D1 B2")
-  draft.toggle_clue(:count(max_side + 1))
+  draft.toggle_clue(:count(column_line(1)))
   expect Homemade.from_draft(draft)?.code == "21-2x00-ooodoaoo"
   expect Homemade.parse("21-2x00-ooodoaoo").map(it => picture(it.puzzle().clues))
     == "  2 . 0 0\n2 . . . ~\n1 . # . ."

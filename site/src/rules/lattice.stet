@@ -8,7 +8,7 @@ pub type Index = Int where 0 <= it < max_side
 pub type Side = Int where 1 <= it <= max_side
 
 // A line is a row or a column. The rules treat the two alike, so they share one numbering, in which
-// the rows come first.
+// the rows come first. Other files go between lines, rows and columns by the functions below.
 pub type Line = Int where 0 <= it < line_count
 
 pub data Square is Json { row: Index, column: Index }
@@ -16,8 +16,16 @@ pub data Lattice { rows: Side, columns: Side }
 
 pub fn is_row(line: Line) -> Bool { line < max_side }
 
-pub fn Square.row_line(self) -> Line { @row }
-pub fn Square.column_line(self) -> Line { max_side + @column }
+pub fn row_line(row: Index) -> Line { row }
+pub fn column_line(column: Index) -> Line { max_side + column }
+
+// Which row or which column it is, counting from 0.
+pub fn index_of(line: Line) -> Index {
+  if is_row(line) { line } else { line - max_side }
+}
+
+pub fn Square.row_line(self) -> Line { row_line(@row) }
+pub fn Square.column_line(self) -> Line { column_line(@column) }
 
 pub fn Square.is_in(self, line: Line) -> Bool { @row_line() == line or @column_line() == line }
 
@@ -29,6 +37,8 @@ pub fn Square.across(self, line: Line) -> Line {
 // The rules and the code are both written in terms of lines, so this says what they have to mean.
 pub proof fn lines_are_rows_and_columns(square: Square, other: Square, line: Line) {
   claim is_row(square.row_line()) and not is_row(square.column_line())
+  claim index_of(square.row_line()) == square.row
+    and index_of(square.column_line()) == square.column
   claim other.is_in(square.row_line()) == (other.row == square.row)
   claim other.is_in(square.column_line()) == (other.column == square.column)
   claim square.is_in(line) == (line == square.row_line() or line == square.column_line())
@@ -43,9 +53,9 @@ pub fn squares_in(line: Line) -> List<Square> {
   claim result.all_distinct(square => square)
 
   if is_row(line) {
-    List.filled_by(max_side, column => Square { row: line, column })
+    List.filled_by(max_side, column => Square { row: index_of(line), column })
   } else {
-    List.filled_by(max_side, row => Square { row, column: line - max_side })
+    List.filled_by(max_side, row => Square { row, column: index_of(line) })
   }
 }
 
@@ -138,14 +148,14 @@ pub fn Lattice.lines(self) -> List<Line> {
   claim result.all_distinct(line => line)
 
   var lines = List<Line>()
-  for row in 0..@rows { lines.push(row) }
-  for column in 0..@columns { lines.push(max_side + column) }
+  for row in 0..@rows { lines.push(row_line(row)) }
+  for column in 0..@columns { lines.push(column_line(column)) }
   lines
 }
 
 // Rows have numbers and columns have letters, as on a map.
 pub fn label(line: Line) -> Text {
-  if is_row(line) { "{line + 1}" } else { "{Char(u8('A' + line - max_side))}" }
+  if is_row(line) { "{index_of(line) + 1}" } else { "{Char(u8('A' + index_of(line)))}" }
 }
 
 pub fn line_name(line: Line) -> Text {

@@ -1,6 +1,8 @@
 // Where the lattice's joints are. The sides of a column's squares that run across are all parallel,
 // and so are the upright sides of a row's, so one angle for each line fixes the whole shape.
-import ../rules/lattice { Lattice, Line, Square, is_row, line_count, max_side }
+import ../rules/lattice {
+  Lattice, Line, Square, column_line, index_of, is_row, line_count, row_line,
+}
 
 // The length of an ant, in the drawing's units.
 pub const span = 100.0
@@ -36,8 +38,8 @@ fn Pose.stride(self, line: Line) -> Point {
 // The joint that's below this many rows, and to the right of this many columns.
 pub fn Pose.joint(self, rows: Int, columns: Int) -> Point {
   var point = @origin
-  for row in 0..rows { point = point.plus(@stride(row)) }
-  for column in 0..columns { point = point.plus(@stride(max_side + column)) }
+  for row in 0..rows { point = point.plus(@stride(row_line(row))) }
+  for column in 0..columns { point = point.plus(@stride(column_line(column))) }
   point
 }
 
@@ -51,19 +53,22 @@ pub fn Pose.point_in(self, square: Square, across: F64 = 0.5, down: F64 = 0.5) -
 // A point that's `gap` of a square off the top or the left end of a line.
 pub fn Pose.before(self, line: Line, gap: F64) -> Point {
   if is_row(line) {
-    return @point_in(Square { row: line, column: 0 }, across: -gap)
+    return @point_in(Square { row: index_of(line), column: 0 }, across: -gap)
   }
 
-  @point_in(Square { row: 0, column: line - max_side }, down: -gap)
+  @point_in(Square { row: 0, column: index_of(line) }, down: -gap)
 }
 
 // A point that's `gap` of a square off the bottom or the right end of a line.
 pub fn Pose.beyond(self, line: Line, gap: F64) -> Point {
   if is_row(line) {
-    return @point_in(Square { row: line, column: @lattice.columns - 1 }, across: 1.0 + gap)
+    return @point_in(
+      Square { row: index_of(line), column: @lattice.columns - 1 },
+      across: 1.0 + gap,
+    )
   }
 
-  @point_in(Square { row: @lattice.rows - 1, column: line - max_side }, down: 1.0 + gap)
+  @point_in(Square { row: @lattice.rows - 1, column: index_of(line) }, down: 1.0 + gap)
 }
 
 // An SVG transform that fits a drawing to a square, so that it folds as the square does. The
@@ -81,10 +86,12 @@ pub fn Pose.struts(self) -> List<Text> {
     for column in 0..=@lattice.columns {
       (joint, is_turned) = (@joint(row, column), (row + column) % 2 == 1)
       if column < @lattice.columns {
-        struts.push(along(joint, @stride(max_side + column), is_turned))
+        struts.push(along(joint, @stride(column_line(column)), is_turned))
       }
 
-      if row < @lattice.rows { struts.push(along(joint, @stride(row), not is_turned)) }
+      if row < @lattice.rows {
+        struts.push(along(joint, @stride(row_line(row)), not is_turned))
+      }
     }
   }
 

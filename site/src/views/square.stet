@@ -4,38 +4,14 @@ import ../guide
 import ../rules/lattice { Square }
 import ../rules/sketch { is_spent }
 import ./figures { Acorn, Brace, Cross, Dewdrop }
-
-// Moves the focus, unless that would take it off the bridge. A draft's counts can have it too, and
-// are in row -1 and column -1.
-fn step_to(row: Int, column: Int) {
-  lattice = board.clues.lattice
-  is_count = board.is_draft and min(row, column) == -1 and max(row, column) >= 0
-  if (min(row, column) >= 0 or is_count) and row < lattice.rows and column < lattice.columns {
-    Window.focus("square-{row}-{column}")
-  }
-}
-
-// The keys that do the same on a square and on a draft's count.
-pub fn answer_key(row: Int, column: Int, event: KeyEvent, press: fn()) {
-  if event.ctrl or event.meta or event.alt { return }
-  match event.key {
-    "ArrowUp" => step_to(row - 1, column)
-    "ArrowDown" => step_to(row + 1, column)
-    "ArrowLeft" => step_to(row, column - 1)
-    "ArrowRight" => step_to(row, column + 1)
-    "Enter" | " " => if not event.repeat { press() }
-    else => return
-  }
-
-  event.prevent_default()
-}
+import ./focus { Stop }
 
 fn press_key(square: Square, event: KeyEvent) {
   if event.key is "x" | "X" and not (event.ctrl or event.meta or event.alt) {
     if not event.repeat { board.note_as_empty(square) }
     event.prevent_default()
   } else {
-    answer_key(square.row, square.column, event, () => board.press(square))
+    Stop.square(square).answer_key(event, () => board.press(square))
   }
 }
 
@@ -63,7 +39,7 @@ pub view SquareButton(square: Square, transform: Str, edit tab_stop: Square) {
   live doubt = if @is_undecided { ", can't be worked out yet" } else { "" }
 
   <g
-    id="square-{square.row}-{square.column}"
+    id={Stop.square(square).id()}
     class="square group-{board.groups.labels[square.row_line()]}"
     class.stiff={@is_stiff}
     class.lit={guide.explanation?.remark.lines.any(line => square.is_in(line)) else false}
