@@ -43,6 +43,7 @@ test "a report takes a warning's place, and leaves its chain drawn" {
   expect trail(tab, 3, 3) == "C2 A2 A1 C1"
 }
 
+// The rest plays generated games, and checks that the coach speaks only when it has been asked to.
 type Step = press(Text) | cross_off(Text) | follow_hint | hint | shake | undo | redo | clear
 
 // There are few squares, so that a game often comes back to where it has been. The first four are

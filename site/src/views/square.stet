@@ -2,7 +2,7 @@
 import ../board
 import ../guide
 import ../rules/lattice { Square }
-import ../rules/sketch { is_spent }
+import ../rules/sketch { Piece, is_spent }
 import ./figures { Acorn, Brace, Cross, Dewdrop }
 import ./focus { Stop }
 
@@ -24,10 +24,14 @@ pub view SquareButton(square: Square, transform: Str, edit tab_stop: Square) {
   live is_at_fault = board.faults.redundant.has(square)
     or board.faults.seized.has(square)
     or (guide.has_report and board.faults.folding.has(square))
-  live is_hinted = guide.explanation?.hint.squares.has(square) else false
+  live hinted_piece: Piece? = if guide.explanation is some(it) and it.hint.squares.has(square) {
+    it.hint.piece
+  } else {
+    none
+  }
+
   live is_undecided = board.undecided.has(square)
-  live has_ghost =
-    guide.lit_chain.has(square) or (@is_hinted and guide.explanation?.hint.piece == :brace)
+  live has_ghost = guide.lit_chain.has(square) or @hinted_piece == :brace
   live content = match @piece {
     some(:brace) => "bracing ant"
     some(:cross) => "crossed off"
@@ -43,7 +47,7 @@ pub view SquareButton(square: Square, transform: Str, edit tab_stop: Square) {
     class="square group-{board.groups.labels[square.row_line()]}"
     class.stiff={@is_stiff}
     class.lit={guide.explanation?.remark.lines.any(line => square.is_in(line)) else false}
-    class.hinted={@is_hinted}
+    class.hinted={@hinted_piece is not none}
     class.marked={@has_acorn or @has_dewdrop}
     class.at-fault={@is_at_fault}
     class.undecided={@is_undecided}
@@ -75,7 +79,7 @@ pub view SquareButton(square: Square, transform: Str, edit tab_stop: Square) {
         <Cross is_faint={true}/>
       }
     }
-    if @is_hinted and guide.explanation?.hint.piece == :cross {
+    if @hinted_piece == :cross {
       <path class="ruled-out" d="M-26,-26 26,26M26,-26 -26,26"/>
     }
   </g>
